@@ -50,12 +50,7 @@ pub type Directory {
     }
   }
 
-pub data OutOfIds {}
 pub data BadPlace {}
-
-OutOfIds is Shown {
-  fn text(self) -> LogLine { "every identifier has been used" }
-}
 
 pub fn Page.is_free(self) -> Bool { @used == 0 }
 
@@ -111,7 +106,9 @@ pub fn Directory.page_count(self) -> Size {
   (@pages.find_last_where(page => not page.is_free()) else -1) + 1
 }
 
-pub fn Directory.issue_id(edit self) -> Id fails OutOfIds {
+pub fn Directory.issue_id(edit self) -> Id {
+  require @entries.size <= u32.max_value()
+
   // It's above every earlier one, even if that record was deleted.
   claim if succeeds {
     result == old @entries.size and @entries == old @entries + [none]
@@ -119,7 +116,7 @@ pub fn Directory.issue_id(edit self) -> Id fails OutOfIds {
 
   claim fails == (old @entries.size > u32.max_value())
 
-  id = u32.of(@entries.size) else fail OutOfIds {}
+  id = u32(@entries.size)
   @entries.push(none)
   id
 }

@@ -1,0 +1,125 @@
+// All that the engine keeps in memory, and the changes that can be made to it. A change is applied
+// by the same function when it's first made and when the journal is replayed.
+import crc
+import ./directory { Cell, Directory, Entry, Id }
+import ./sizes { AllowedSizes, CellSize, cell_size_for }
+import ./space { Space }
+
+pub data Tuning { allowed: AllowedSizes, sizes: List<CellSize> }
+
+// Stores a new record, replaces a value or moves it. It has the value even for a move, so that a
+// replay never needs the old cell, which may have been written over.
+pub data Write { id: Id, cell: Cell, cell_size: CellSize, value: List<u8> }
+
+pub type Change = write(Write) | delete(Id) | tune(Tuning)
+
+// `unwritten` has the values that are in the journal, but not yet in their cells.
+pub type Catalog {
+  pub readonly directory: Directory,
+  pub readonly space: Space,
+  pub readonly tuning: Tuning,
+  pub readonly unwritten: Map<Id, List<u8>>,
+}
+
+// A request that can't be met, and has changed nothing.
+pub type Refusal = no_record(Id) | too_long(limit: Size) | out_of_ids
+
+pub Refusal is Shown {
+  fn text(self) -> LogLine {
+    match self {
+      :no_record(id) => "there's no record {id}"
+      :too_long(limit) => "the value is longer than a page, which has {limit} bytes"
+      :out_of_ids => "every identifier has been used"
+    }
+  }
+}
+
+// A change that doesn't fit the catalog. Only a damaged journal or a bug has one.
+pub data BadChange {}
+
+pub fn Catalog.new(take directory: Directory, take tuning: Tuning) -> Catalog {
+  space = Space.of(directory)
+  Catalog { directory, space, tuning, unwritten: Map() }
+}
+
+pub fn checksum(value: [u8]) -> u32 { crc.crc32c(0, value) }
+
+pub fn Catalog.entry(self, id: Id) -> Entry { @directory.get(id) else fail Refusal.no_record(id) }
+
+pub fn Catalog.next_id(self) -> Id {
+  claim if succeeds { result == @directory.entries.size }
+
+  Id.of(@directory.entries.size) else fail Refusal.out_of_ids
+}
+
+pub fn Catalog.cell_size_for(self, length: Size) -> CellSize {
+  cell_size_for(@tuning.sizes, length, @directory.page_size)
+}
+
+// Picks a cell for a value.
+pub fn Catalog.plan_write(self, id: Id, take value: List<u8>) -> Write {
+  if value.size > @directory.page_size { fail Refusal.too_long(@directory.page_size) }
+  cell_size = @cell_size_for(value.size)
+  Write { id, cell: @space.cell_for(@directory, cell_size), cell_size, value }
+}
+
+pub fn Catalog.apply(edit self, take change: Change) fails BadChange {
+  // An identifier stays used, and a deleted record stays deleted.
+  claim @directory.entries.size >= old @directory.entries.size
+  claim every id, found in old @directory.entries {
+    found is not none or @directory.entries[id] is none
+  }
+
+  // Only the record that the change names is touched.
+  claim every id, found in old @directory.entries {
+    names(old change, id) or @directory.entries[id] == found
+  }
+
+  match take change {
+    :write(write) => @write(write)
+    :delete(id) => @delete(id)
+    :tune(tuning) => {
+      if tuning.sizes.any(size => size > @directory.page_size) { fail BadChange {} }
+      @tuning = tuning
+    }
+  }
+}
+
+pub spec fn names(change: Change, id: Int) -> Bool {
+  match change {
+    :write(write) => write.id == id
+    :delete(deleted) => deleted == id
+    :tune(_) => false
+  }
+}
+
+fn Catalog.write(edit self, take write: Write) fails BadChange {
+  Write { id, cell, cell_size, value } = take write
+  before = @directory.get(id)
+  if before is none {
+    if id != @directory.entries.size { fail BadChange {} }
+    _ = @directory.issue_id()
+  }
+
+  length = u16.of(value.size) else fail BadChange {}
+  @directory.place(id, Entry { cell, length, checksum: checksum(value) }, cell_size) catch _ {
+    fail BadChange {}
+  }
+
+  @space.update(cell.page, @directory.pages[cell.page])
+  if before is some(left) {
+    @space.update(left.cell.page, @directory.pages[left.cell.page])
+  }
+
+  @unwritten[id] = value
+}
+
+fn Catalog.delete(edit self, id: Id) fails BadChange {
+  left = @directory.get(id) else fail BadChange {}
+  _ = @directory.remove(id)
+  @space.update(left.cell.page, @directory.pages[left.cell.page])
+  _ = @unwritten.swap_remove(id)
+}
+
+// Call this once every value is safely in its cell.
+pub fn Catalog.mark_written(edit self) { @unwritten = Map() }
