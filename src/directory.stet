@@ -110,11 +110,7 @@ pub fn Directory.issue_id(edit self) -> Id {
   require @entries.size <= u32.max_value()
 
   // It's above every earlier one, even if that record was deleted.
-  claim if succeeds {
-    result == old @entries.size and @entries == old @entries + [none]
-  }
-
-  claim fails == (old @entries.size > u32.max_value())
+  claim result == old @entries.size and @entries == old @entries + [none]
 
   id = u32(@entries.size)
   @entries.push(none)
