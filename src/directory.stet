@@ -54,6 +54,8 @@ pub data BadPlace {}
 
 pub fn Page.is_free(self) -> Bool { @used == 0 }
 
+pub fn Page.records(self) -> List<Id> { @owners.filter_map(owner => Id.of(owner)) }
+
 pub fn Page.free_slot(self) -> Size? {
   claim if result is some(slot) {
     slot < @owners.size and @owners[slot] == nobody

@@ -19,6 +19,8 @@ type Command =
   | get(id: Id)                    // print a record's value
   | replace(id: Id, value: Text?)  // give a record a new value, or standard input
   | delete(id: Id)                 // remove a record
+  | checkpoint                     // write the journal's values to the pages now, and empty it
+  | check                          // read every value, and name those that are damaged
 
 data Create {
   page_size: PageSize = 4096,  // the bytes in a page, which is also the longest value
@@ -27,6 +29,8 @@ data Create {
 
 Options is cli.Cli { folder as "FOLDER", command as "COMMAND" }
 Create is cli.Cli { page_size as "--page-size BYTES", sizes as "--sizes N" }
+
+data DamagedValues { damaged: List<Id> }
 
 // Of standard input, it reads just enough to tell that a value is too long for any page.
 fn read_value(argument: Text?) -> List<u8> {
@@ -39,6 +43,9 @@ fn read_value(argument: Text?) -> List<u8> {
 // Opens the record file, and commits what `work` does to it.
 fn change<T: Owned, E>(folder: Path, work: fn(edit Store) -> T fails E) -> T {
   var store = Store.open(folder)
+
+  // This comes first, so that its failure isn't blamed on a change that was committed.
+  store.checkpoint_if_due()
   answer = work(edit store)
   store.commit()
   answer
@@ -60,6 +67,11 @@ fn run(folder: Path, command: Command) -> List<u8> {
       change(folder, (edit store) => store.replace(id, value))
     }
     :delete(id) => change(folder, (edit store) => store.delete(id))
+    :checkpoint => change(folder, (edit store) => store.checkpoint())
+    :check => {
+      damaged = Records.open(folder).find_damaged()
+      if not damaged.is_empty() { fail DamagedValues { damaged } }
+    }
   }
 
   []
@@ -72,6 +84,10 @@ fn main() -> u8 {
       Refusal(refusal) => io.report(1, "scrf: {refusal}")
       io.Error(error) => io.report(3, "scrf: {error}")
       Damage(damage) => io.report(4, "scrf: {damage}")
+      DamagedValues(found) => {
+        for id in found.damaged { io.print_error("scrf: {Damage.bad_value(id)}") }
+        4
+      }
     }
   }
 

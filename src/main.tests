@@ -1,5 +1,8 @@
 // These tests run the real main on a simulated machine.
-import server/scenarios { CommandResult, check_all_or_nothing, check_concurrent, run_command }
+import server/scenarios {
+  CommandResult, check_all_or_nothing, check_concurrent, read_file, read_file_bytes, run_command,
+  write_file,
+}
 
 // Runs a command on the record file, expects it to succeed, and returns what it printed.
 fn scrf(arguments: Str, input: [u8] = []) -> Text {
@@ -20,9 +23,10 @@ fn with_empty_file(scene: fn()) {
   })
 }
 
+// Two are in their cells, and the third is only in the journal.
 fn with_three_records(scene: fn()) {
   with_empty_file(() => {
-    for value in ["one", "three", "eleven"] { _ = scrf("put {value}") }
+    for command in ["put one", "put three", "checkpoint", "put two"] { _ = scrf(command) }
     scene()
   })
 }
@@ -57,6 +61,47 @@ test "a refused command changes nothing" with scenarios {
   })
 }
 
+test "a checkpoint puts values in their cells, and gives back the pages at the end" with scenarios {
+  with_three_records(() => {
+    _ = scrf("checkpoint")
+    expect read_file("db/pages")?.replace("\0", ".") == "one.two.........three..........."
+    expect scrf("delete 2") == "" and scrf("checkpoint") == ""
+    expect read_file("db/pages")?.size == 16 and scrf("get 3") == "two"
+  })
+}
+
+test "the journal doesn't grow forever" with scenarios {
+  with_three_records(() => {
+    for n in 0..60 {
+      _ = scrf("replace 1 value-{n}")
+      expect read_file_bytes("db/journal") is some(file) and file.size < 1400
+    }
+
+    expect scrf("get 1") == "value-59"
+  })
+}
+
+test "damage is reported, and the other records can still be read" with scenarios {
+  with_three_records(() => {
+    write_file("db/pages", (read_file("db/pages") else "").replace("three", "throw"))
+    for command in ["get 2", "check"] {
+      expect run_command("db {command}") == refusal(4, "the value of record 2 is damaged")
+    }
+
+    expect scrf("get 1") == "one" and scrf("replace 2 mended") == "" and scrf("check") == ""
+    write_file("db/pages", "one")
+    expect run_command("db put x") == refusal(4, "the file of pages is too short")
+    write_file("db/journal", "something else")
+    expect run_command("db get 1") == refusal(4, "the journal isn't in this program's format")
+  })
+}
+
+test "pages that have lost their journal aren't written over" with scenarios {
+  scenarios.run(main, autostart: false, files: [("db/pages", "precious")], () => {
+    expect run_command("db create") == refusal(3, "\"db/pages\": it already exists")
+  })
+}
+
 const reads: List<Text> = ["db get 1", "db get 2", "db get 3", "db get 4", "db get 5"]
 
 table Action | arguments: Str {
@@ -64,6 +109,7 @@ table Action | arguments: Str {
   put        | "db put new"
   replace    | "db replace 1 changed"
   delete     | "db delete 1"
+  checkpoint | "db checkpoint"
 }
 
 test "two commands at once act as if one ran after the other" (first: Action, second: Action)

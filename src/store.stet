@@ -1,20 +1,27 @@
 // A record file on disk: a folder with a journal and a file of pages.
 //
 // A change is applied in memory at once, and counts from when `commit` has put it in the journal.
+// Values reach their cells later, at a checkpoint.
 import io
-import ./catalog { Catalog, Change, Tuning }
+import ./catalog { Catalog, Change, Tuning, checksum }
+import ./damage { Damage }
 import ./directory { Directory, Id }
 import ./journal { Journal }
+import ./page_file { PageFile }
 import ./saved
 import ./sizes { AllowedSizes, PageSize }
 
+// The journal may always grow by this many pages before a checkpoint is due.
+const checkpoint_pages = 64
+
 // The records, open for reading. Nobody else can change them until it's dropped.
-pub type Records { pub readonly catalog: Catalog, lock: io.Lock }
+pub type Records { pub readonly catalog: Catalog, pages: PageFile, lock: io.Lock }
 
 // The records, open for changing. Nobody else can read them until it's dropped.
 pub type Store { pub readonly records: Records, journal: Journal, staged: List<Change> = [] }
 
 fn journal_path(folder: Path) -> Path { "{folder}/journal" }
+fn pages_path(folder: Path) -> Path { "{folder}/pages" }
 
 pub fn create(folder: Path, page_size: PageSize, allowed: AllowedSizes) {
   io.make_folders(folder)
@@ -23,6 +30,9 @@ pub fn create(folder: Path, page_size: PageSize, allowed: AllowedSizes) {
     io.sync(folder)  // The run that made it may have been stopped before its name was durable.
     fail io.error(journal_path(folder), :exists)
   }
+
+  // An empty one is left from a run that was stopped, but any other is somebody's data.
+  if io.open_to_write(pages_path(folder)).size() > 0 { fail io.error(pages_path(folder), :exists) }
 
   empty = Catalog.new(Directory.new(page_size, 0), Tuning { allowed, sizes: [] })
   _ = journal.start(journal_path(folder), saved.encode_snapshot(empty))
@@ -34,25 +44,41 @@ pub fn Records.open(folder: Path) -> Records {
 
   // A run that was killed may not have synced its last commit, which we're about to show.
   io.sync(journal_path(folder))
-  Records.recover(journal.parse(file), lock)
+  Records.recover(journal.parse(file), io.open(pages_path(folder)), lock)
 }
 
-fn Records.recover(contents: journal.Contents, take lock: io.Lock) -> Records {
+fn Records.recover(contents: journal.Contents, take file: io.File, take lock: io.Lock) -> Records {
   var catalog = saved.decode_snapshot(contents.snapshot)
+  pages = PageFile.new(file, catalog.directory.pages.size * catalog.directory.page_size)
   for commit in contents.commits { saved.replay_commit(edit catalog, commit) }
-  Records { catalog, lock }
+  Records { catalog, pages, lock }
 }
 
 pub fn Records.get(self, id: Id) -> List<u8> {
-  _ = @catalog.entry(id)
-  copy @catalog.unwritten.get(id) else panic("every value is in the journal")
+  entry = @catalog.entry(id)
+  if @catalog.unwritten.get(id) is some(value) { return copy value }
+  value = @pages.read(@catalog.directory.offset(entry.cell), entry.length)
+  if checksum(value) != entry.checksum { fail Damage.bad_value(id) }
+  value
+}
+
+// Reads every value, and returns the records whose values are damaged.
+pub fn Records.find_damaged(self) -> List<Id> {
+  var damaged = List<Id>()
+  for page in @catalog.directory.pages {
+    for id in page.records() {
+      _ = @get(id) catch Damage.bad_value(_) { damaged.push(id) }
+    }
+  }
+
+  damaged.sorted()
 }
 
 pub fn Store.open(folder: Path) -> Store {
   lock = io.lock("{folder}/")
   file = io.read(journal_path(folder))
   contents = journal.parse(file)
-  records = Records.recover(contents, lock)
+  records = Records.recover(contents, io.open_to_write(pages_path(folder), create: false), lock)
   Store { records, journal: journal.resume(journal_path(folder), contents) }
 }
 
@@ -82,4 +108,26 @@ pub fn Store.commit(edit self) {
   if @staged.is_empty() { return }
   @journal.commit(saved.encode_commit(@staged))
   @staged.clear()
+}
+
+// Commits, writes the journal's values to their cells, and starts a new journal.
+pub fn Store.checkpoint(edit self) {
+  // The journal's values are only dropped once the pages have them.
+  claim before Journal.restart(_, _) { PageFile.write returned _ }
+  claim before PageFile.write(_, _, _) { Store.commit returned _ }
+  claim before PageFile.shrink(_, _) { Journal.restart returned _ }
+
+  @commit()
+  @records.pages.write(@records.catalog.directory, @records.catalog.unwritten)
+  @records.catalog.mark_written()
+  @journal.restart(saved.encode_snapshot(@records.catalog))
+  @records.pages.shrink(@records.catalog.directory)
+}
+
+// A checkpoint saves the whole directory, so the larger that is, the less often we make one.
+pub fn Store.checkpoint_if_due(edit self) {
+  page_size = @records.catalog.directory.page_size
+  if @journal.commits_size() > max(checkpoint_pages * page_size, @journal.snapshot_size / 2) {
+    @checkpoint()
+  }
 }
