@@ -94,6 +94,9 @@ pub fn Directory.new(page_size: PageSize, page_count: Size) -> Directory {
 
 pub fn Directory.get(self, id: Id) -> Entry? { try @entries.get(id) }
 
+// The entry of a record that's known to exist, such as one that a page lists.
+pub fn Directory.entry_of(self, id: Id) -> Entry { @get(id) else panic("the record exists") }
+
 // The position of a cell's first byte in the file of pages.
 pub fn Directory.offset(self, cell: Cell) -> Int {
   Int(cell.page) * @page_size + Int(cell.slot) * @pages[cell.page].cell_size

@@ -7,6 +7,7 @@ import system
 import ./catalog { Refusal }
 import ./damage { Damage }
 import ./directory { Id }
+import ./report { report }
 import ./sizes { AllowedSizes, PageSize, max_page_size }
 import ./store { Records, Store }
 
@@ -19,6 +20,8 @@ type Command =
   | get(id: Id)                    // print a record's value
   | replace(id: Id, value: Text?)  // give a record a new value, or standard input
   | delete(id: Id)                 // remove a record
+  | report                         // print the wasted bytes for each cell size
+  | tune(Tune)                     // choose the sizes that pad the records least, and print them
   | checkpoint                     // write the journal's values to the pages now, and empty it
   | check                          // read every value, and name those that are damaged
 
@@ -27,8 +30,13 @@ data Create {
   sizes: AllowedSizes = 16,    // how many cell sizes a tuning may choose
 }
 
+data Tune {
+  sizes: AllowedSizes?,  // how many to choose, now and from now on
+}
+
 Options is cli.Cli { folder as "FOLDER", command as "COMMAND" }
 Create is cli.Cli { page_size as "--page-size BYTES", sizes as "--sizes N" }
+Tune is cli.Cli { sizes as "--sizes N" }
 
 data DamagedValues { damaged: List<Id> }
 
@@ -67,6 +75,11 @@ fn run(folder: Path, command: Command) -> List<u8> {
       change(folder, (edit store) => store.replace(id, value))
     }
     :delete(id) => change(folder, (edit store) => store.delete(id))
+    :report => return report(Records.open(folder).catalog).into_bytes()
+    :tune(tune) => {
+      sizes = change(folder, (edit store) => store.tune(tune.sizes))
+      return "{sizes.map(size => "{size}").join(" ")}\n".into_bytes()
+    }
     :checkpoint => change(folder, (edit store) => store.checkpoint())
     :check => {
       damaged = Records.open(folder).find_damaged()

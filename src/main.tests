@@ -70,6 +70,32 @@ test "a checkpoint puts values in their cells, and gives back the pages at the e
   })
 }
 
+test "tuning follows the records that exist, and remembers how many sizes are allowed"
+    with scenarios {
+  with_empty_file(() => {
+    expect scrf("tune") == "\n"
+    for value in ["a", "abc", "abc", "abcde", "abcdefghi"] { _ = scrf("put {value}") }
+    expect scrf("tune") == "3 9\n" and scrf("tune --sizes 3") == "3 5 9\n"
+    expect scrf("delete 5") == "" and scrf("tune") == "1 3 5\n"
+  })
+}
+
+test "the report has each kind of waste" with scenarios {
+  with_three_records(() => {
+    expect scrf("tune") == "3 5\n"
+    for command in ["put four", "delete 2"] { _ = scrf(command) }
+    expect scrf("report") == """
+      size   state  pages  records  values  padding  vacant  ends  wasted
+         -    free      1        0       0        0      16     0      16
+         3  chosen      0        0       0        0       0     0       0
+         4   other      1        2       6        2       8     0      10
+         5  chosen      1        1       4        1      10     1      12
+       all       -      3        3      10        3      34     1      38
+
+      """
+  })
+}
+
 test "the journal doesn't grow forever" with scenarios {
   with_three_records(() => {
     for n in 0..60 {
@@ -102,13 +128,14 @@ test "pages that have lost their journal aren't written over" with scenarios {
   })
 }
 
-const reads: List<Text> = ["db get 1", "db get 2", "db get 3", "db get 4", "db get 5"]
+const reads: List<Text> = ["db get 1", "db get 2", "db get 3", "db get 4", "db get 5", "db report"]
 
 table Action | arguments: Str {
   get        | "db get 1"
   put        | "db put new"
   replace    | "db replace 1 changed"
   delete     | "db delete 1"
+  tune       | "db tune"
   checkpoint | "db checkpoint"
 }
 

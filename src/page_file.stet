@@ -46,7 +46,7 @@ fn PageFile.grow_to(self, size: Size) {
 
 fn PageFile.write_cells(self, directory: Directory, values: Map<Id, List<u8>>) {
   var cells = values.map((id, _) => {
-    entry = directory.get(id) else panic("a deleted record has no value to write")
+    entry = directory.entry_of(id)
     (directory.offset(entry.cell), directory.pages[entry.cell.page].cell_size, id)
   })
 

@@ -9,7 +9,8 @@ import ./directory { Directory, Id }
 import ./journal { Journal }
 import ./page_file { PageFile }
 import ./saved
-import ./sizes { AllowedSizes, PageSize }
+import ./sizes { AllowedSizes, CellSize, PageSize }
+import ./survey
 
 // The journal may always grow by this many pages before a checkpoint is due.
 const checkpoint_pages = 64
@@ -96,6 +97,14 @@ pub fn Store.replace(edit self, id: Id, take value: List<u8>) {
 pub fn Store.delete(edit self, id: Id) {
   _ = @records.catalog.entry(id)
   @stage(:delete(id))
+}
+
+// Chooses new sizes, which values get from now on. `allowed` is remembered for later tunings.
+pub fn Store.tune(edit self, allowed: AllowedSizes?) -> List<CellSize> {
+  catalog = @records.catalog
+  tuning = survey.best_tuning(catalog.directory, allowed else catalog.tuning.allowed)
+  @stage(:tune(tuning))
+  tuning.sizes
 }
 
 fn Store.stage(edit self, take change: Change) {
