@@ -22,6 +22,7 @@ type Command =
   | delete(id: Id)                 // remove a record
   | report                         // print the wasted bytes for each cell size
   | tune(Tune)                     // choose the sizes that pad the records least, and print them
+  | migrate(Migrate)               // move records into the chosen sizes, and close the gaps
   | checkpoint                     // write the journal's values to the pages now, and empty it
   | check                          // read every value, and name those that are damaged
 
@@ -34,9 +35,14 @@ data Tune {
   sizes: AllowedSizes?,  // how many to choose, now and from now on
 }
 
+data Migrate {
+  pages: Size?,  // stop after emptying this many pages
+}
+
 Options is cli.Cli { folder as "FOLDER", command as "COMMAND" }
 Create is cli.Cli { page_size as "--page-size BYTES", sizes as "--sizes N" }
 Tune is cli.Cli { sizes as "--sizes N" }
+Migrate is cli.Cli { pages as "--pages N" }
 
 data DamagedValues { damaged: List<Id> }
 
@@ -79,6 +85,10 @@ fn run(folder: Path, command: Command) -> List<u8> {
     :tune(tune) => {
       sizes = change(folder, (edit store) => store.tune(tune.sizes))
       return "{sizes.map(size => "{size}").join(" ")}\n".into_bytes()
+    }
+    :migrate(migrate) => {
+      progress = change(folder, (edit store) => store.migrate(migrate.pages))
+      return "{progress}\n".into_bytes()
     }
     :checkpoint => change(folder, (edit store) => store.checkpoint())
     :check => {

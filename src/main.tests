@@ -96,6 +96,19 @@ test "the report has each kind of waste" with scenarios {
   })
 }
 
+test "migration empties old pages into new ones, as gradually as it's asked to" with scenarios {
+  with_empty_file(() => {
+    for n in 1..=6 { _ = scrf("put five{n}") }
+    expect scrf("checkpoint") == "" and scrf("tune") == "5\n"
+    expect scrf("migrate --pages 0") == "moved 0 records from 0 pages, more to do\n"
+    expect scrf("migrate --pages 1") == "moved 2 records from 1 page, more to do\n"
+    expect scrf("migrate") == "moved 6 records from 3 pages, done\n"
+    expect scrf("migrate") == "moved 0 records from 0 pages, done\n"
+    expect read_file("db/pages")?.replace("\0", ".") == "five3five4five5.five6five1five2."
+    for n in 1..=6 { expect scrf("get {n}") == "five{n}" }
+  })
+}
+
 test "the journal doesn't grow forever" with scenarios {
   with_three_records(() => {
     for n in 0..60 {
@@ -110,7 +123,8 @@ test "the journal doesn't grow forever" with scenarios {
 test "damage is reported, and the other records can still be read" with scenarios {
   with_three_records(() => {
     write_file("db/pages", (read_file("db/pages") else "").replace("three", "throw"))
-    for command in ["get 2", "check"] {
+    expect scrf("tune") == "3 5\n"
+    for command in ["get 2", "check", "migrate"] {
       expect run_command("db {command}") == refusal(4, "the value of record 2 is damaged")
     }
 
@@ -135,18 +149,25 @@ table Action | arguments: Str {
   put        | "db put new"
   replace    | "db replace 1 changed"
   delete     | "db delete 1"
-  tune       | "db tune"
+  tune       | "db tune --sizes 1"
+  migrate    | "db migrate --pages 1"
   checkpoint | "db checkpoint"
 }
 
 test "two commands at once act as if one ran after the other" (first: Action, second: Action)
     with scenarios {
-  with_three_records(() => check_concurrent(first.arguments, second.arguments, reads: reads))
+  with_three_records(() => {
+    _ = scrf("tune")
+    check_concurrent(first.arguments, second.arguments, reads: reads)
+  })
 }
 
 test "whatever fails, a command happens fully or not at all" with scenarios {
   action = each(Action.all)
-  with_three_records(() => check_all_or_nothing(action.arguments, reads: reads))
+  with_three_records(() => {
+    _ = scrf("tune")
+    check_all_or_nothing(action.arguments, reads: reads)
+  })
 }
 
 test "whatever fails, a record file is made fully or not at all" with scenarios {

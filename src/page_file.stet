@@ -10,6 +10,8 @@ const run_size = 1 << 18
 // `durable_size` is how much of the file is known to be on the disk. The rest may be anything.
 pub type PageFile { file: io.File, durable_size: Size }
 
+fn size_for(directory: Directory) -> Size { directory.page_count() * directory.page_size }
+
 // `size` is what the journal's snapshot says that the file has.
 pub fn PageFile.new(take file: io.File, size: Size) -> PageFile {
   if file.size() < size { fail Damage.pages_cut_short }
@@ -27,7 +29,7 @@ pub fn PageFile.write(edit self, directory: Directory, values: Map<Id, List<u8>>
     after io.File.write_at(_, _, _) returned _ { io.File.sync returned _ }
   }
 
-  size = max(@durable_size, directory.page_count() * directory.page_size)
+  size = max(@durable_size, size_for(directory))
   @grow_to(size)
   @write_cells(directory, values)
   @file.sync()
@@ -67,8 +69,12 @@ fn PageFile.write_cells(self, directory: Directory, values: Map<Id, List<u8>>) {
   @file.write_at(start, run)
 }
 
+pub fn PageFile.can_shrink(self, directory: Directory) -> Bool {
+  @file.size() > size_for(directory)
+}
+
 // Gives back the free pages at the end. Call it only once no snapshot can refer to them.
 pub fn PageFile.shrink(edit self, directory: Directory) {
-  @durable_size = directory.page_count() * directory.page_size
+  @durable_size = size_for(directory)
   @file.resize(@durable_size)
 }

@@ -11,15 +11,33 @@ import ./page_file { PageFile }
 import ./saved
 import ./sizes { AllowedSizes, CellSize, PageSize }
 import ./survey
+import ./sweep { Sweep, should_move }
 
 // The journal may always grow by this many pages before a checkpoint is due.
 const checkpoint_pages = 64
+
+// A long migration commits each time that it has emptied this many pages.
+const pages_per_commit = 64
 
 // The records, open for reading. Nobody else can change them until it's dropped.
 pub type Records { pub readonly catalog: Catalog, pages: PageFile, lock: io.Lock }
 
 // The records, open for changing. Nobody else can read them until it's dropped.
-pub type Store { pub readonly records: Records, journal: Journal, staged: List<Change> = [] }
+pub type Store {
+  pub readonly records: Records,
+  journal: Journal,
+  staged: List<Change> = [],
+  sweep: Sweep = Sweep.new(),
+}
+
+pub data Progress { records: Int, pages: Int, is_done: Bool }
+
+pub Progress is Shown {
+  fn text(self) -> Text {
+    ending = if @is_done { "done" } else { "more to do" }
+    "moved {@records.with_noun("record", "records")} from {@pages.with_noun("page", "pages")}, {ending}"
+  }
+}
 
 fn journal_path(folder: Path) -> Path { "{folder}/journal" }
 fn pages_path(folder: Path) -> Path { "{folder}/pages" }
@@ -104,7 +122,38 @@ pub fn Store.tune(edit self, allowed: AllowedSizes?) -> List<CellSize> {
   catalog = @records.catalog
   tuning = survey.best_tuning(catalog.directory, allowed else catalog.tuning.allowed)
   @stage(:tune(tuning))
+  @sweep = Sweep.new()
   tuning.sizes
+}
+
+// Moves the records of up to this many pages, or of all that need it. It commits as it goes.
+pub fn Store.migrate(edit self, page_limit: Size?) -> Progress {
+  var records = 0, pages = 0
+  while @sweep.next_page(@records.catalog) is some(number) {
+    if pages == page_limit { return Progress { records, pages, is_done: false } }
+    records += @move_records(number)
+    pages += 1
+    if pages % pages_per_commit == 0 {
+      @commit()
+      @checkpoint_if_due()
+    }
+  }
+
+  if @records.pages.can_shrink(@records.catalog.directory) { @checkpoint() }
+  Progress { records, pages, is_done: true }
+}
+
+// A move is a replacement by the same value. Reading it checks it, so damage isn't made to look
+// sound.
+fn Store.move_records(edit self, page: Size) -> Int {
+  var moved = 0
+  for id in @records.catalog.directory.pages[page].records() {
+    if not should_move(@records.catalog, id) { continue }
+    @replace(id, @records.get(id))
+    moved += 1
+  }
+
+  moved
 }
 
 fn Store.stage(edit self, take change: Change) {

@@ -1,0 +1,52 @@
+// Decides which records to move, a page at a time.
+//
+// It first goes up the file, emptying the pages whose records are in cells of the wrong size. Each
+// is then free to be cut anew for the records of the next. After that it goes down from the end,
+// moving records into any room that's lower, until there's none.
+//
+// Nothing here is saved. What's left to do follows from the catalog, so after a kill a new sweep
+// simply finds it again.
+import ./catalog { Catalog }
+import ./directory { Id }
+
+// No page below `settled` has a record in the wrong size, as long as the sizes stay the same.
+// `packing` is where the way down has got to.
+pub type Sweep { settled: Size = 0, packing: Size = 0 }
+
+pub fn Sweep.new() -> Sweep { Sweep {} }
+
+fn has_wrong_size(catalog: Catalog, id: Id) -> Bool {
+  entry = catalog.directory.entry_of(id)
+  catalog.directory.pages[entry.cell.page].cell_size != catalog.cell_size_for(entry.length)
+}
+
+fn has_room_below(catalog: Catalog, number: Size) -> Bool {
+  page = catalog.directory.pages[number]
+  not page.is_free() and catalog.space.page_for(page.cell_size) < number
+}
+
+pub fn should_move(catalog: Catalog, id: Id) -> Bool {
+  has_wrong_size(catalog, id) or has_room_below(catalog, catalog.directory.entry_of(id).cell.page)
+}
+
+// A page that has a record to move, or none if no page has.
+pub fn Sweep.next_page(edit self, catalog: Catalog) -> Size? {
+  pages = catalog.directory.pages
+  while @settled < pages.size {
+    if pages[@settled].records().any(id => has_wrong_size(catalog, id)) { return @settled }
+    @settled += 1
+  }
+
+  // Emptying a page makes room for those above it, so at the bottom we look again from the top.
+  number = try (highest_to_pack(catalog, @packing) else highest_to_pack(catalog, pages.size))
+  @packing = number
+  number
+}
+
+fn highest_to_pack(catalog: Catalog, end: Size) -> Size? {
+  for number in reverse 0..end {
+    if has_room_below(catalog, number) { return number }
+  }
+
+  none
+}
