@@ -4,6 +4,7 @@
 import cli
 import io
 import system
+import ./batch
 import ./catalog { Refusal }
 import ./damage { Damage }
 import ./directory { Id }
@@ -20,6 +21,7 @@ type Command =
   | get(id: Id)                    // print a record's value
   | replace(id: Id, value: Text?)  // give a record a new value, or standard input
   | delete(id: Id)                 // remove a record
+  | batch                          // answer a request on each line of standard input
   | report                         // print the wasted bytes for each cell size
   | tune(Tune)                     // choose the sizes that pad the records least, and print them
   | migrate(Migrate)               // move records into the chosen sizes, and close the gaps
@@ -81,6 +83,10 @@ fn run(folder: Path, command: Command) -> List<u8> {
       change(folder, (edit store) => store.replace(id, value))
     }
     :delete(id) => change(folder, (edit store) => store.delete(id))
+    :batch => {
+      errors = batch.serve(Store.open(folder))
+      if errors != batch.Errors {} { fail errors }
+    }
     :report => return report(Records.open(folder).catalog).into_bytes()
     :tune(tune) => {
       sizes = change(folder, (edit store) => store.tune(tune.sizes))
@@ -107,6 +113,13 @@ fn main() -> u8 {
       Refusal(refusal) => io.report(1, "scrf: {refusal}")
       io.Error(error) => io.report(3, "scrf: {error}")
       Damage(damage) => io.report(4, "scrf: {damage}")
+      batch.Errors(errors) => {
+        count = (errors.refused + errors.damaged).with_noun("request", "requests")
+        io.report(
+          if errors.damaged > 0 { 4 } else { 1 },
+          "scrf: {system.unquoted_line(count)} failed",
+        )
+      }
       DamagedValues(found) => {
         for id in found.damaged { io.print_error("scrf: {Damage.bad_value(id)}") }
         4

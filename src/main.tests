@@ -128,6 +128,9 @@ test "damage is reported, and the other records can still be read" with scenario
       expect run_command("db {command}") == refusal(4, "the value of record 2 is damaged")
     }
 
+    batch = run_command("db batch", input: "get 2\nget 1\n")
+    expect batch.stdout == "error the value of record 2 is damaged\nok one\n"
+      and batch.exit_code == 4
     expect scrf("get 1") == "one" and scrf("replace 2 mended") == "" and scrf("check") == ""
     write_file("db/pages", "one")
     expect run_command("db put x") == refusal(4, "the file of pages is too short")
@@ -139,6 +142,44 @@ test "damage is reported, and the other records can still be read" with scenario
 test "pages that have lost their journal aren't written over" with scenarios {
   scenarios.run(main, autostart: false, files: [("db/pages", "precious")], () => {
     expect run_command("db create") == refusal(3, "\"db/pages\": it already exists")
+  })
+}
+
+test "a batch answers each line, and goes on after an error" with scenarios {
+  with_three_records(() => {
+    input =
+      "put a b%0a%25\nget 4\nreplace 1\nget 1\ndelete 2\nget 2\nfetch\ntune 1\nmigrate 9\nput cu"
+    expect run_command("db batch", input: input) == CommandResult {
+      exit_code: 1,
+      stdout: """
+        ok 4
+        ok a b%0A%25
+        ok
+        ok
+        ok
+        error there's no record 2
+        error that isn't a request
+        ok 5
+        ok moved 4 records from 4 pages, done
+        error the last line has no end
+
+        """,
+      stderr: "scrf: 3 requests failed\n",
+    }
+
+    expect scrf("get 4") == "a b\n%" and run_command("db get 5").exit_code == 1
+  })
+}
+
+test "a batch answers as requests arrive, and what it has answered is durable" with scenarios {
+  with_empty_file(() => {
+    process = scenarios.start_command("db batch")
+    process.type_text("put first\nput sec")
+    expect scenarios.becomes_true(1s, () => process.stdout() == "ok 1\n")
+    process.type_text("ond\n")
+    expect scenarios.becomes_true(1s, () => process.stdout() == "ok 1\nok 2\n")
+    scenarios.power_loss()
+    expect scrf("get 1") == "first" and scrf("get 2") == "second"
   })
 }
 

@@ -163,6 +163,8 @@ fn Store.stage(edit self, take change: Change) {
 
 // Makes the changes since the last commit durable, all together.
 pub fn Store.commit(edit self) {
+  claim if succeeds and not (old @staged).is_empty() { Journal.commit returned _ }
+
   if @staged.is_empty() { return }
   @journal.commit(saved.encode_commit(@staged))
   @staged.clear()

@@ -1,0 +1,128 @@
+// Answers a stream of requests, one on each line, while the record file stays open. The requests
+// that arrive together share one commit, and none is answered before it.
+import io
+import ./catalog { Refusal }
+import ./damage { Damage }
+import ./directory { Id }
+import ./sizes { AllowedSizes }
+import ./store { Store }
+
+// Replies are sent once there are this many bytes of them, even if more requests are waiting.
+const max_held_bytes = 1 << 20
+
+// The bytes that a reply doesn't escape.
+const printable = ascii_set_where(c => c is ' '..='~' and c != '%')
+
+type Request =
+  | put(List<u8>)
+  | get(Id)
+  | replace(Id, List<u8>)
+  | delete(Id)
+  | tune(AllowedSizes?)
+  | migrate(Size?)
+
+// How many requests were answered with an error.
+pub data Errors { refused: Int = 0, damaged: Int = 0 }
+
+type Session { store: Store, replies: Text = "", errors: Errors = Errors {} }
+
+fn parse_id(word: [u8]) -> Id? { Id.of(try word.parse_digits(10)) }
+
+fn parse_request(line: [u8]) -> Request? {
+  (verb, rest) = line.cut(' ')
+  match try verb.utf8() {
+    "put" => :put(try (rest else []).percent_decode())
+    "get" => :get(try parse_id(try rest))
+    "replace" => {
+      (id, value) = (try rest).cut(' ')
+      :replace(try parse_id(id), try (value else []).percent_decode())
+    }
+    "delete" => :delete(try parse_id(try rest))
+    "tune" if rest is some(count) => :tune(try AllowedSizes.of(try count.parse_digits(10)))
+    "tune" => :tune(none)
+    "migrate" if rest is some(count) => :migrate(try Size.of(try count.parse_digits(10)))
+    "migrate" => :migrate(none)
+    else => none
+  }
+}
+
+// Returns what the reply has after its "ok".
+fn perform(edit store: Store, take request: Request) -> Text {
+  match take request {
+    :put(value) => return "{store.put(value)}"
+    :get(id) => return store.records.get(id).percent_encode(printable)
+    :replace(id, value) => store.replace(id, value)
+    :delete(id) => store.delete(id)
+    :tune(allowed) => return store.tune(allowed).map(size => "{size}").join(" ")
+    :migrate(pages) => return "{store.migrate(pages)}"
+  }
+
+  ""
+}
+
+fn Session.handle(edit self, line: [u8]) {
+  request = parse_request(line) else return @refuse("that isn't a request")
+  answer = perform(edit @store, request) catch e {
+    match e {
+      Refusal(refusal) => @refuse("{refusal}")
+      Damage(damage) => {
+        @replies.add("error {damage}\n")
+        @errors.damaged += 1
+      }
+      io.Error(error) => fail error
+    }
+
+    return
+  }
+
+  @replies.add(if answer.is_empty() { "ok\n" } else { "ok {answer}\n" })
+}
+
+fn Session.refuse(edit self, reason: Str) {
+  @replies.add("error {reason}\n")
+  @errors.refused += 1
+}
+
+fn Session.send_replies(edit self) {
+  claim before io.write_stdout(_) { Store.commit returned _ }
+
+  @store.commit()
+  io.write_stdout(@replies)
+  @replies.clear()
+}
+
+// Serves standard input until it ends.
+pub fn serve(take store: Store) -> Errors {
+  claim never uses Stdout except [Session.send_replies]
+
+  var session = Session { store }, unread = List<u8>()
+  while io.read_stdin_chunk() is some(chunk) {
+    unread.extend(chunk)
+    from_end = chunk.size - (chunk.find_last('\n') else continue)
+    end = unread.size - from_end
+    session.store.checkpoint_if_due()
+    for line in unread[..end].split('\n') {
+      session.handle(line)
+      if session.replies.size >= max_held_bytes { session.send_replies() }
+    }
+
+    session.send_replies()
+    unread.remove_range(0, end + 1)
+  }
+
+  // Its sender may have died halfway through a value.
+  if not unread.is_empty() {
+    session.refuse("the last line has no end")
+    session.send_replies()
+  }
+
+  session.errors
+}
+
+expect parse_request("put a b%0A") == :put(copy "a b\n".bytes)
+expect parse_request("replace 7") == :replace(7, [])
+expect parse_request("migrate 0") == :migrate(0)
+
+expect ["", "put 100%", "get", "get 0", "get 1 2", "delete -1", "tune 257", "PUT a"].all(
+  line => parse_request(line) is none
+)
