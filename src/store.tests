@@ -1,0 +1,162 @@
+// Compares the store with a list of values, over generated histories.
+import random
+import system { FakeDisk }
+import ./catalog { Refusal }
+import ./report { report }
+
+with Fs, Disk, FileInfo, FileControl = FakeDisk.new()
+
+const page_size = 24
+
+type Length = Int where 0 <= it <= page_size
+type Few = Int where 1 <= it <= 4
+
+type Step =
+  | put(Length, Few)
+  | replace(u8, Length)
+  | delete(u8)
+  | tune(Few)
+  | migrate(Few)
+  | finish_migration
+  | checkpoint
+
+// `values` has an item for each identifier, from 1 up.
+type Model { values: List<List<u8>?> = [], sizes: List<Int> = [], writes: Int = 0 }
+
+fn Model.new_value(edit self, length: Length) -> List<u8> {
+  @writes += 1
+  List.filled_by(length, at => u8.wrap(@writes * 31 + at))
+}
+
+fn Model.lengths(self) -> List<Int> {
+  @values.filter_map(value => value?.size).map(size => Int(size))
+}
+
+fn Model.cell_for(self, length: Int) -> Int {
+  @sizes.filter(size => size >= length).min()
+    else [1, 2, 4, 8, 16, 24].filter(size => size >= length).min()
+    else panic("no value is longer than a page")
+}
+
+fn take_step(edit store: Store, edit model: Model, step: Step) {
+  match step {
+    :put(length, count) => for _ in 0..count {
+      value = model.new_value(length)
+      model.values.push(value)
+      expect store.put(value) == model.values.size
+    }
+    :replace(pick, length) => {
+      at = Int(pick) % (model.values.size + 1)
+      value = model.new_value(length)
+      if model.values.get(at) is some(some(_)) {
+        store.replace(u32(at + 1), value)
+        model.values[at] = value
+      } else {
+        expect store.replace(u32(at + 1), value) fails Refusal.no_record(_)
+      }
+    }
+    :delete(pick) => {
+      at = Int(pick) % (model.values.size + 1)
+      if model.values.get(at) is some(some(_)) {
+        store.delete(u32(at + 1))
+        model.values[at] = none
+      } else {
+        expect store.delete(u32(at + 1)) fails Refusal.no_record(_)
+      }
+    }
+    :tune(allowed) => {
+      model.sizes = store.tune(allowed).map(size => Int(size))
+      expect model.sizes.size == min(allowed, Set.of(model.lengths().map(n => max(n, 1))).size)
+    }
+    :migrate(pages) => expect store.migrate(pages).pages <= pages
+    :finish_migration => {
+      expect store.migrate(none).is_done
+      expect_packed(store.records, model)
+    }
+    :checkpoint => store.checkpoint()
+  }
+}
+
+// Each size has just the pages that its records need, and the report says so.
+fn expect_packed(records: Records, model: Model) {
+  rows = report(records.catalog).lines().map(line => line.words().map(word => Text(word)))
+  var total_pages = 0
+  for size in 1..=page_size {
+    lengths = model.lengths().filter(length => model.cell_for(length) == size)
+    row = rows.first_where(row => row[0] == "{size}") else {
+      expect lengths.is_empty()
+      continue
+    }
+
+    pages = lengths.size.ceil_div(page_size / size)
+    expect row[2..].map(word => word.to_int() else -1) == [
+      pages,
+      lengths.size,
+      lengths.sum(),
+      lengths.sum(length => size - length),
+      (pages * (page_size / size) - lengths.size) * size,
+      pages * (page_size % size),
+      pages * page_size - lengths.sum(),
+    ]
+    total_pages += pages
+  }
+
+  expect io.read("db/pages").size <= total_pages * page_size
+  expect rows[rows.size - 1][8] == "{total_pages * page_size - model.lengths().sum()}"
+}
+
+fn expect_same(records: Records, model: Model) {
+  for at, value in model.values {
+    if value is some(bytes) {
+      expect records.get(u32(at + 1)) == bytes
+    } else {
+      expect records.get(u32(at + 1)) fails Refusal.no_record(_)
+    }
+  }
+
+  expect records.catalog.tuning.sizes.map(size => Int(size)) == model.sizes
+}
+
+fn take_steps(edit model: Model, steps: [Step]) {
+  var store = Store.open("db")
+  for step in steps {
+    take_step(edit store, edit model, step)
+    expect_same(store.records, model)
+  }
+
+  store.commit()
+
+  // This is never committed, so it has to leave no trace.
+  _ = store.put(copy "lost".bytes)
+}
+
+test "the store acts as a list of values does, across restarts" (runs: List<List<Step>>) {
+  create("db", page_size, 2)
+  var model = Model {}
+  for at, steps in runs {
+    take_steps(edit model, steps)
+    Disk.restart(at)
+    expect_same(Records.open("db"), model)
+  }
+
+  take_steps(edit model, [:tune(2), :finish_migration])
+}
+
+test "a long history of drifting lengths" {
+  create("db", page_size, 2)
+  var model = Model {}, rng = random.new(each(0..3))
+  for era in 0..6 {
+    var steps = List<Step>()
+    for _ in 0..60 {
+      length = (era * 7 + rng.below(8)) % (page_size + 1)
+      steps.extend([
+        :put(length, 1),
+        :replace(u8(rng.below(256)), length),
+        :delete(u8(rng.below(256))),
+      ])
+    }
+
+    steps.extend([:tune(1 + era % 4), :migrate(3), :put(3, 4), :finish_migration])
+    take_steps(edit model, steps)
+  }
+}
