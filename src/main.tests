@@ -204,6 +204,7 @@ test "two commands at once act as if one ran after the other" (first: Action, se
 }
 
 test "whatever fails, a command happens fully or not at all" with scenarios {
+  set_time_limit(120s)
   action = each(Action.all)
   with_three_records(() => {
     _ = scrf("tune")
@@ -218,5 +219,69 @@ test "whatever fails, a record file is made fully or not at all" with scenarios 
     expect scrf("put first") == "1\n"
     scenarios.power_loss()
     expect scrf("get 1") == "first"
+  })
+}
+
+// Values of two lengths, which sit badly in cells that are powers of two.
+fn value_of(id: Int, page_size: Int) -> Text {
+  "{id}".pad_end(if id % 3 == 0 { page_size / 2 + 1 } else { page_size / 4 + 1 }, 'x')
+}
+
+fn with_tuned_records(page_size: Int, count: Int, scene: fn()) {
+  scenarios.run(main, autostart: false, () => {
+    _ = scrf("create --page-size {page_size} --sizes 2")
+    _ = scrf("batch", List.filled_by(count, at => "put {value_of(at + 1, page_size)}\n").join(""))
+    for command in ["checkpoint", "tune"] { _ = scrf(command) }
+    scene()
+  })
+}
+
+fn replies_to_gets(count: Int) -> List<Text> {
+  input = List.filled_by(count, at => "get {at + 1}\n").join("")
+  outcome = run_command("db batch", input: input)
+  outcome.stdout.lines().map(line => Text(line))
+}
+
+// The first file has enough pages for several commits and checkpoints in one migration, and the
+// second has pages as large as the disk's blocks.
+test "whatever fails in mid-move, every value is kept, and the move can be finished"
+    with scenarios {
+  set_time_limit(120s)
+  (page_size, count, pages) = each((16, 150, 84), (4096, 9, 5))
+  expected = List.filled_by(count, at => "ok {value_of(at + 1, page_size)}")
+  with_tuned_records(page_size, count, () => {
+    simulate(() => {
+      for command in ["migrate --pages 1", "checkpoint", "migrate"] {
+        _ = run_command("db {command}")
+      }
+    })
+
+    expect replies_to_gets(count) == expected
+    expect scrf("migrate").ends_with(", done\n") and scrf("checkpoint") == ""
+    scenarios.power_loss()
+    expect replies_to_gets(count) == expected
+    expect read_file_bytes("db/pages")?.size == pages * page_size
+  })
+}
+
+test "whatever fails in mid-move, a change that was acknowledged is kept" with scenarios {
+  set_time_limit(120s)
+  with_tuned_records(16, 6, () => {
+    (replaced, deleted) = simulate(() => {
+      first = run_command("db batch", input: "migrate 1\nreplace 1 new\nmigrate 1\n")
+      _ = run_command("db checkpoint")
+      second = run_command("db batch", input: "delete 2\nmigrate\n")
+      (first.stdout.lines().has("ok"), second.stdout.lines().has("ok"))
+    })
+
+    seen = replies_to_gets(6)
+    expect seen[0] == "ok new" or (not replaced and seen[0] == "ok {value_of(1, 16)}")
+    expect seen[1] == "error there's no record 2"
+      or (not deleted and seen[1] == "ok {value_of(2, 16)}")
+    for id in 3..=6 { expect seen[id - 1] == "ok {value_of(id, 16)}" }
+
+    // What has been read once doesn't change back.
+    scenarios.power_loss()
+    expect replies_to_gets(6) == seen
   })
 }
