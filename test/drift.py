@@ -1,0 +1,76 @@
+#!/usr/bin/env python3
+# Runs the built program, $PROGRAM, at full size: two million records whose lengths drift, with
+# real kills in mid-move, and then the largest histogram that the limits allow.
+import os
+import random
+import subprocess
+import time
+
+PROGRAM = os.environ["PROGRAM"]
+RECORDS = 2_000_000
+rng = random.Random(1)
+
+
+def scrf(*arguments, lines=()):
+    done = subprocess.run(
+        [PROGRAM, *arguments], input=b"".join(lines), stdout=subprocess.PIPE, check=True
+    )
+    return done.stdout.splitlines()
+
+
+def new_value(id, typical_length):
+    return (b"%d." % id).ljust(typical_length + rng.randrange(20) + rng.randrange(20), b"x")
+
+
+def totals(folder):
+    rows = [line.decode().split() for line in scrf(folder, "report")]
+    return {name: int(number) for name, number in zip(rows[0][2:], rows[-1][2:])}
+
+
+def expect_values(values):
+    replies = scrf("db", "batch", lines=(b"get %d\n" % id for id in values))
+    assert replies == [b"ok " + value for value in values.values()]
+
+
+def drift_and_kill():
+    scrf("db", "create")
+    values = {id: new_value(id, 10) for id in range(1, RECORDS + 1)}
+    replies = scrf("db", "batch", lines=(b"put %s\n" % value for value in values.values()))
+    assert replies == [b"ok %d" % id for id in values]
+
+    drifted = {id: new_value(id, 60) for id in rng.sample(range(1, RECORDS + 1), RECORDS // 4)}
+    scrf("db", "batch", lines=(b"replace %d %s\n" % pair for pair in drifted.items()))
+    values.update(drifted)
+    before = totals("db")
+
+    sizes = [int(size) for size in scrf("db", "tune")[0].split()]
+    assert len(sizes) == 16
+    for _ in range(5):
+        with subprocess.Popen([PROGRAM, "db", "migrate"], stdout=subprocess.DEVNULL) as migration:
+            time.sleep(rng.uniform(0.2, 0.6))
+            migration.kill()
+        expect_values({id: values[id] for id in rng.sample(range(1, RECORDS + 1), 50_000)})
+
+    assert scrf("db", "migrate")[0].endswith(b", done")
+    expect_values(values)
+
+    after = totals("db")
+    padding_of = [min(size for size in sizes if size >= n) - n for n in range(sizes[-1] + 1)]
+    assert after["padding"] == sum(padding_of[len(value)] for value in values.values())
+    assert after["wasted"] < before["wasted"] / 3
+    assert os.path.getsize("db/pages") == after["values"] + after["wasted"]
+    assert sorted(os.listdir("db")) == ["journal", "pages"]
+
+
+def largest_histogram():
+    scrf("wide", "create", "--page-size", "32768", "--sizes", "256")
+    lengths = range(32, 32_769, 32)
+    scrf("wide", "batch", lines=(b"put %s\n" % (b"x" * length) for length in lengths))
+    assert scrf("wide", "tune")[0].split() == [b"%d" % size for size in range(128, 32_769, 128)]
+    scrf("wide", "migrate")
+    scrf("wide", "check")
+    assert totals("wide")["padding"] == 256 * (32 + 64 + 96)
+
+
+drift_and_kill()
+largest_histogram()
