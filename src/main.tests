@@ -285,3 +285,15 @@ test "whatever fails in mid-move, a change that was acknowledged is kept" with s
     expect replies_to_gets(6) == seen
   })
 }
+
+test "a value that a killed run left behind isn't lost once it has been read" with scenarios {
+  with_three_records(() => {
+    seen = simulate(only: [:crash], () => {
+      _ = run_command("db replace 1 changed")
+      run_command("db get 1")
+    })
+
+    scenarios.power_loss()
+    if seen.exit_code == 0 { expect scrf("get 1") == seen.stdout }
+  })
+}
