@@ -17,12 +17,7 @@ pub fn histogram(directory: Directory) -> List<Size> {
   }
 
   var counts = List<Size>.filled(directory.page_size + 1, 0)
-  for at, found in directory.entries {
-    invariant counts.size == directory.page_size + 1
-    invariant every length, count in counts {
-      count == count_of_length(directory.entries[..at], length)
-    }
-
+  for found in directory.entries {
     if found is some(entry) { counts[entry.length] += 1 }
   }
 

@@ -46,14 +46,7 @@ pub fn choose_sizes(histogram: [Size], allowed: AllowedSizes) -> List<CellSize> 
   claim is_optimal(result, histogram, allowed)
   claim every size in result { size < histogram.size }
 
-  longest = histogram.find_last_where(count => count > 0) else {
-    prove every other: List<CellSize> { padding(other, histogram) == 0 } by {
-      padding_of_nothing(other, histogram)
-    }
-
-    proof padding_of_nothing([], histogram)
-    return []
-  }
+  longest = histogram.find_last_where(count => count > 0) else return []
 
   largest = max(longest, 1)
   held = values_held(histogram, largest)
@@ -71,8 +64,6 @@ fn values_held(histogram: [Size], largest: Size) -> List<Int> {
   var held: List<Int> = [0], total: Int = histogram[0]
   for size in 1..largest + 1 {
     invariant held.size == size and total == histogram[..size].sum()
-    invariant counts_values(held, histogram) and never_falls(held)
-    invariant every earlier in held { earlier <= total }
 
     total += histogram[size]
     held.push(total)
@@ -143,7 +134,6 @@ fn find_smaller(
   if from >= to { return }
   middle = (from + to) / 2
   best = best_smaller(held, above, middle, low, min(high, middle - 1))
-  prove is_best(held, above, middle, best)
   prove every size in from..middle { is_bracketed(held, above, size, low, best) } by {
     brackets_below(held, above, middle, best, size, low, high)
   }
@@ -168,7 +158,6 @@ fn best_smaller(held: [Int], above: [Int], size: Size, low: Size, high: Size) ->
   var best = low, least = bytes_with(held, above, low, size)
   for candidate in low + 1..high + 1 {
     invariant low <= best < candidate and least == cost(held, above, best, size)
-    invariant every other in low..candidate { least <= cost(held, above, other, size) }
 
     bytes = bytes_with(held, above, candidate, size)
     if bytes < least { (best, least) = (candidate, bytes) }
@@ -187,8 +176,6 @@ fn trace_back(held: [Int], rows: [Row], row: Size, size: CellSize) -> List<CellS
   smaller = rows[row].smaller[size]
   if smaller == 0 { return [size] }
   var sizes = trace_back(held, rows, row - 1, smaller)
-  spec before = sizes
   sizes.push(size)
-  prove sizes[..sizes.size - 1] == before
   sizes
 }

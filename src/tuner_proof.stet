@@ -72,8 +72,6 @@ proof fn gain_grows(held: [Int], above: [Int], low: Int, high: Int, small: Int, 
   require 0 <= low < high < held.size, 0 <= small <= large < held.size
   claim cost(held, above, low, small) - cost(held, above, high, small)
     <= cost(held, above, low, large) - cost(held, above, high, large)
-
-  prove (large - small) * (held[high] - held[low]) >= 0
 }
 
 proof fn brackets_below(
@@ -89,6 +87,7 @@ proof fn brackets_below(
   require is_best(held, above, middle, best), is_bracketed(held, above, size, low, high)
   claim is_bracketed(held, above, size, low, best)
 
+  // A higher one that won here would have won at the middle too.
   prove every other in best + 1..size {
     cost(held, above, best, size) <= cost(held, above, other, size)
   } by {
@@ -109,6 +108,7 @@ proof fn brackets_above(
   require is_best(held, above, middle, best), is_bracketed(held, above, size, low, high)
   claim is_bracketed(held, above, size, best, high)
 
+  // A lower one that won here would have won at the middle too.
   prove every other in 0..best {
     cost(held, above, best, size) <= cost(held, above, other, size)
   } by {
@@ -133,18 +133,7 @@ proof fn padding_follows_cells(a: [CellSize], b: [CellSize], histogram: [Size], 
     == cell_bytes(a, histogram, end) - cell_bytes(b, histogram, end)
   decreases end
 
-  if end > 0 {
-    padding_follows_cells(a, b, histogram, end - 1)
-    prove histogram[..end][..end - 1] == histogram[..end - 1]
-  }
-}
-
-proof fn padding_of_nothing(sizes: [CellSize], histogram: [Size]) {
-  require every count in histogram { count == 0 }
-  claim padding(sizes, histogram) == 0
-  decreases histogram.size
-
-  if histogram.size > 0 { padding_of_nothing(sizes, histogram[..histogram.size - 1]) }
+  if end > 0 { padding_follows_cells(a, b, histogram, end - 1) }
 }
 
 proof fn cells_at_least(sizes: [CellSize], histogram: [Size], from: Int, to: Int, size: Int) {
@@ -154,11 +143,7 @@ proof fn cells_at_least(sizes: [CellSize], histogram: [Size], from: Int, to: Int
     >= size * (histogram[..to].sum() - histogram[..from].sum())
   decreases to
 
-  if from < to {
-    cells_at_least(sizes, histogram, from, to - 1, size)
-    prove histogram[..to].sum() == histogram[..to - 1].sum() + histogram[to - 1]
-    prove histogram[to - 1] * tightest(sizes, to - 1) >= histogram[to - 1] * size
-  }
+  if from < to { cells_at_least(sizes, histogram, from, to - 1, size) }
 }
 
 proof fn cells_at_most(sizes: [CellSize], histogram: [Size], from: Int, to: Int, size: Int) {
@@ -168,11 +153,7 @@ proof fn cells_at_most(sizes: [CellSize], histogram: [Size], from: Int, to: Int,
     <= size * (histogram[..to].sum() - histogram[..from].sum())
   decreases to
 
-  if from < to {
-    cells_at_most(sizes, histogram, from, to - 1, size)
-    prove histogram[..to].sum() == histogram[..to - 1].sum() + histogram[to - 1]
-    prove histogram[to - 1] * tightest(sizes, to - 1) <= histogram[to - 1] * size
-  }
+  if from < to { cells_at_most(sizes, histogram, from, to - 1, size) }
 }
 
 // No set of sizes beats the table.
@@ -220,15 +201,12 @@ proof fn table_is_least(
 
   smaller = next_below(other, size)
   cells_at_least(other, histogram, lengths_in(smaller), size + 1, size)
-  prove cell_bytes(other, histogram, size + 1) - cell_bytes(other, histogram, lengths_in(smaller))
-    >= size * (held[size] - held[smaller])
   if smaller > 0 {
     fewer_below(other, smaller, size)
     table_is_least(histogram, held, rows, other, row - 1, smaller)
   }
 
   if row > 0 {
-    prove is_next_row(held, rows[row - 1].bytes, rows[row])
     prove rows[row].bytes[size] <= cost(held, rows[row - 1].bytes, smaller, size)
   }
 }
@@ -265,9 +243,6 @@ proof fn chain_is_enough(histogram: [Size], held: [Int], sizes: [CellSize], coun
     smaller = largest_of(sizes[..count - 1])
     chain_is_enough(histogram, held, sizes, count - 1)
     cells_at_most(sizes, histogram, lengths_in(smaller), size + 1, size)
-    prove sizes[..count][..count - 1] == sizes[..count - 1]
-    prove chain_bytes(held, sizes[..count])
-      == chain_bytes(held, sizes[..count - 1]) + size * (held[size] - held[smaller])
   }
 }
 
@@ -286,14 +261,11 @@ proof fn traced_is_optimal(
   claim is_optimal(chosen, histogram, rows.size)
 
   chain_is_enough(histogram, held, chosen, chosen.size)
-  cells_at_most(chosen, histogram, held.size, histogram.size, 0)
-  prove cell_bytes(chosen, histogram, histogram.size) <= chain_bytes(held, chosen)
   prove every other: List<CellSize> {
     if other.size <= rows.size and holds_all(other, histogram) {
       padding(chosen, histogram) <= padding(other, histogram)
     }
   } by {
-    prove holds(other, longest)
     table_is_least(histogram, held, rows, other, rows.size - 1, held.size - 1)
     cells_at_least(other, histogram, held.size, histogram.size, 0)
     padding_follows_cells(chosen, other, histogram, histogram.size)
