@@ -18,4 +18,22 @@
 5. Retuning changes no identifier and no value. Once it's done, each record is in the smallest
    chosen size that holds it.
 6. The waste that's reported is the waste that's there.
-7. If the files are damaged, I get an error and not a wrong value.
+7. If the files are damaged, I get an error and not a wrong value. The one exception is damage to the
+   last commit, which can't be told from a crash, and undoes that commit.
+
+## Other rules that a user would notice
+- Identifiers count up from 1. One whose `put` was never committed is given out again.
+- A new file has no chosen sizes, and nor has one that was tuned while empty. Its cells are powers
+  of two, or a whole page.
+- An empty value takes a cell, and no cell is smaller than one byte.
+- `tune --sizes N` also sets the number for later tunings. Fewer are chosen if more wouldn't help.
+- Tuning again in the middle of a migration is fine. The migration then aims for the new sizes.
+- A migration also closes the gaps that deletes left. It may move a record more than once, and counts
+  each move. The file of pages can grow for a while, and only shrinks at a checkpoint.
+- A migration stops at a damaged value, until that record is replaced or deleted.
+- A batch isn't a transaction. After a kill, it has made its changes up to some line, which is at
+  least the last that it answered.
+- A batch refuses a last line that has no newline, since it may have been cut short. A carriage
+  return is part of the value.
+- `create` refuses a folder that has a journal, or pages that aren't empty.
+- A deleted value's bytes stay in the files until their space is used again.
