@@ -87,5 +87,6 @@ without an error.
 - Saving and loading the directory, writing each value to its cell, and the report's numbers are
   compared with a plain list of values, over generated histories. So is the end of a migration: each
   record is in its proper size, and each size has as few pages as it can.
+- That `tune` saves the tuner's answer, and that later values and moves use it.
 - Checksums are checked at run time, on the journal when it's opened and on each value that's read
   from a page.
