@@ -35,5 +35,10 @@
   least the last that it answered.
 - A batch refuses a last line that has no newline, since it may have been cut short. A carriage
   return is part of the value.
+- A commit that a crash cut off before it was acknowledged may not have set its mark. Until the next
+  one, "the last commit" in rule 7 covers both it and the last that was acknowledged.
+- A journal in the first format, `scrf v1`, has no marks, so damage to its end can undo several
+  commits. It's still read, and any command that can change the file first saves it as `scrf v2`,
+  which older builds refuse.
 - `create` refuses a folder that has a journal, or pages that aren't empty.
 - A deleted value's bytes stay in the files until their space is used again.

@@ -62,7 +62,9 @@ it. Opening the file replays the journal.
 
 Against a power cut, this assumes that a write which is cut off doesn't spoil the bytes beside it.
 Damage to the journal's last commit looks like a write that was cut off, so that commit is dropped
-without an error.
+without an error. Damage that reaches further back is an error, even if the file was cut short,
+because each commit notes where it starts in one of two marks at the head of the journal. Putting
+back an older copy of the whole journal can't be noticed that way.
 
 ## What's proved
 

@@ -1,7 +1,8 @@
 // The journal is a snapshot and then the commits since, each in a frame. A checkpoint replaces the
 // whole file, so a snapshot can never be paired with another one's commits.
 //
-//     file:  magic, frame, frame...
+//     file:  magic, mark, mark, frame, frame...
+//     mark:  an offset that the frames reach (8 bytes), CRC-32C (4)
 //     frame: salt (8 bytes), payload's size (8), CRC-32C (4), payload
 //
 // The salt is random for each file, and the checksum covers it and the frame's offset too. So
@@ -9,25 +10,53 @@
 import crc
 import io
 import ./damage { Damage }
+import ./marks { Marks, Turn }
 
-const magic = "scrf v1\n"
+const magic = "scrf v2\n"
 const salt_size = 8
 const header_size = 20
+const mark_size = 12
+const snapshot_offset = magic.size + 2 * mark_size
 
-// `end` is where the last whole frame ends.
-pub data Contents { salt: [u8], snapshot: [u8], commits: List<[u8]>, end: Size }
+// The first format had no marks.
+const unmarked_magic = "scrf v1\n"
 
-pub type Journal { path: Path, log: io.Appender, salt: List<u8>, pub readonly snapshot_size: Size }
+// `end` is where the last whole frame ends. `marks` is none in the first format.
+pub data Contents { salt: [u8], marks: Marks?, snapshot: [u8], commits: List<[u8]>, end: Size }
+
+// `head` is the file that `log` adds to, opened again to write the marks in place.
+pub type Journal {
+  path: Path,
+  log: io.Appender,
+  head: io.File,
+  salt: List<u8>,
+  marks: Marks,
+  pub readonly snapshot_size: Size,
+}
+
+fn mark_offset(turn: Turn) -> Size { magic.size + turn * mark_size }
+
+fn mark(salt: [u8], turn: Turn, end: Size) -> List<u8> {
+  var marked = List<u8>()
+  marked.put_le64(u64(end))
+  marked.put_le32(checksum(salt, mark_offset(turn), u64(end).le_bytes()))
+  marked
+}
+
+fn read_mark(file: [u8], salt: [u8], turn: Turn) -> Size? {
+  end = try Size.of(try file.le64(mark_offset(turn)))
+  if file[mark_offset(turn)..].starts_with(mark(salt, turn, end)) { end } else { none }
+}
 
 fn frame(salt: [u8], offset: Size, payload: [u8]) -> List<u8> {
   var framed = copy salt
   framed.put_le64(u64(payload.size))
-  framed.put_le32(frame_checksum(salt, offset, payload))
+  framed.put_le32(checksum(salt, offset, payload))
   framed.extend(payload)
   framed
 }
 
-fn frame_checksum(salt: [u8], offset: Size, payload: [u8]) -> u32 {
+fn checksum(salt: [u8], offset: Size, payload: [u8]) -> u32 {
   crc.crc32c(crc.crc32c(crc.crc32c(0, salt), u64(offset).le_bytes()), payload)
 }
 
@@ -38,7 +67,7 @@ fn payload_at(file: [u8], salt: [u8], offset: Size) -> [u8]? {
   size = try file.le64(offset + salt_size)
   if size > u64(file.size - start) { return none }
   payload = file[start..start + Int(size)]
-  if file.le32(start - 4) == frame_checksum(salt, offset, payload) { payload } else { none }
+  if file.le32(start - 4) == checksum(salt, offset, payload) { payload } else { none }
 }
 
 fn has_frame_after(file: [u8], salt: [u8], offset: Size) -> Bool {
@@ -52,40 +81,84 @@ fn has_frame_after(file: [u8], salt: [u8], offset: Size) -> Bool {
 }
 
 // A crash can only tear the last commit, since each is synced before the next is added. So a bad
-// frame is left out if it's the last, and is damage if a good one follows it.
+// frame is left out if it's the last, and is damage if a good one follows it, or if the marks say
+// that one did.
 pub fn parse(file: [u8]) -> Contents fails Damage {
-  if not file.starts_with(magic) { fail Damage.not_a_journal }
-  salt = file.slice(magic.size, magic.size + salt_size) else fail Damage.bad_frame(magic.size)
-  snapshot = payload_at(file, salt, magic.size) else fail Damage.bad_frame(magic.size)
-  var commits = List<[u8]>(), end = magic.size + header_size + snapshot.size
+  claim if succeeds {
+    if result.marks is some(marks) { marks.allow(result.end) } else { not file.starts_with(magic) }
+  }
+
+  has_marks = file.starts_with(magic)
+  if not has_marks and not file.starts_with(unmarked_magic) { fail Damage.not_a_journal }
+  first = if has_marks { snapshot_offset } else { unmarked_magic.size }
+  salt = file.slice(first, first + salt_size) else fail Damage.bad_frame(first)
+  snapshot = payload_at(file, salt, first) else fail Damage.bad_frame(first)
+  var commits = List<[u8]>(), end = first + header_size + snapshot.size
   while payload_at(file, salt, end) is some(payload) {
     commits.push(payload)
     end += header_size + payload.size
   }
 
   if has_frame_after(file, salt, end) { fail Damage.bad_frame(end) }
-  Contents { salt, snapshot, commits, end }
+  if not has_marks {
+    return Contents { salt, marks: none, snapshot, commits, end }
+  }
+
+  marks = Marks { ends: [read_mark(file, salt, 0), read_mark(file, salt, 1)] }
+  if not marks.allow(end) {
+    fail Damage.bad_frame(
+      if marks.ends.has(none) {
+        mark_offset(if marks.ends[0] is none { 0 } else { 1 })
+      } else {
+        end
+      }
+    )
+  }
+
+  Contents { salt, marks, snapshot, commits, end }
 }
 
-// Saves a journal that has only this snapshot, in place of any that's there.
-pub fn start(path: Path, snapshot: [u8]) -> Journal {
+// Saves a journal that has only this snapshot and these commits, in place of any that's there.
+pub fn start(path: Path, snapshot: [u8], commits: [[u8]] = []) -> Journal {
   salt = Random.bytes(salt_size)
+  commits_offset = snapshot_offset + header_size + snapshot.size
+  end = commits_offset + commits.sum(commit => header_size + commit.size)
   io.save_with(path, add => {
-    add(magic)
-    add(frame(salt, magic.size, snapshot))
+    add(concat([magic, mark(salt, 0, end), mark(salt, 1, end)]))
+    add(frame(salt, snapshot_offset, snapshot))
+    var offset = commits_offset
+    for commit in commits {
+      add(frame(salt, offset, commit))
+      offset += header_size + commit.size
+    }
   })
 
-  Journal { path, log: io.open_appender(path), salt, snapshot_size: snapshot.size }
+  Journal {
+    path,
+    log: io.open_appender(path),
+    head: io.open_to_write(path, create: false),
+    salt,
+    marks: Marks { ends: [end, end] },
+    snapshot_size: snapshot.size,
+  }
 }
 
-// Goes on with the journal that `contents` was read from.
+// Goes on with the journal that `contents` was read from. One with no marks is saved again.
 pub fn resume(path: Path, contents: Contents) -> Journal {
+  marks = contents.marks else return start(path, contents.snapshot, contents.commits)
   var log = io.open_appender(path)
   log.cut_to(contents.end)
 
   // A run that was killed may not have synced its last commit, and we're about to build on it.
   log.sync()
-  Journal { path, log, salt: copy contents.salt, snapshot_size: contents.snapshot.size }
+  Journal {
+    path,
+    log,
+    head: io.open_to_write(path, create: false),
+    salt: copy contents.salt,
+    marks,
+    snapshot_size: contents.snapshot.size,
+  }
 }
 
 pub fn Journal.restart(edit self, snapshot: [u8]) { self = start(@path, snapshot) }
@@ -96,9 +169,32 @@ pub fn Journal.commit(edit self, payload: [u8]) {
     after io.Appender.add(_, _) returned _ { io.Appender.sync returned _ }
   }
 
+  // A mark only counts what was synced before this commit, and is synced along with it.
+  claim before io.File.write_at(_, at, marked) {
+    (old @marks).turn_for(old @log.synced_size) is some(turn)
+      and at == mark_offset(turn)
+      and marked == mark(old @salt, turn, old @log.synced_size)
+  }
+
+  claim if succeeds { @marks == (old @marks).raised_to(old @log.synced_size) }
+  claim if succeeds and @marks != old @marks { io.File.write_at returned _ }
+  claim if succeeds {
+    after io.File.write_at(_, _, _) returned _ { io.Appender.sync returned _ }
+  }
+
+  synced = @log.synced_size
   @log.add(frame(@salt, @log.size, payload))
+
+  // An appender takes a write that comes before its own first one for another program's.
+  if @marks.turn_for(synced) is some(turn) {
+    @head.write_at(mark_offset(turn), mark(@salt, turn, synced))
+    @marks = @marks.replacing(turn, synced)
+  }
+
   @log.sync()
 }
 
 // The bytes that the commits since the snapshot take up.
-pub fn Journal.commits_size(self) -> Int { @log.size - (magic.size + header_size + @snapshot_size) }
+pub fn Journal.commits_size(self) -> Int {
+  @log.size - (snapshot_offset + header_size + @snapshot_size)
+}

@@ -2,7 +2,7 @@ import system { FakeDisk }
 
 with Fs, Disk, FileInfo, FileControl = FakeDisk.new()
 
-// The frames start at 8, 32 and 55, and the file has 78 bytes.
+// The marks are at 8 and 20, the frames start at 32, 56 and 79, and the file has 102 bytes.
 fn sample() -> List<u8> {
   var journal = start("journal", "snap")
   journal.commit("one")
@@ -21,7 +21,7 @@ test "commits read back in order" {
 
 test "a torn commit is left out, and the next one takes its place" {
   file = sample()
-  torn = file[..each(55..78)]
+  torn = file[..each(79..102)]
   io.save("journal", torn)
   var journal = resume("journal", parse(torn))
   journal.commit("3")
@@ -29,16 +29,69 @@ test "a torn commit is left out, and the next one takes its place" {
   expect texts(parse(mended)) == ["one", "3"]
 }
 
-test "a changed byte is noticed, unless it could be a torn end" {
+test "a changed byte is noticed, unless it could be a torn write" {
   var file = sample()
-  at = each(0..78)
+  at = each(0..102)
   file[at] ^= 1
   match at {
     0..=7 => expect parse(file) fails Damage.not_a_journal
-    8..=31 => expect parse(file) fails Damage.bad_frame(8)
-    32..=54 => expect parse(file) fails Damage.bad_frame(32)
+    8..=31 => expect texts(parse(file)) == ["one", "two"]
+    32..=55 => expect parse(file) fails Damage.bad_frame(32)
+    56..=78 => expect parse(file) fails Damage.bad_frame(56)
     else => expect texts(parse(file)) == ["one"]
   }
+}
+
+type Harm = cut | zeros | flipped_bits
+
+fn harmed_from(file: [u8], at: Size, harm: Harm) -> List<u8> {
+  match harm {
+    :cut => copy file[..at]
+    :zeros => concat([file[..at], List.filled(file.size - at, u8(0))])
+    :flipped_bits => concat([file[..at], file[at..].map(byte => byte ^ 1)])
+  }
+}
+
+test "damage to the end of the file is noticed, if it reaches past the last commit" {
+  file = harmed_from(sample(), each(56..79), each(Harm.all))
+  expect parse(file) fails Damage.bad_frame(56)
+}
+
+test "that's still so if a mark is damaged too, whichever runs made the commits" {
+  var journal = start("journal", "snap")
+  count = each(2..=5)
+  is_reopened = each(false, true)
+  for _ in 0..count {
+    journal.commit("abc")
+    if is_reopened { journal = reopen(journal) }
+  }
+
+  var file = io.read("journal")
+  file[mark_offset(each(0, 1))] ^= 1
+  expect parse(file).commits.size == count
+  expect parse(file[..file.size - 24]) fails Damage.bad_frame(_)
+}
+
+fn reopen(take journal: Journal) -> Journal {
+  _ = take journal
+  file = io.read("journal")
+  resume("journal", parse(file))
+}
+
+test "a journal that has lost both marks is refused" {
+  var file = sample()
+  for turn in 0..=1 { file[mark_offset(turn)] ^= 1 }
+  expect parse(file) fails Damage.bad_frame(8)
+}
+
+test "a mark that a crash spoiled is set by the next commit" {
+  var file = sample()
+  file[mark_offset(1)] ^= 1
+  io.save("journal", file)
+  var journal = resume("journal", parse(file))
+  journal.commit("3")
+  mended = io.read("journal")
+  expect parse(mended).marks == Marks { ends: [79, 102] }
 }
 
 test "a copy of a frame inside a torn commit isn't taken for one" {

@@ -1,4 +1,5 @@
 // These tests run the real main on a simulated machine.
+import codec
 import server/scenarios {
   CommandResult, check_all_or_nothing, check_concurrent, read_file, read_file_bytes, run_command,
   write_file,
@@ -13,6 +14,10 @@ fn scrf(arguments: Str, input: [u8] = []) -> Text {
 
 fn refusal(exit_code: Int, message: Str) -> CommandResult {
   CommandResult { exit_code, stderr: "scrf: {message}\n" }
+}
+
+fn journal_bytes() -> List<u8> {
+  read_file_bytes("db/journal") else panic("there's a journal")
 }
 
 // The pages are tiny, so that a few values fill several.
@@ -137,6 +142,63 @@ test "damage is reported, and the other records can still be read" with scenario
     write_file("db/journal", "something else")
     expect run_command("db get 1") == refusal(4, "the journal isn't in this program's format")
   })
+}
+
+test "damage that covers several commits doesn't undo them" with scenarios {
+  with_empty_file(() => {
+    var ends = List<Size>()
+    for command in ["put old", "replace 1 new", "put second", "put third"] {
+      _ = scrf(command)
+      ends.push(journal_bytes().size)
+    }
+
+    var file = journal_bytes()
+    match each("flip", "zero", "cut") {
+      "flip" => for end in ends[2..] { file[end - 1] ^= 1 }
+      "zero" => for at in file.size - 100..file.size { file[at] = 0 }
+      else => file.truncate(ends[1])
+    }
+
+    write_file("db/journal", file)
+    for command in ["check", "get 1", "get 2", "put fourth", "checkpoint"] {
+      expect run_command("db {command}") == refusal(4, "the journal is damaged at byte {ends[1]}")
+    }
+
+    expect journal_bytes() == file
+  })
+}
+
+// Record 2 is in its cell, and the two commits are `put two` and `replace 1 uno`.
+const first_format_journal = """
+  736372662076310a479fe87e53edcd60320000000000000036ab6913882f3e5744924a425e7cd065e9d8f489fd420001
+  42030582c8a187c34002420408ea02e9b2942abc51441c10420000420101479fe87e53edcd601d00000000000000f4f4
+  1dfa8163ec61c17a2184d85d949169f47bfe034374776f82e4372b7b010004479fe87e53edcd601d00000000000000e9
+  c5845d8163ec61c17a2184d85d949169f47bfe0143756e6f82e4372b7b020004
+  """
+
+fn with_first_format(scene: fn()) {
+  scenarios.run(main, autostart: false, () => {
+    file = codec.from_hex(first_format_journal.replace("\n", "")) else panic("it's hex")
+    write_file("db/journal", file)
+    write_file("db/pages", "one".pad_end(16, '\0') + "three".pad_end(16, '\0'))
+    scene()
+  })
+}
+
+test "a file in the first format is read, and gets its marks at the first change" with scenarios {
+  with_first_format(() => {
+    expect scrf("get 1") == "uno" and journal_bytes().starts_with("scrf v1")
+    expect scrf("put four") == "4\n" and journal_bytes().starts_with("scrf v2")
+    expect replies_to_gets(4) == ["ok uno", "ok three", "ok two", "ok four"]
+    file = journal_bytes()
+    write_file("db/journal", file[..file.size - 60])
+    expect run_command("db check").exit_code == 4
+  })
+}
+
+test "whatever fails, a file in the first format keeps its records" with scenarios {
+  set_time_limit(120s)
+  with_first_format(() => check_all_or_nothing("db replace 2 changed", reads: reads))
 }
 
 test "pages that have lost their journal aren't written over" with scenarios {
