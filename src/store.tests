@@ -160,3 +160,79 @@ test "a long history of drifting lengths" {
     take_steps(edit model, steps)
   }
 }
+
+type Harm = flip | zero | cut | copy_from(u16)
+
+// Spoils up to `length` bytes, or for a cut all of them, starting this far back from the end.
+fn harmed(file: [u8], from_end: Size, length: Size, harm: Harm) -> List<u8> {
+  var spoiled = copy file
+  start = file.size - from_end % (file.size + 1)
+  for at in start..min(start + length, file.size) {
+    match harm {
+      :flip => spoiled[at] ^= 1
+      :zero => spoiled[at] = 0
+      :copy_from(source) => spoiled[at] = file[(Int(source) + at) % file.size]
+      :cut => return copy file[..start]
+    }
+  }
+
+  spoiled
+}
+
+// Makes a commit for each step, and then one that stores "last". Returns where that one starts.
+fn commit_each(edit model: Model, steps: [Step]) -> Size {
+  create("db", page_size, 2)
+  var store = Store.open("db")
+  for step in steps {
+    take_step(edit store, edit model, step)
+    store.commit()
+  }
+
+  last_start = io.read("db/journal").size
+  _ = store.put(copy "last".bytes)
+  store.commit()
+  last_start
+}
+
+fn expect_error_or_same(steps: [Step], name: Str, from_end: Size, length: Size, harm: Harm) {
+  var model = Model {}
+  last_start = commit_each(edit model, steps)
+  journal = io.read("db/journal")
+  io.save("db/{name}", harmed(io.read("db/{name}"), from_end, length, harm))
+  records = Records.open("db") catch Damage(_) { return }
+
+  // Only damage to the last commit may undo anything, and it undoes only that one.
+  if io.read("db/journal")[last_start..] == journal[last_start..] {
+    model.values.push(copy "last".bytes)
+  }
+
+  expect records.catalog.next_id() == model.values.size + 1
+  damaged = records.find_damaged()
+  for at, value in model.values {
+    id = u32(at + 1)
+    match value {
+      none => expect records.get(id) fails Refusal.no_record(_)
+      some(_) if damaged.has(id) => expect records.get(id) fails Damage.bad_value(_)
+      some(bytes) => expect records.get(id) == bytes
+    }
+  }
+
+  expect name == "pages" or damaged.is_empty()
+}
+
+test "damage gives an error, and never an older or a wrong value" (
+  steps: List<Step>,
+  is_journal: Bool,
+  from_end: u16,
+  length: u8,
+  harm: Harm,
+) {
+  expect_error_or_same(steps, if is_journal { "journal" } else { "pages" }, from_end, length, harm)
+}
+
+test "that's so wherever the damage starts" {
+  steps: List<Step> = [:put(5, 3), :checkpoint, :replace(0, 7), :delete(1), :put(9, 1)]
+  name = each("journal", "pages")
+  from_end = if name == "pages" { each(0..=page_size) } else { each(0..330) }
+  expect_error_or_same(steps, name, from_end, 100, each(:flip, :zero, :cut, :copy_from(50)))
+}
