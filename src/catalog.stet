@@ -20,6 +20,18 @@ pub type Catalog {
   pub readonly tuning: Tuning,
   pub readonly unwritten: Map<Id, List<u8>>,
 }
+  claim fits_page(@tuning, @directory.page_size)
+
+  // A value that waits for its cell is the one that its record's entry describes.
+  claim every id, value in @unwritten {
+    @directory.get(id) is some(entry)
+      and entry.length == value.size
+      and entry.checksum == checksum(value)
+  }
+
+pub spec fn fits_page(tuning: Tuning, page_size: Int) -> Bool {
+  every size in tuning.sizes { size <= page_size }
+}
 
 // A request that can't be met, and has changed nothing.
 pub type Refusal = no_record(Id) | too_long(limit: Size) | out_of_ids
@@ -38,6 +50,8 @@ pub Refusal is Shown {
 pub data BadChange {}
 
 pub fn Catalog.new(take directory: Directory, take tuning: Tuning) -> Catalog {
+  proved require fits_page(tuning, directory.page_size)
+
   space = Space.of(directory)
   Catalog { directory, space, tuning, unwritten: Map() }
 }
@@ -75,6 +89,17 @@ pub fn Catalog.apply(edit self, take change: Change) fails BadChange {
     names(old change, id) or @directory.entries[id] == found
   }
 
+  claim keeps_others(old self, self, old change)
+
+  // A change is made if it fits, and only then.
+  claim succeeds == fits(old self, old change)
+  claim if succeeds { has_made(self, old change) }
+  claim if succeeds {
+    @directory.entries.size
+      == old @directory.entries.size
+        + if names(old change, old @directory.entries.size) { 1 } else { 0 }
+  }
+
   match take change {
     :write(write) => @write(write)
     :delete(id) => @delete(id)
@@ -91,6 +116,50 @@ pub spec fn names(change: Change, id: Int) -> Bool {
     :delete(deleted) => deleted == id
     :tune(_) => false
   }
+}
+
+// A write needs a record that exists or is the next one, and a free cell that holds its value.
+pub spec fn fits(catalog: Catalog, change: Change) -> Bool {
+  directory = catalog.directory
+  match change {
+    :write(write) => {
+      (directory.get(write.id) is not none or write.id == directory.entries.size)
+        and write.value.size <= write.cell_size
+        and directory.is_vacant(write.cell, write.cell_size)
+    }
+    :delete(id) => directory.get(id) is not none
+    :tune(tuning) => fits_page(tuning, directory.page_size)
+  }
+}
+
+pub spec fn has_made(catalog: Catalog, change: Change) -> Bool {
+  match change {
+    :write(write) => {
+      catalog.unwritten.get(write.id) == write.value
+        and catalog.directory.get(write.id) is some(entry)
+        and entry.cell == write.cell
+        and catalog.directory.pages[entry.cell.page].cell_size == write.cell_size
+    }
+    :delete(id) => catalog.directory.get(id) is none and not catalog.unwritten.has(id)
+    :tune(tuning) => catalog.tuning == tuning
+  }
+}
+
+// Every other record has the value and the bytes of the file that it had. Only a tuning changes
+// the sizes.
+pub spec fn keeps_others(before: Catalog, after: Catalog, change: Change) -> Bool {
+  (change is :tune(_) or after.tuning == before.tuning)
+    and after.directory.page_size == before.directory.page_size
+    and every id: Id { names(change, id) or keeps_record(before, after, id) }
+}
+
+pub spec fn keeps_record(before: Catalog, after: Catalog, id: Id) -> Bool {
+  after.unwritten.get(id) == before.unwritten.get(id)
+    and after.directory.get(id) == before.directory.get(id)
+    and if before.directory.get(id) is some(entry) {
+      after.directory.pages[entry.cell.page].cell_size
+        == before.directory.pages[entry.cell.page].cell_size
+    }
 }
 
 fn Catalog.write(edit self, take write: Write) fails BadChange {
