@@ -2,7 +2,7 @@
 // by the same function when it's first made and when the journal is replayed.
 import crc
 import ./directory { Cell, Directory, Entry, Id }
-import ./sizes { AllowedSizes, CellSize, cell_size_for }
+import ./sizes { AllowedSizes, CellSize, cell_size_for, holds, is_tightest }
 import ./space { Space }
 
 pub data Tuning { allowed: AllowedSizes, sizes: List<CellSize> }
@@ -67,11 +67,17 @@ pub fn Catalog.next_id(self) -> Id {
 }
 
 pub fn Catalog.cell_size_for(self, length: Size) -> CellSize {
+  claim if holds(@tuning.sizes, length) { is_tightest(@tuning.sizes, length, result) }
+
   cell_size_for(@tuning.sizes, length, @directory.page_size)
 }
 
 // Picks a cell for a value.
 pub fn Catalog.plan_write(self, id: Id, take value: List<u8>) -> Write {
+  claim succeeds == (old value.size <= @directory.page_size)
+  claim if succeeds { result.id == id and result.value == old value }
+  claim if succeeds { result.cell_size == @cell_size_for(result.value.size) }
+
   if value.size > @directory.page_size { fail Refusal.too_long(@directory.page_size) }
   cell_size = @cell_size_for(value.size)
   Write { id, cell: @space.cell_for(@directory, cell_size), cell_size, value }
@@ -142,6 +148,16 @@ pub spec fn has_made(catalog: Catalog, change: Change) -> Bool {
     }
     :delete(id) => catalog.directory.get(id) is none and not catalog.unwritten.has(id)
     :tune(tuning) => catalog.tuning == tuning
+  }
+}
+
+// The record's cell has the smallest chosen size that holds its value, if any does.
+pub spec fn is_snug(catalog: Catalog, id: Id) -> Bool {
+  if catalog.directory.get(id) is some(entry) and holds(catalog.tuning.sizes, entry.length) {
+    size = catalog.directory.pages[entry.cell.page].cell_size
+    is_tightest(catalog.tuning.sizes, entry.length, size)
+  } else {
+    true
   }
 }
 

@@ -3,7 +3,7 @@
 // A change is applied in memory at once, and counts from when `commit` has put it in the journal.
 // Values reach their cells later, at a checkpoint.
 import io
-import ./catalog { Catalog, Change, Tuning, checksum }
+import ./catalog { Catalog, Change, Refusal, Tuning, checksum, has_made, is_snug, keeps_others }
 import ./damage { Damage }
 import ./directory { Directory, Id }
 import ./journal { Journal }
@@ -12,6 +12,7 @@ import ./saved
 import ./sizes { AllowedSizes, CellSize, PageSize }
 import ./survey
 import ./sweep { Sweep, should_move }
+import ./tuner
 
 // The journal may always grow by this many pages before a checkpoint is due.
 const checkpoint_pages = 64
@@ -74,6 +75,20 @@ fn Records.recover(contents: journal.Contents, take file: io.File, take lock: io
 }
 
 pub fn Records.get(self, id: Id) -> List<u8> {
+  claim if @catalog.directory.get(id) is none { fails Refusal }
+  claim if @catalog.unwritten.get(id) is some(value) { succeeds and result == value }
+
+  // Any other value comes from the record's own cell, and matches its length and checksum.
+  claim before io.File.read_exact(_, at, _) {
+    @catalog.directory.get(id) is some(entry) and at == @catalog.directory.offset(entry.cell)
+  }
+
+  claim if succeeds {
+    @catalog.directory.get(id) is some(entry)
+      and result.size == entry.length
+      and checksum(result) == entry.checksum
+  }
+
   entry = @catalog.entry(id)
   if @catalog.unwritten.get(id) is some(value) { return copy value }
   value = @pages.read(@catalog.directory.offset(entry.cell), entry.length)
@@ -101,24 +116,62 @@ pub fn Store.open(folder: Path) -> Store {
   Store { records, journal: journal.resume(journal_path(folder), contents) }
 }
 
+// The record has this value, in a cell of the size that the current tuning gives it, and no other
+// record has changed. The write is staged for the next commit.
+spec fn has_stored(before: Store, after: Store, id: Id, value: [u8]) -> Bool {
+  after.staged.last() is some(:write(write))
+    and write.id == id
+    and write.value == value
+    and has_staged(before, after, :write(write))
+    and is_snug(after.records.catalog, id)
+}
+
+spec fn has_staged(before: Store, after: Store, change: Change) -> Bool {
+  after.staged == before.staged + [change]
+    and has_made(after.records.catalog, change)
+    and keeps_others(before.records.catalog, after.records.catalog, change)
+}
+
 pub fn Store.put(edit self, take value: List<u8>) -> Id {
+  spec issued = old @records.catalog.directory.entries.size
+  claim succeeds
+    == (issued <= u32.max_value() and old value.size <= old @records.catalog.directory.page_size)
+  claim if succeeds {
+    result == issued and has_stored(old self, self, result, old value)
+  }
+
+  claim if fails { identical(self, old self) }
+
   id = @records.catalog.next_id()
   @stage(:write(@records.catalog.plan_write(id, value)))
   id
 }
 
 pub fn Store.replace(edit self, id: Id, take value: List<u8>) {
+  spec directory = old @records.catalog.directory
+  claim succeeds == (directory.get(id) is not none and old value.size <= directory.page_size)
+  claim if succeeds { has_stored(old self, self, id, old value) } else { identical(self, old self) }
+
   _ = @records.catalog.entry(id)
   @stage(:write(@records.catalog.plan_write(id, value)))
 }
 
 pub fn Store.delete(edit self, id: Id) {
+  claim succeeds == ((old @records.catalog.directory).get(id) is not none)
+  claim if succeeds { has_staged(old self, self, :delete(id)) } else { identical(self, old self) }
+
   _ = @records.catalog.entry(id)
   @stage(:delete(id))
 }
 
 // Chooses new sizes, which values get from now on. `allowed` is remembered for later tunings.
 pub fn Store.tune(edit self, allowed: AllowedSizes?) -> List<CellSize> {
+  spec before = old @records.catalog
+  spec count = allowed else before.tuning.allowed
+  claim tuner.is_optimal(result, survey.histogram(before.directory), count)
+  claim @records.catalog.tuning.sizes == result and @records.catalog.tuning.allowed == count
+  claim has_staged(old self, self, :tune(@records.catalog.tuning))
+
   catalog = @records.catalog
   tuning = survey.best_tuning(catalog.directory, allowed else catalog.tuning.allowed)
   @stage(:tune(tuning))
@@ -157,6 +210,8 @@ fn Store.move_records(edit self, page: Size) -> Int {
 }
 
 fn Store.stage(edit self, take change: Change) {
+  claim has_staged(old self, self, old change)
+
   @records.catalog.apply(change) catch _ { panic("a change that we planned fits the catalog") }
   @staged.push(change)
 }
@@ -164,6 +219,8 @@ fn Store.stage(edit self, take change: Change) {
 // Makes the changes since the last commit durable, all together.
 pub fn Store.commit(edit self) {
   claim if succeeds and not (old @staged).is_empty() { Journal.commit returned _ }
+  claim before Journal.commit(_, payload) { payload == saved.encode_commit(old @staged) }
+  claim if succeeds { @staged.is_empty() }
 
   if @staged.is_empty() { return }
   @journal.commit(saved.encode_commit(@staged))
