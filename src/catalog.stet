@@ -206,5 +206,20 @@ fn Catalog.delete(edit self, id: Id) fails BadChange {
   _ = @unwritten.swap_remove(id)
 }
 
-// Call this once every value is safely in its cell.
-pub fn Catalog.mark_written(edit self) { @unwritten = Map() }
+// Whether a snapshot would hold all of it, since one has no values and no free pages at the end.
+pub spec fn is_settled(catalog: Catalog) -> Bool {
+  catalog.unwritten.is_empty() and catalog.directory.pages.size == catalog.directory.page_count()
+}
+
+// Drops what a snapshot leaves out, so that later commits are planned on the catalog that they'll
+// be replayed on. Call this once every value is safely in its cell.
+pub fn Catalog.settle(edit self) {
+  claim is_settled(self) and @tuning == old @tuning
+  claim @directory.entries == old @directory.entries
+  claim @directory.page_size == old @directory.page_size
+  claim @directory.pages == (old @directory.pages)[..(old @directory).page_count()]
+
+  @unwritten = Map()
+  @directory.trim()
+  @space.truncate(@directory.pages.size)
+}

@@ -111,6 +111,14 @@ pub fn Directory.page_count(self) -> Size {
   (@pages.find_last_where(page => not page.is_free()) else -1) + 1
 }
 
+// Forgets the free pages at the end.
+pub fn Directory.trim(edit self) {
+  claim @entries == old @entries and @page_size == old @page_size
+  claim @pages == (old @pages)[..(old self).page_count()] and @pages.size == @page_count()
+
+  @pages.truncate(@page_count())
+}
+
 pub fn Directory.issue_id(edit self) -> Id {
   require @entries.size <= u32.max_value()
 

@@ -1,6 +1,6 @@
 // What the journal's frames hold.
 import bytes { Bytes }
-import ./catalog { Catalog, Change, Tuning }
+import ./catalog { Catalog, Change, Tuning, is_settled }
 import ./damage { Damage }
 import ./directory { Cell, Directory, Entry }
 import ./sizes { CellSize, PageSize }
@@ -32,13 +32,14 @@ pub fn replay_commit(edit catalog: Catalog, payload: [u8]) fails Damage {
   }
 }
 
-// It has no values, so they all have to be in their cells.
 pub fn encode_snapshot(catalog: Catalog) -> List<u8> {
+  proved require is_settled(catalog)
+
   directory = catalog.directory
   var snapshot = Snapshot {
     page_size: directory.page_size,
     tuning: catalog.tuning,
-    cell_sizes: directory.pages[..directory.page_count()].map(page => u16(page.cell_size)),
+    cell_sizes: directory.pages.map(page => u16(page.cell_size)),
     is_live: directory.entries[1..].map(found => found is not none),
     pages: [],
     slots: [],

@@ -35,6 +35,15 @@ pub fn Space.update(edit self, number: Size, page: Page) {
   @listed[number] = size
 }
 
+// Call this when the directory has dropped its pages from this number on.
+pub fn Space.truncate(edit self, page_count: Size) {
+  for number in page_count..@listed.size {
+    if @listed[number] is some(size) { _ = @with_room.remove((size, number)) }
+  }
+
+  @listed.truncate(page_count)
+}
+
 // The lowest page that can take a cell of this size. It may be a new one at the end.
 pub fn Space.page_for(self, size: CellSize) -> Size {
   min(@lowest(size) else @listed.size, @lowest(any_size) else @listed.size)

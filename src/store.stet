@@ -232,11 +232,12 @@ pub fn Store.checkpoint(edit self) {
   // The journal's values are only dropped once the pages have them.
   claim before Journal.restart(_, _) { PageFile.write returned _ }
   claim before PageFile.write(_, _, _) { Store.commit returned _ }
+  claim before Catalog.settle(_) { PageFile.write returned _ }
   claim before PageFile.shrink(_, _) { Journal.restart returned _ }
 
   @commit()
   @records.pages.write(@records.catalog.directory, @records.catalog.unwritten)
-  @records.catalog.mark_written()
+  @records.catalog.settle()
   @journal.restart(saved.encode_snapshot(@records.catalog))
   @records.pages.shrink(@records.catalog.directory)
 }

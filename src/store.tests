@@ -161,6 +161,19 @@ test "a long history of drifting lengths" {
   }
 }
 
+test "a migration goes on after a checkpoint has dropped the pages that it was packing" {
+  create("db", page_size, 2)
+  var model = Model {}
+  take_steps(edit model, [
+    :put(0, 1),
+    :put(9, 1),
+    :tune(1),
+    :finish_migration,
+    :checkpoint,
+    :finish_migration,
+  ])
+}
+
 type Harm = flip | zero | cut | copy_from(u16)
 
 // Spoils up to `length` bytes, or for a cut all of them, starting this far back from the end.

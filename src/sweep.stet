@@ -37,6 +37,9 @@ pub fn Sweep.next_page(edit self, catalog: Catalog) -> Size? {
     @settled += 1
   }
 
+  // A checkpoint may have dropped the pages that we had got to.
+  @packing = min(@packing, pages.size)
+
   // Emptying a page makes room for those above it, so at the bottom we look again from the top.
   number = try (highest_to_pack(catalog, @packing) else highest_to_pack(catalog, pages.size))
   @packing = number
