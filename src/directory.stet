@@ -153,6 +153,7 @@ pub fn Directory.place(edit self, id: Id, entry: Entry, cell_size: CellSize) fai
   }
 
   claim if succeeds { @pages[entry.cell.page].cell_size == cell_size }
+  claim if succeeds { @pages.size == max(old @pages.size, entry.cell.page + 1) }
   claim others_stay_put(old self, self, id)
 
   cell = entry.cell

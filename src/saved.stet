@@ -1,8 +1,8 @@
 // What the journal's frames hold.
 import bytes { Bytes }
-import ./catalog { Catalog, Change, Tuning, is_settled }
+import ./catalog { Catalog, Change, Tuning, is_settled, keeps_record }
 import ./damage { Damage }
-import ./directory { Cell, Directory, Entry }
+import ./directory { Cell, Directory, Entry, Id }
 import ./sizes { CellSize, PageSize }
 
 // Changes that happen together or not at all.
@@ -34,31 +34,88 @@ pub fn replay_commit(edit catalog: Catalog, payload: [u8]) fails Damage {
 
 pub fn encode_snapshot(catalog: Catalog) -> List<u8> {
   proved require is_settled(catalog)
+  claim bytes.try_decode<Snapshot>(result) is some(snapshot) and describes(snapshot, catalog)
+
+  bytes.encode(snapshot_of(catalog))
+}
+
+spec fn describes(snapshot: Snapshot, catalog: Catalog) -> Bool {
+  snapshot.tuning == catalog.tuning and lists(snapshot, catalog.directory)
+}
+
+// The snapshot has each identifier's entry, and the cell size of each record's page.
+spec fn lists(snapshot: Snapshot, directory: Directory) -> Bool {
+  snapshot.page_size == directory.page_size
+    and snapshot.cell_sizes.size == directory.pages.size
+    and snapshot.is_live.size + 1 == directory.entries.size
+    and every id in 1..directory.entries.size { lists_record(snapshot, directory, id) }
+}
+
+spec fn lists_record(snapshot: Snapshot, directory: Directory, id: Int) -> Bool {
+  if not (1 <= id <= snapshot.is_live.size and id < directory.entries.size) { return false }
+  entry = directory.entries[id] else return not snapshot.is_live[id - 1]
+  at = live_before(snapshot.is_live, id - 1)
+  snapshot.is_live[id - 1]
+    and snapshot.pages.get(at) == entry.cell.page
+    and snapshot.slots.get(at) == entry.cell.slot
+    and snapshot.lengths.get(at) == entry.length
+    and snapshot.checksums.get(at) == entry.checksum
+    and snapshot.cell_sizes.get(entry.cell.page) is some(size)
+    and size == directory.pages[entry.cell.page].cell_size
+}
+
+spec fn live_before(is_live: [Bool], end: Int) -> Int {
+  if 0 <= end <= is_live.size { is_live[..end].count(live => live) } else { 0 }
+}
+
+fn snapshot_of(catalog: Catalog) -> Snapshot {
+  claim describes(result, catalog)
 
   directory = catalog.directory
-  var snapshot = Snapshot {
+  is_live = directory.entries[1..].map(found => found is not none)
+  var pages = List<u32>(), slots = List<u16>(), lengths = List<u16>(), checksums = List<u32>()
+  for done, found in directory.entries[1..] {
+    invariant pages.size == live_before(is_live, done)
+    invariant slots.size == pages.size
+      and lengths.size == pages.size
+      and checksums.size == pages.size
+    invariant every id in 1..done + 1 {
+      if directory.entries[id] is some(entry) {
+        at = live_before(is_live, id - 1)
+        0 <= at < pages.size
+          and pages[at] == entry.cell.page
+          and slots[at] == entry.cell.slot
+          and lengths[at] == entry.length
+          and checksums[at] == entry.checksum
+      }
+    }
+
+    entry = found else continue
+    pages.push(entry.cell.page)
+    slots.push(entry.cell.slot)
+    lengths.push(entry.length)
+    checksums.push(entry.checksum)
+  }
+
+  Snapshot {
     page_size: directory.page_size,
     tuning: catalog.tuning,
     cell_sizes: directory.pages.map(page => u16(page.cell_size)),
-    is_live: directory.entries[1..].map(found => found is not none),
-    pages: [],
-    slots: [],
-    lengths: [],
-    checksums: [],
+    is_live,
+    pages,
+    slots,
+    lengths,
+    checksums,
   }
-
-  for found in directory.entries {
-    entry = found else continue
-    snapshot.pages.push(entry.cell.page)
-    snapshot.slots.push(entry.cell.slot)
-    snapshot.lengths.push(entry.length)
-    snapshot.checksums.push(entry.checksum)
-  }
-
-  bytes.encode(snapshot)
 }
 
 pub fn decode_snapshot(payload: [u8]) -> Catalog fails Damage {
+  claim if succeeds {
+    bytes.try_decode<Snapshot>(payload) is some(snapshot) and describes(snapshot, result)
+  }
+
+  claim if succeeds { result.unwritten.is_empty() }
+
   snapshot = bytes.try_decode<Snapshot>(payload) else fail Damage.bad_snapshot
   directory = rebuild_directory(snapshot) else fail Damage.bad_snapshot
   if snapshot.tuning.sizes.any(size => size > snapshot.page_size) { fail Damage.bad_snapshot }
@@ -66,9 +123,16 @@ pub fn decode_snapshot(payload: [u8]) -> Catalog fails Damage {
 }
 
 fn rebuild_directory(snapshot: Snapshot) -> Directory? {
+  claim if result is some(directory) { lists(snapshot, directory) }
+
   if snapshot.is_live.size > u32.max_value() { return none }
   var directory = Directory.new(snapshot.page_size, snapshot.cell_sizes.size), at = 0
-  for is_live in snapshot.is_live {
+  for done, is_live in snapshot.is_live {
+    invariant at == live_before(snapshot.is_live, done) and directory.entries.size == done + 1
+    invariant directory.page_size == snapshot.page_size
+    invariant directory.pages.size == snapshot.cell_sizes.size
+    invariant every id in 1..done + 1 { lists_record(snapshot, directory, id) }
+
     id = directory.issue_id()
     if not is_live { continue }
     cell = Cell { page: try snapshot.pages.get(at), slot: try snapshot.slots.get(at) }
@@ -84,4 +148,17 @@ fn rebuild_directory(snapshot: Snapshot) -> Directory? {
   }
 
   directory
+}
+
+// A snapshot that's accepted gives back the catalog that was saved: the tuning, the number of
+// pages, and each identifier's entry and place in the file.
+pub proof fn snapshot_reads_back(saved: Catalog) {
+  require is_settled(saved)
+  claim if decode_snapshot(encode_snapshot(saved)) returns loaded {
+    loaded.tuning == saved.tuning
+      and loaded.directory.page_size == saved.directory.page_size
+      and loaded.directory.pages.size == saved.directory.pages.size
+      and loaded.directory.entries == saved.directory.entries
+      and every id: Id { keeps_record(saved, loaded, id) }
+  }
 }
