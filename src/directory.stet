@@ -26,8 +26,14 @@ pub type Directory {
   pub readonly entries: List<Entry?>,
   pub readonly pages: List<Page>,
 }
-  claim @entries.size >= 1 and @entries[0] is none
+  claim 1 <= @entries.size <= 1 << 32 and @entries[0] is none
   claim every page in @pages { page.owners.size * page.cell_size <= @page_size }
+
+  // A page that's in use has as many cells as fit.
+  claim every page in @pages {
+    page.used == 0
+      or (1 <= page.cell_size <= @page_size and page.owners.size == @page_size / page.cell_size)
+  }
 
   // Each record's cell names it as the owner, so no cell has two.
   claim every id, found in @entries {

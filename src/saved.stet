@@ -2,7 +2,7 @@
 import bytes { Bytes }
 import ./catalog { Catalog, Change, Tuning, is_settled, keeps_record }
 import ./damage { Damage }
-import ./directory { Cell, Directory, Entry, Id }
+import ./directory { Cell, Directory, Entry, Id, nobody }
 import ./sizes { CellSize, PageSize }
 
 // Changes that happen together or not at all.
@@ -115,6 +115,11 @@ pub fn decode_snapshot(payload: [u8]) -> Catalog fails Damage {
   }
 
   claim if succeeds { result.unwritten.is_empty() }
+  claim if bytes.try_decode<Snapshot>(payload) is some(snapshot) {
+    every saved: Catalog {
+      if describes(snapshot, saved) { succeeds }
+    }
+  }
 
   snapshot = bytes.try_decode<Snapshot>(payload) else fail Damage.bad_snapshot
   directory = rebuild_directory(snapshot) else fail Damage.bad_snapshot
@@ -124,6 +129,9 @@ pub fn decode_snapshot(payload: [u8]) -> Catalog fails Damage {
 
 fn rebuild_directory(snapshot: Snapshot) -> Directory? {
   claim if result is some(directory) { lists(snapshot, directory) }
+  claim every saved: Directory {
+    if lists(snapshot, saved) { result is not none }
+  }
 
   if snapshot.is_live.size > u32.max_value() { return none }
   var directory = Directory.new(snapshot.page_size, snapshot.cell_sizes.size), at = 0
@@ -143,6 +151,14 @@ fn rebuild_directory(snapshot: Snapshot) -> Directory? {
     }
 
     cell_size = try CellSize.of(try snapshot.cell_sizes.get(cell.page))
+    prove every saved: Directory {
+      if lists(snapshot, saved) {
+        entry.length <= cell_size and directory.is_vacant(cell, cell_size)
+      }
+    } by {
+      has_room_for_next(snapshot, saved, directory, id)
+    }
+
     directory.place(id, entry, cell_size) catch _ { return none }
     at += 1
   }
@@ -150,10 +166,35 @@ fn rebuild_directory(snapshot: Snapshot) -> Directory? {
   directory
 }
 
-// A snapshot that's accepted gives back the catalog that was saved: the tuning, the number of
-// pages, and each identifier's entry and place in the file.
+// A record's cell is still free when its turn comes, since no earlier record had it.
+proof fn has_room_for_next(snapshot: Snapshot, saved: Directory, loaded: Directory, id: Id) {
+  require lists(snapshot, saved) and id < saved.entries.size
+  require loaded.page_size == saved.page_size and loaded.pages.size == saved.pages.size
+  require loaded.entries.size == id + 1 and loaded.entries[id] is none
+  require every earlier in 1..Int(id) { lists_record(snapshot, loaded, earlier) }
+  claim if saved.entries[id] is some(entry) {
+    size = saved.pages[entry.cell.page].cell_size
+    1 <= size <= saved.page_size and loaded.is_vacant(entry.cell, size)
+  }
+
+  entry = saved.entries[id] else return
+  page = loaded.pages[entry.cell.page]
+  prove every owner in page.owners {
+    if owner != nobody {
+      1 <= owner < id
+        and lists_record(snapshot, loaded, owner)
+        and lists_record(snapshot, saved, owner)
+        and loaded.entries[owner] == saved.entries[owner]
+        and page.cell_size == saved.pages[entry.cell.page].cell_size
+    }
+  }
+}
+
+// A snapshot is never taken for damage, and gives back the catalog that was saved: the tuning, the
+// number of pages, and each identifier's entry and place in the file.
 pub proof fn snapshot_reads_back(saved: Catalog) {
   require is_settled(saved)
+  claim if encode_snapshot(saved) returns payload { not (decode_snapshot(payload) fails _) }
   claim if decode_snapshot(encode_snapshot(saved)) returns loaded {
     loaded.tuning == saved.tuning
       and loaded.directory.page_size == saved.directory.page_size
