@@ -108,6 +108,18 @@ pub fn Directory.offset(self, cell: Cell) -> Int {
   Int(cell.page) * @page_size + Int(cell.slot) * @pages[cell.page].cell_size
 }
 
+// Where a record's cell starts and ends in the file of pages, or 0 if there's no such record.
+pub spec fn start_of(directory: Directory, id: Id) -> Int {
+  entry = directory.get(id) else return 0
+  entry.cell.page * directory.page_size
+    + entry.cell.slot * directory.pages[entry.cell.page].cell_size
+}
+
+pub spec fn end_of(directory: Directory, id: Id) -> Int {
+  entry = directory.get(id) else return 0
+  start_of(directory, id) + directory.pages[entry.cell.page].cell_size
+}
+
 // The pages up to the last one that has a record.
 pub fn Directory.page_count(self) -> Size {
   claim every found in @entries {

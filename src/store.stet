@@ -5,7 +5,7 @@
 import io
 import ./catalog { Catalog, Change, Refusal, Tuning, checksum, has_made, is_snug, keeps_others }
 import ./damage { Damage }
-import ./directory { Directory, Id }
+import ./directory { Directory, Id, start_of }
 import ./journal { Journal }
 import ./page_file { PageFile }
 import ./saved
@@ -79,10 +79,7 @@ pub fn Records.get(self, id: Id) -> List<u8> {
   claim if @catalog.unwritten.get(id) is some(value) { succeeds and result == value }
 
   // Any other value comes from the record's own cell, and matches its length and checksum.
-  claim before io.File.read_exact(_, at, _) {
-    @catalog.directory.get(id) is some(entry) and at == @catalog.directory.offset(entry.cell)
-  }
-
+  claim before io.File.read_exact(_, at, _) { at == start_of(@catalog.directory, id) }
   claim if succeeds {
     @catalog.directory.get(id) is some(entry)
       and result.size == entry.length
