@@ -2,15 +2,21 @@
 // values that the journal has too, so a write that's cut off is simply made again by the next one.
 import io
 import ./damage { Damage }
-import ./directory { Directory, Id, cells_never_overlap, end_of, start_of }
+import ./directory { Directory, Id, cells_never_overlap, end_of, ends_within_pages, start_of }
 
 // Neighboring cells are written together, up to about this many bytes.
 const run_size = 1 << 18
 
 // `durable_size` is how much of the file is known to be on the disk. The rest may be anything.
-pub type PageFile { file: io.File, durable_size: Size }
+pub type PageFile { file: io.File, pub readonly durable_size: Size }
 
-fn size_for(directory: Directory) -> Size { directory.page_count() * directory.page_size }
+fn size_for(directory: Directory) -> Size {
+  claim every id: Id { end_of(directory, id) <= result } by {
+    ends_within_pages(directory, id, directory.page_count())
+  }
+
+  directory.page_count() * directory.page_size
+}
 
 // `size` is what the journal's snapshot says that the file has.
 pub fn PageFile.new(take file: io.File, size: Size) -> PageFile {
@@ -25,8 +31,24 @@ pub fn PageFile.read(self, offset: Int, length: Size) -> List<u8> {
 // Puts these values in their cells, and waits until they're on the disk.
 pub fn PageFile.write(edit self, directory: Directory, values: Map<Id, List<u8>>) {
   proved require fit_their_cells(directory, values)
+  proved require others_end_by(directory, values, @durable_size)
   claim if succeeds {
     every id, value in values { was_written(start_of(directory, id), value) }
+  }
+
+  // Growing the file comes first, and spares the values that are in it already.
+  claim before io.File.write_at(_, at, run) {
+    is_faithful(directory, values, at, run)
+      or (PageFile.write_cells never called and others_end_by(directory, values, at))
+  }
+
+  claim before io.File.resize(_, size) {
+    io.File.write_at never called and others_end_by(directory, values, size)
+  }
+
+  claim @durable_size >= old @durable_size
+  claim if succeeds {
+    every id: Id { end_of(directory, id) <= @durable_size }
   }
 
   claim if succeeds { io.File.sync returned _ }
@@ -111,6 +133,11 @@ pub fn PageFile.can_shrink(self, directory: Directory) -> Bool {
 
 // Gives back the free pages at the end. Call it only once no snapshot can refer to them.
 pub fn PageFile.shrink(edit self, directory: Directory) {
+  claim every id: Id { end_of(directory, id) <= @durable_size }
+  claim before io.File.resize(_, size) {
+    every id: Id { end_of(directory, id) <= size }
+  }
+
   @durable_size = size_for(directory)
   @file.resize(@durable_size)
 }
@@ -120,6 +147,11 @@ pub spec fn fit_their_cells(directory: Directory, values: Map<Id, List<u8>>) -> 
   every id, value in values {
     directory.get(id) is some(entry) and entry.length == value.size
   }
+}
+
+// Every record that isn't among `values` has its cell in the first `size` bytes.
+pub spec fn others_end_by(directory: Directory, values: Map<Id, List<u8>>, size: Int) -> Bool {
+  every id: Id { values.has(id) or end_of(directory, id) <= size }
 }
 
 // Writing `run` at `at` gives each cell that it touches its own record's value.

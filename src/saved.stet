@@ -26,9 +26,21 @@ Snapshot is Bytes { is_saved = true }
 pub fn encode_commit(take changes: List<Change>) -> List<u8> { bytes.encode(Commit { changes }) }
 
 pub fn replay_commit(edit catalog: Catalog, payload: [u8]) fails Damage {
+  // A record whose value isn't in the journal is where it was.
+  claim if succeeds { has_moved_only_unwritten(old catalog, catalog) }
+
+  spec before = catalog
   commit = bytes.try_decode<Commit>(payload) else fail Damage.bad_commit
   for change in take commit.changes {
+    invariant has_moved_only_unwritten(before, catalog)
+
     catalog.apply(change) catch _ { fail Damage.bad_commit }
+  }
+}
+
+pub spec fn has_moved_only_unwritten(before: Catalog, after: Catalog) -> Bool {
+  after.directory.page_size == before.directory.page_size and every id: Id {
+    after.unwritten.has(id) or after.directory.get(id) is none or keeps_record(before, after, id)
   }
 }
 

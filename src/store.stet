@@ -5,9 +5,9 @@
 import io
 import ./catalog { Catalog, Change, Refusal, Tuning, checksum, has_made, is_snug, keeps_others }
 import ./damage { Damage }
-import ./directory { Directory, Id, start_of }
+import ./directory { Directory, Id, end_of, ends_within_pages, start_of }
 import ./journal { Journal }
-import ./page_file { PageFile }
+import ./page_file { PageFile, others_end_by, was_written }
 import ./saved
 import ./sizes { AllowedSizes, CellSize, PageSize }
 import ./survey
@@ -22,6 +22,8 @@ const pages_per_commit = 64
 
 // The records, open for reading. Nobody else can change them until it's dropped.
 pub type Records { pub readonly catalog: Catalog, pages: PageFile, lock: io.Lock }
+  // A value that isn't in the journal is in the part of the file that's on the disk.
+  claim others_end_by(@catalog.directory, @catalog.unwritten, @pages.durable_size)
 
 // The records, open for changing. Nobody else can read them until it's dropped.
 pub type Store {
@@ -70,7 +72,16 @@ pub fn Records.open(folder: Path) -> Records {
 fn Records.recover(contents: journal.Contents, take file: io.File, take lock: io.Lock) -> Records {
   var catalog = saved.decode_snapshot(contents.snapshot)
   pages = PageFile.new(file, catalog.directory.pages.size * catalog.directory.page_size)
-  for commit in contents.commits { saved.replay_commit(edit catalog, commit) }
+  prove every id: Id { end_of(catalog.directory, id) <= pages.durable_size } by {
+    ends_within_pages(catalog.directory, id, catalog.directory.pages.size)
+  }
+
+  for commit in contents.commits {
+    invariant others_end_by(catalog.directory, catalog.unwritten, pages.durable_size)
+
+    saved.replay_commit(edit catalog, commit)
+  }
+
   Records { catalog, pages, lock }
 }
 
@@ -231,6 +242,23 @@ pub fn Store.checkpoint(edit self) {
   claim before PageFile.write(_, _, _) { Store.commit returned _ }
   claim before Catalog.settle(_) { PageFile.write returned _ }
   claim before PageFile.shrink(_, _) { Journal.restart returned _ }
+  claim before Journal.restart(_, _) {
+    every id, value in old @records.catalog.unwritten {
+      was_written(start_of(old @records.catalog.directory, id), value)
+    }
+  }
+
+  // What's saved is the open catalog, in which no record has changed.
+  claim if succeeds {
+    any Journal.restart(_, snapshot) returned _ {
+      snapshot == saved.encode_snapshot(@records.catalog)
+    }
+  }
+
+  claim @records.catalog.directory.entries == old @records.catalog.directory.entries
+  claim every id: Id {
+    start_of(@records.catalog.directory, id) == start_of(old @records.catalog.directory, id)
+  }
 
   @commit()
   @records.pages.write(@records.catalog.directory, @records.catalog.unwritten)
