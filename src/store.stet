@@ -9,9 +9,9 @@ import ./directory { Directory, Id, end_of, ends_within_pages, start_of }
 import ./journal { Journal }
 import ./page_file { PageFile, others_end_by, was_written }
 import ./saved
-import ./sizes { AllowedSizes, CellSize, PageSize }
+import ./sizes { AllowedSizes, CellSize, PageSize, holds, is_tightest }
 import ./survey
-import ./sweep { Sweep, should_move }
+import ./sweep { Sweep, is_snug_below, should_move }
 import ./tuner
 
 // The journal may always grow by this many pages before a checkpoint is due.
@@ -32,6 +32,8 @@ pub type Store {
   staged: List<Change> = [],
   sweep: Sweep = Sweep.new(),
 }
+  // The pages that the sweep has passed need no second look.
+  claim is_snug_below(@records.catalog, @sweep.settled)
 
 pub data Progress { records: Int, pages: Int, is_done: Bool }
 
@@ -182,15 +184,24 @@ pub fn Store.tune(edit self, allowed: AllowedSizes?) -> List<CellSize> {
 
   catalog = @records.catalog
   tuning = survey.best_tuning(catalog.directory, allowed else catalog.tuning.allowed)
-  @stage(:tune(tuning))
   @sweep = Sweep.new()
+  @stage(:tune(tuning))
   tuning.sizes
 }
 
 // Moves the records of up to this many pages, or of all that need it. It commits as it goes.
 pub fn Store.migrate(edit self, page_limit: Size?) -> Progress {
+  claim has_same_records(old @records.catalog, @records.catalog)
+  claim if succeeds and result.is_done {
+    every id: Id { is_snug(@records.catalog, id) }
+  }
+
+  claim if succeeds { result.is_done or result.pages == page_limit }
+
   var records = 0, pages = 0
   while @sweep.next_page(@records.catalog) is some(number) {
+    invariant has_same_records(old @records.catalog, @records.catalog)
+
     if pages == page_limit { return Progress { records, pages, is_done: false } }
     records += @move_records(number)
     pages += 1
@@ -204,20 +215,52 @@ pub fn Store.migrate(edit self, page_limit: Size?) -> Progress {
   Progress { records, pages, is_done: true }
 }
 
-// A move is a replacement by the same value. Reading it checks it, so damage isn't made to look
-// sound.
+// The same identifiers have records, with the same lengths and checksums, under the same tuning.
+spec fn has_same_records(before: Catalog, after: Catalog) -> Bool {
+  after.tuning == before.tuning
+    and after.directory.entries.size == before.directory.entries.size
+    and every id: Id {
+      after.directory.get(id)?.length == before.directory.get(id)?.length
+        and after.directory.get(id)?.checksum == before.directory.get(id)?.checksum
+    }
+}
+
 fn Store.move_records(edit self, page: Size) -> Int {
+  claim has_same_records(old @records.catalog, @records.catalog)
+
   var moved = 0
   for id in @records.catalog.directory.pages[page].records() {
+    invariant has_same_records(old @records.catalog, @records.catalog)
+
     if not should_move(@records.catalog, id) { continue }
-    @replace(id, @records.get(id))
+    @move_record(id)
     moved += 1
   }
 
   moved
 }
 
+// A move is a replacement by the same value. Reading it checks it, so damage isn't made to look
+// sound.
+fn Store.move_record(edit self, id: Id) {
+  claim has_same_records(old @records.catalog, @records.catalog)
+  claim before Store.replace(_, replaced, value) {
+    replaced == id and last Records.get(_, asked) returned found and asked == id and found == value
+  }
+
+  @replace(id, @records.get(id))
+}
+
 fn Store.stage(edit self, take change: Change) {
+  proved require match change {
+    :write(write) => {
+      sizes = @records.catalog.tuning.sizes
+      not holds(sizes, write.value.size) or is_tightest(sizes, write.value.size, write.cell_size)
+    }
+    :delete(_) => true
+    :tune(_) => @sweep.settled == 0
+  }
+
   claim has_staged(old self, self, old change)
 
   @records.catalog.apply(change) catch _ { panic("a change that we planned fits the catalog") }

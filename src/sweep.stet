@@ -6,14 +6,22 @@
 //
 // Nothing here is saved. What's left to do follows from the catalog, so after a kill a new sweep
 // simply finds it again.
-import ./catalog { Catalog }
+import ./catalog { Catalog, is_snug }
 import ./directory { Id }
 
 // No page below `settled` has a record in the wrong size, as long as the sizes stay the same.
 // `packing` is where the way down has got to.
-pub type Sweep { settled: Size = 0, packing: Size = 0 }
+pub type Sweep { pub readonly settled: Size = 0, packing: Size = 0 }
 
 pub fn Sweep.new() -> Sweep { Sweep {} }
+
+pub spec fn is_snug_below(catalog: Catalog, page_count: Int) -> Bool {
+  every id: Id {
+    if catalog.directory.get(id) is some(entry) and entry.cell.page < page_count {
+      is_snug(catalog, id)
+    }
+  }
+}
 
 fn has_wrong_size(catalog: Catalog, id: Id) -> Bool {
   entry = catalog.directory.entry_of(id)
@@ -31,8 +39,16 @@ pub fn should_move(catalog: Catalog, id: Id) -> Bool {
 
 // A page that has a record to move, or none if no page has.
 pub fn Sweep.next_page(edit self, catalog: Catalog) -> Size? {
+  proved require is_snug_below(catalog, @settled)
+  claim is_snug_below(catalog, @settled)
+  claim if result is none {
+    every id: Id { is_snug(catalog, id) }
+  }
+
   pages = catalog.directory.pages
   while @settled < pages.size {
+    invariant is_snug_below(catalog, @settled)
+
     if pages[@settled].records().any(id => has_wrong_size(catalog, id)) { return @settled }
     @settled += 1
   }
