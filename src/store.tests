@@ -105,6 +105,58 @@ fn expect_packed(records: Records, model: Model) {
   expect rows[rows.size - 1][8] == "{total_pages * page_size - model.lengths().sum()}"
 }
 
+// Labels each byte of each page that has a record, and counts the labels.
+fn count_bytes(directory: Directory, model: Model) -> Map<(Int, Text), Int> {
+  var pages = Map<u32, (Int, List<Text>)>(), counts = Map<(Int, Text), Int>()
+  for at, value in model.values {
+    length = (value else continue).size
+    cell = directory.entry_of(u32(at + 1)).cell
+    size = directory.pages[cell.page].cell_size
+    blank = List<Text>.filled_by(page_size, byte => if (byte / size + 1) * size <= page_size {
+      "vacant"
+    } else {
+      "ends"
+    })
+
+    edit page = pages.get_or_insert(cell.page, (size, blank))
+    for byte in 0..size {
+      page.1[Int(cell.slot) * size + byte] = if byte < length { "values" } else { "padding" }
+    }
+
+    counts.increment((size, "records"))
+  }
+
+  for number in 0..Int(pages.keys().max() else return counts) + 1 {
+    (size, labels) = copy pages.get(u32(number)) else (0, List<Text>.filled(page_size, "vacant"))
+    counts.increment((size, "pages"))
+    for label in labels {
+      counts.increment((size, label))
+      if label != "values" { counts.increment((size, "wasted")) }
+    }
+  }
+
+  counts
+}
+
+// The report is right in the middle of a migration too, when there are gaps and other sizes.
+fn expect_reported(records: Records, model: Model) {
+  counts = count_bytes(records.catalog.directory, model)
+  rows = report(records.catalog).lines().map(line => line.words().map(word => Text(word)))
+  sizes = List
+    .filled_by(page_size + 1, size => size)
+    .filter(size => counts.has((size, "pages")) or model.sizes.has(size))
+  names = rows[0][2..]
+  expect rows.size == sizes.size + 2
+  for at, size in sizes {
+    state = if size == 0 { "free" } else if model.sizes.has(size) { "chosen" } else { "other" }
+    expect rows[at + 1][..2].join(" ") == if size == 0 { "- {state}" } else { "{size} {state}" }
+    expect rows[at + 1][2..] == names.map(name => "{counts.get((size, name)) else 0}")
+  }
+
+  expect rows[rows.size - 1][2..]
+    == names.map(name => "{sizes.sum(size => counts.get((size, name)) else 0)}")
+}
+
 fn expect_same(records: Records, model: Model) {
   for at, value in model.values {
     if value is some(bytes) {
@@ -122,6 +174,7 @@ fn take_steps(edit model: Model, steps: [Step]) {
   for step in steps {
     take_step(edit store, edit model, step)
     expect_same(store.records, model)
+    expect_reported(store.records, model)
   }
 
   store.commit()
@@ -136,7 +189,9 @@ test "the store acts as a list of values does, across restarts" (runs: List<List
   for at, steps in runs {
     take_steps(edit model, steps)
     Disk.restart(at)
-    expect_same(Records.open("db"), model)
+    records = Records.open("db")
+    expect_same(records, model)
+    expect_reported(records, model)
   }
 
   take_steps(edit model, [:tune(2), :finish_migration])
