@@ -3,6 +3,7 @@
 # real kills in mid-move, and then the largest histogram that the limits allow.
 import os
 import random
+import signal
 import subprocess
 import time
 
@@ -27,6 +28,28 @@ def totals(folder):
     return {name: int(number) for name, number in zip(rows[0][2:], rows[-1][2:])}
 
 
+def records_in_old_sizes():
+    rows = [line.split() for line in scrf("db", "report")]
+    return sum(int(row[3]) for row in rows if row[1] == b"other")
+
+
+def stamp(path):
+    found = os.stat(path)
+    return (found.st_ino, found.st_size, found.st_mtime_ns)
+
+
+# Waits for the migration's own writes and not for a time, so it works on a machine of any speed.
+def kill_migration(path, writes):
+    seen = stamp(path)
+    with subprocess.Popen([PROGRAM, "db", "migrate"], stdout=subprocess.DEVNULL) as migration:
+        while writes > 0 and migration.poll() is None:
+            time.sleep(0.001)
+            if (now := stamp(path)) != seen:
+                seen, writes = now, writes - 1
+        migration.kill()
+    assert migration.returncode == -signal.SIGKILL, "the migration ended before the kill"
+
+
 def expect_values(values):
     replies = scrf("db", "batch", lines=(b"get %d\n" % id for id in values))
     assert replies == [b"ok " + value for value in values.values()]
@@ -45,11 +68,19 @@ def drift_and_kill():
 
     sizes = [int(size) for size in scrf("db", "tune")[0].split()]
     assert len(sizes) == 16
-    for _ in range(5):
-        with subprocess.Popen([PROGRAM, "db", "migrate"], stdout=subprocess.DEVNULL) as migration:
-            time.sleep(rng.uniform(0.2, 0.6))
-            migration.kill()
+
+    # Each kill falls in mid-move: the run has committed some moves, and has more to make.
+    left = records_in_old_sizes()
+    for _ in range(4):
+        kill_migration("db/journal", writes=rng.randrange(10, 20))
+        left, earlier = records_in_old_sizes(), left
+        assert 0 < left < earlier, f"{earlier} records were left to move, and then {left}"
         expect_values({id: values[id] for id in rng.sample(range(1, RECORDS + 1), 50_000)})
+
+    # This one comes once a checkpoint has begun to write the moved values to their cells.
+    kill_migration("db/pages", writes=2)
+    assert records_in_old_sizes() > 0
+    expect_values(values)
 
     assert scrf("db", "migrate")[0].endswith(b", done")
     expect_values(values)
