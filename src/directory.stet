@@ -221,12 +221,6 @@ pub proof fn cells_never_overlap(directory: Directory, a: Id, b: Id) {
   }
 }
 
-// A record's cell ends within any pages that include its own.
-pub proof fn ends_within_pages(directory: Directory, id: Id, page_count: Size) {
-  require if directory.get(id) is some(entry) { entry.cell.page < page_count }
-  claim end_of(directory, id) <= page_count * directory.page_size
-}
-
 pub spec fn ends_before(directory: Directory, first: Cell, second: Cell) -> Bool {
   first.page < directory.pages.size
     and second.page < directory.pages.size

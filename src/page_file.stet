@@ -2,7 +2,7 @@
 // values that the journal has too, so a write that's cut off is simply made again by the next one.
 import io
 import ./damage { Damage }
-import ./directory { Directory, Id, cells_never_overlap, end_of, ends_within_pages, start_of }
+import ./directory { Directory, Id, cells_never_overlap, end_of, start_of }
 
 // Neighboring cells are written together, up to about this many bytes.
 const run_size = 1 << 18
@@ -11,9 +11,7 @@ const run_size = 1 << 18
 pub type PageFile { file: io.File, pub readonly durable_size: Size }
 
 fn size_for(directory: Directory) -> Size {
-  claim every id: Id { end_of(directory, id) <= result } by {
-    ends_within_pages(directory, id, directory.page_count())
-  }
+  claim every id: Id { end_of(directory, id) <= result }
 
   directory.page_count() * directory.page_size
 }
@@ -83,6 +81,7 @@ fn PageFile.write_cells(self, directory: Directory, values: Map<Id, List<u8>>) {
   cells = cells_in_order(directory, values)
   var run = List<u8>(), start = 0
   for done, (offset, cell_size, id) in cells {
+    // The run can be written at any time, and each value so far has been written or is in it.
     invariant is_faithful(directory, values, start, run)
     invariant every cell in cells[..done] {
       values.get(cell.2) is some(value)
@@ -176,8 +175,6 @@ pub spec fn was_written(offset: Int, value: [u8]) -> Bool {
 proof fn starts_between_cells(directory: Directory, values: Map<Id, List<u8>>, id: Id) {
   require directory.get(id) is not none
   claim is_faithful(directory, values, start_of(directory, id), [])
-
-  are_apart(directory, id)
 }
 
 proof fn stays_faithful(

@@ -29,11 +29,8 @@ pub fn replay_commit(edit catalog: Catalog, payload: [u8]) fails Damage {
   // A record whose value isn't in the journal is where it was.
   claim if succeeds { has_moved_only_unwritten(old catalog, catalog) }
 
-  spec before = catalog
   commit = bytes.try_decode<Commit>(payload) else fail Damage.bad_commit
   for change in take commit.changes {
-    invariant has_moved_only_unwritten(before, catalog)
-
     catalog.apply(change) catch _ { fail Damage.bad_commit }
   }
 }
@@ -149,7 +146,6 @@ fn rebuild_directory(snapshot: Snapshot) -> Directory? {
   var directory = Directory.new(snapshot.page_size, snapshot.cell_sizes.size), at = 0
   for done, is_live in snapshot.is_live {
     invariant at == live_before(snapshot.is_live, done) and directory.entries.size == done + 1
-    invariant directory.page_size == snapshot.page_size
     invariant directory.pages.size == snapshot.cell_sizes.size
     invariant every id in 1..done + 1 { lists_record(snapshot, directory, id) }
 

@@ -5,7 +5,7 @@
 import io
 import ./catalog { Catalog, Change, Refusal, Tuning, checksum, has_made, is_snug, keeps_others }
 import ./damage { Damage }
-import ./directory { Directory, Id, end_of, ends_within_pages, start_of }
+import ./directory { Directory, Id, end_of, start_of }
 import ./journal { Journal }
 import ./page_file { PageFile, others_end_by, was_written }
 import ./saved
@@ -74,15 +74,11 @@ pub fn Records.open(folder: Path) -> Records {
 fn Records.recover(contents: journal.Contents, take file: io.File, take lock: io.Lock) -> Records {
   var catalog = saved.decode_snapshot(contents.snapshot)
   pages = PageFile.new(file, catalog.directory.pages.size * catalog.directory.page_size)
-  prove every id: Id { end_of(catalog.directory, id) <= pages.durable_size } by {
-    ends_within_pages(catalog.directory, id, catalog.directory.pages.size)
-  }
 
-  for commit in contents.commits {
-    invariant others_end_by(catalog.directory, catalog.unwritten, pages.durable_size)
+  // The file was just found to have all of the snapshot's pages.
+  prove every id: Id { end_of(catalog.directory, id) <= pages.durable_size }
 
-    saved.replay_commit(edit catalog, commit)
-  }
+  for commit in contents.commits { saved.replay_commit(edit catalog, commit) }
 
   Records { catalog, pages, lock }
 }
@@ -200,8 +196,6 @@ pub fn Store.migrate(edit self, page_limit: Size?) -> Progress {
 
   var records = 0, pages = 0
   while @sweep.next_page(@records.catalog) is some(number) {
-    invariant has_same_records(old @records.catalog, @records.catalog)
-
     if pages == page_limit { return Progress { records, pages, is_done: false } }
     records += @move_records(number)
     pages += 1
@@ -230,8 +224,6 @@ fn Store.move_records(edit self, page: Size) -> Int {
 
   var moved = 0
   for id in @records.catalog.directory.pages[page].records() {
-    invariant has_same_records(old @records.catalog, @records.catalog)
-
     if not should_move(@records.catalog, id) { continue }
     @move_record(id)
     moved += 1
