@@ -8,6 +8,8 @@
 - **Where does a value go if it's longer than every chosen size?** We don't refuse it. It gets a
   cell of the next power of two until the next tuning. So the allowed number limits the chosen
   sizes, and the file may hold pages of other sizes for a while.
+- **Are free pages at the end of the file waste?** The report leaves them out, so that a checkpoint
+  never changes it. Until the next checkpoint gives them back, `pages` can be larger than it says.
 - **Who starts a retuning?** The caller does, and also says how many pages to empty at a time.
 
 ## Rules that must always hold
@@ -40,5 +42,7 @@
 - A journal in the first format, `scrf v1`, has no marks, so damage to its end can undo several
   commits. It's still read, and any command that can change the file first saves it as `scrf v2`,
   which older builds refuse.
+- A damaged journal stops every command, and nothing repairs it. One damaged mark alone is taken for
+  a crash if a whole commit follows the other.
 - `create` refuses a folder that has a journal, or pages that aren't empty.
 - A deleted value's bytes stay in the files until their space is used again.

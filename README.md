@@ -68,27 +68,55 @@ back an older copy of the whole journal can't be noticed that way.
 
 ## What's proved
 
-- **The chosen sizes are optimal.** The histogram counts the records of each length exactly, and no
-  other set of at most the allowed number of sizes holds those lengths with less padding. A length
-  is given the smallest chosen size that holds it.
+These are about one run of the program, and about calls that return. None is about a crash.
+
+- **The chosen sizes are optimal, and they're used.** The histogram counts the records of each length
+  exactly, and no other set of at most the allowed number of sizes holds those lengths with less
+  padding. `tune` makes that set the current one, and nothing but a tuning changes it. Each later
+  value gets the smallest chosen size that holds it, if one does.
 - **No cell belongs to two records.** In any directory, even one read from a damaged file, two
   records' cells share no byte, and each value's length fits its cell. Placing or removing one record
-  leaves the others where they were. The cell that's picked for a value is checked to be free on
-  every call.
-- **No change takes back an identifier or revives a deleted record,** and a change touches only the
-  entry of the record that it names. This is about the directory in memory.
-- **Writes come in a safe order.** A commit is synced before it returns. A checkpoint syncs the pages
-  before it replaces the journal, and shrinks them only after that. A batch commits before it
-  prints replies.
+  leaves the others where they were.
+- **A change does what it says, and nothing else.** `put` and `replace` leave the record with the new
+  value, and `delete` removes it. Other records keep their values and their cells. A request is only
+  refused if there's no such record, the value is too long or the identifiers have run out, and then
+  nothing changes. No identifier is taken back, and no deleted record is revived. This is about the
+  records in memory, and the list of changes that the next commit hands to the journal.
+- **`get` looks in the right place.** It returns the value that's waiting in the journal, if there is
+  one, and otherwise reads at the start of the record's own cell.
+- **A checkpoint writes each waiting value to its own cell,** before it replaces the journal. It
+  writes over no other record's value, and cuts none off. This is about the writes that it asks the
+  disk for.
+- **A snapshot reads back.** If its bytes are intact, it's never refused, and gives the same tuning,
+  the same number of pages, and the same cell, length and checksum for each identifier as the open
+  file had.
+- **A migration keeps every record,** with its length and checksum, since a move writes what it has
+  just read from that record. When it says that it's done, each record is in the smallest chosen size
+  that holds it, if one does.
+- **A journal that stops short of its marks is refused.** Each commit sets a mark to the size that was
+  synced before it. Given the marks and where the whole frames end, the rule refuses a journal that
+  has lost any of that size, and accepts whatever a crash in the commit could leave. Reading the
+  marks and frames from the file's bytes is only tested.
+- **Writes come in a safe order.** A commit and its mark are synced before it returns. A checkpoint
+  syncs the pages before it replaces the journal, and shrinks them only after that. A batch commits
+  before it prints replies.
+
+## What's checked at run time
+
+- Checksums, on the journal when it's opened and on each value that's read from a page. It's proved
+  that `get` returns nothing that fails this check, but damage that keeps the same CRC-32C passes it.
+- That the cell which is picked for a value is free. A wrong pick would stop the program before that
+  change is committed.
 
 ## What's only tested
 
-- **An identifier returns its latest committed value.** Simulations try kills, power cuts and disk
-  faults during commands, migrations and checkpoints, and run two commands at once. A script kills
-  the real program in mid-move, among two million records.
-- Saving and loading the directory, writing each value to its cell, and the report's numbers are
-  compared with a plain list of values, over generated histories. So is the end of a migration: each
-  record is in its proper size, and each size has as few pages as it can.
-- That `tune` saves the tuner's answer, and that later values and moves use it.
-- Checksums are checked at run time, on the journal when it's opened and on each value that's read
-  from a page.
+- **An identifier returns its latest committed value in a later run.** Simulations try kills, power
+  cuts and disk faults during commands, migrations and checkpoints, and run two commands at once. A
+  script kills the real program among two million records, and checks that each kill fell in mid-move.
+- **Damage gives an error, and not an older or a wrong value.** Ranges of either file are flipped,
+  zeroed, cut off or copied over, after generated histories. The journal's own tests also spoil a mark.
+- That commits replay to the state that made them, and that a migration ends, with as few pages of
+  each size as it can. Both are compared with a plain list of values, over generated histories.
+- The report's numbers, against a count of every byte after each step of those histories.
+- Reading the command line and a batch's requests, and printing the answers.
+- Reading a journal in the first format, and saving it in the current one.
