@@ -304,3 +304,19 @@ test "that's so wherever the damage starts" {
   from_end = if name == "pages" { each(0..=page_size) } else { each(0..330) }
   expect_error_or_same(steps, name, from_end, 100, each(:flip, :zero, :cut, :copy_from(50)))
 }
+
+test "a checkpoint doesn't write into a folder that has taken the place of its own" {
+  for name in ["db", "other"] {
+    create("./{name}", page_size, 2)
+    var store = Store.open("./{name}")
+    _ = store.put(copy name.bytes)
+    store.checkpoint()
+  }
+
+  var store = Store.open("db")
+  io.rename("db", "moved")
+  io.rename("other", "db")
+  expect store.checkpoint() fails io.Error { reason: :changed, .. }
+  _ = take store
+  expect Records.open("db").get(1) == "other".bytes and Records.open("moved").get(1) == "db".bytes
+}
