@@ -1,6 +1,8 @@
 // Compares the store with a list of values, over generated histories.
+import file_details
 import random
 import system { FakeDisk }
+import tasks
 import ./catalog { Refusal }
 import ./report { report }
 
@@ -319,4 +321,98 @@ test "a checkpoint doesn't write into a folder that has taken the place of its o
   expect store.checkpoint() fails io.Error { reason: :changed, .. }
   _ = take store
   expect Records.open("db").get(1) == "other".bytes and Records.open("moved").get(1) == "db".bytes
+}
+
+// The ways to put the files of "other" at "db", which is a link to the folder "first".
+type Swap = switch_link | move_folder | rename(Files) | overwrite(Files)
+
+table Files | names: List<Text> {
+  both      | ["journal", "pages"]
+  journal   | ["journal"]
+  pages     | ["pages"]
+}
+
+fn files_at_db() -> List<List<u8>> { Files.both.names.map(name => io.read("db/{name}")) }
+
+// Returns what is then at "db".
+fn swap_in_other(swap: Swap) -> List<List<u8>> {
+  match swap {
+    :switch_link => {
+      io.remove("db")
+      file_details.make_symlink("other", "db")
+    }
+    :move_folder => {
+      io.rename("first", "moved")
+      io.rename("other", "first")
+    }
+    :rename(files) => for name in files.names {
+      io.rename("db/{name}", "./old-{name}")
+      io.rename("other/{name}", "db/{name}")
+    }
+    :overwrite(files) => for name in files.names {
+      file = io.open_to_write("db/{name}")
+      file.resize(0)
+      file.write_at(0, io.read("other/{name}"))
+    }
+  }
+
+  files_at_db()
+}
+
+fn any_swap() -> Swap {
+  files = each(Files.all)
+  each(Swap.switch_link, :move_folder, :rename(files), :overwrite(files))
+}
+
+// The other's journal is shorter, just as long or longer.
+fn make_db_and_other() {
+  for (name, puts) in [("other", each(1..=3)), ("first", 2)] {
+    io.remove("db")
+    io.make_folders("./{name}")
+    file_details.make_symlink(if name == "first" { "first" } else { "other" }, "db")
+    var model = Model {}
+    _ = commit_each(edit model, [:put(5, 3), :checkpoint, :put(9, puts)])
+  }
+}
+
+fn write_to(edit store: Store, is_checkpoint: Bool) {
+  if is_checkpoint { return store.checkpoint() }
+  _ = store.put(copy "new".bytes)
+  store.commit()
+}
+
+test "a store whose files are replaced acknowledges nothing more, and leaves the new ones alone" {
+  swap = any_swap()
+
+  // Writing over the pages alone is damage, which their checksums are there for.
+  if swap is :overwrite(:pages) { return }
+  make_db_and_other()
+  var store = Store.open("db")
+  swapped_in = swap_in_other(swap)
+  is_checkpoint = each(false, true)
+  expect write_to(edit store, is_checkpoint) fails io.Error { reason: :changed, .. }
+
+  expect files_at_db() == swapped_in
+}
+
+test "files that are replaced while a store is being opened lose no commit" {
+  swap = any_swap()
+  make_db_and_other()
+
+  // Opening has to wait for this lock, which gives the swap its moment.
+  journal = io.open_to_write("db/journal")
+  journal.lock()
+  (swapped_in, _) = tasks.all(
+    () => {
+      _ = tasks.sleep(1s)
+      files = swap_in_other(swap)
+      journal.unlock()
+      files
+    },
+    () => {
+      _ = Store.open("db") catch _ {}
+    },
+  )
+
+  expect files_at_db() == swapped_in
 }
