@@ -44,5 +44,8 @@
   which older builds refuse.
 - A damaged journal stops every command, and nothing repairs it. One damaged mark alone is taken for
   a crash if a whole commit follows the other.
+- If the folder or one of its files is moved or replaced while a command has it open, the command's
+  next write stops it with exit code 3, and leaves what's now there alone. Until then, a batch
+  answers from the files that it opened.
 - `create` refuses a folder that has a journal, or pages that aren't empty.
 - A deleted value's bytes stay in the files until their space is used again.

@@ -143,14 +143,20 @@ pub fn start(path: Path, snapshot: [u8], commits: [[u8]] = []) -> Journal {
   }
 }
 
-// Goes on with the journal that `contents` was read from. One with no marks is saved again.
-pub fn resume(path: Path, contents: Contents) -> Journal {
-  marks = contents.marks else return start(path, contents.snapshot, contents.commits)
-  var log = io.open_appender(path)
+// Opens a journal for `resume`. Read it through this and not by its name, which another file may
+// have taken by then.
+pub fn open_log(path: Path) -> io.Appender {
+  _ = io.open(path)  // The appender would make a journal that's missing.
+  io.open_appender(path)
+}
+
+// Goes on with the journal whose `log` had these contents. One with no marks is saved again.
+pub fn resume(path: Path, take log: io.Appender, contents: Contents) -> Journal {
   log.cut_to(contents.end)
 
   // A run that was killed may not have synced its last commit, and we're about to build on it.
   log.sync()
+  marks = contents.marks else return start(path, contents.snapshot, contents.commits)
   Journal {
     path,
     log,
@@ -159,6 +165,14 @@ pub fn resume(path: Path, contents: Contents) -> Journal {
     marks,
     snapshot_size: contents.snapshot.size,
   }
+}
+
+// Whether the path still leads to this journal, and no other has been copied over it.
+pub fn Journal.is_in_place(self) -> Bool {
+  io.stat(@path) is some(found)
+    and found.is_same_file(@head.stat())
+    and found.size == @log.size
+    and @head.read_exact(snapshot_offset, salt_size) == @salt
 }
 
 pub fn Journal.restart(edit self, snapshot: [u8]) { self = start(@path, snapshot) }

@@ -11,6 +11,11 @@ fn sample() -> List<u8> {
   io.read("journal")
 }
 
+fn open_sample() -> Journal {
+  file = io.read("journal")
+  resume("journal", open_log("journal"), parse(file))
+}
+
 fn texts(contents: Contents) -> List<Text> { contents.commits.map(commit => commit.utf8_lossy()) }
 
 test "commits read back in order" {
@@ -23,7 +28,7 @@ test "a torn commit is left out, and the next one takes its place" {
   file = sample()
   torn = file[..each(79..102)]
   io.save("journal", torn)
-  var journal = resume("journal", parse(torn))
+  var journal = open_sample()
   journal.commit("3")
   mended = io.read("journal")
   expect texts(parse(mended)) == ["one", "3"]
@@ -74,8 +79,7 @@ test "that's still so if a mark is damaged too, whichever runs made the commits"
 
 fn reopen(take journal: Journal) -> Journal {
   _ = take journal
-  file = io.read("journal")
-  resume("journal", parse(file))
+  open_sample()
 }
 
 test "a journal that has lost both marks is refused" {
@@ -88,7 +92,7 @@ test "a mark that a crash spoiled is set by the next commit" {
   var file = sample()
   file[mark_offset(1)] ^= 1
   io.save("journal", file)
-  var journal = resume("journal", parse(file))
+  var journal = open_sample()
   journal.commit("3")
   mended = io.read("journal")
   expect parse(mended).marks == Marks { ends: [79, 102] }
@@ -101,8 +105,8 @@ test "a copy of a frame inside a torn commit isn't taken for one" {
 }
 
 test "restarting drops the commits" {
-  file = sample()
-  var journal = resume("journal", parse(file))
+  _ = sample()
+  var journal = open_sample()
   journal.restart("new")
   journal.commit("three")
   restarted = io.read("journal")

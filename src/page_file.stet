@@ -22,6 +22,10 @@ pub fn PageFile.new(take file: io.File, size: Size) -> PageFile {
   PageFile { file, durable_size: size }
 }
 
+pub fn PageFile.is_at(self, path: Path) -> Bool {
+  io.stat(path) is some(found) and found.is_same_file(@file.stat())
+}
+
 pub fn PageFile.read(self, offset: Int, length: Size) -> List<u8> {
   @file.read_exact(offset, length) else fail Damage.pages_cut_short
 }

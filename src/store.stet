@@ -28,6 +28,7 @@ pub type Records { pub readonly catalog: Catalog, pages: PageFile, lock: io.Lock
 // The records, open for changing. Nobody else can read them until it's dropped.
 pub type Store {
   pub readonly records: Records,
+  folder: Path,
   journal: Journal,
   staged: List<Change> = [],
   sweep: Sweep = Sweep.new(),
@@ -116,10 +117,18 @@ pub fn Records.find_damaged(self) -> List<Id> {
 
 pub fn Store.open(folder: Path) -> Store {
   lock = io.lock("{folder}/")
-  file = io.read(journal_path(folder))
+  log = journal.open_log(journal_path(folder))
+  file = log.file.read_all()
   contents = journal.parse(file)
   records = Records.recover(contents, io.open_to_write(pages_path(folder), create: false), lock)
-  Store { records, journal: journal.resume(journal_path(folder), contents) }
+  Store { records, folder, journal: journal.resume(journal_path(folder), log, contents) }
+}
+
+// The lock doesn't stop someone from moving the folder or restoring a backup. Going on would then
+// lose our changes, or mix our files with theirs.
+fn Store.check_in_place(self) {
+  if not @journal.is_in_place() { fail io.error(journal_path(@folder), :changed) }
+  if not @records.pages.is_at(pages_path(@folder)) { fail io.error(pages_path(@folder), :changed) }
 }
 
 // The record has this value, in a cell of the size that the current tuning gives it, and no other
@@ -266,6 +275,7 @@ pub fn Store.commit(edit self) {
   claim if succeeds { @staged.is_empty() }
 
   if @staged.is_empty() { return }
+  @check_in_place()
   @journal.commit(saved.encode_commit(@staged))
   @staged.clear()
 }
@@ -296,9 +306,14 @@ pub fn Store.checkpoint(edit self) {
   }
 
   @commit()
+  @check_in_place()
   @records.pages.write(@records.catalog.directory, @records.catalog.unwritten)
   @records.catalog.settle()
-  @journal.restart(saved.encode_snapshot(@records.catalog))
+  encoded = saved.encode_snapshot(@records.catalog)
+
+  // That may have taken seconds, and the journal is replaced by its name.
+  @check_in_place()
+  @journal.restart(encoded)
   @records.pages.shrink(@records.catalog.directory)
 }
 
