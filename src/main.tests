@@ -168,6 +168,18 @@ test "damage that covers several commits doesn't undo them" with scenarios {
   })
 }
 
+test "damage to the last commit doesn't undo it, once it has been acknowledged" with scenarios {
+  with_three_records(() => {
+    start = journal_bytes().size
+    expect scrf("batch", "replace 1 new\ndelete 2\nput four\n") == "ok\nok\nok 4\n"
+    file = journal_bytes()
+    write_file("db/journal", file[..file.size - 1])
+    for command in ["check", "get 1", "get 2", "put other"] {
+      expect run_command("db {command}") == refusal(4, "the journal is damaged at byte {start}")
+    }
+  })
+}
+
 // Record 2 is in its cell, and the two commits are `put two` and `replace 1 uno`.
 const first_format_journal = """
   736372662076310a479fe87e53edcd60320000000000000036ab6913882f3e5744924a425e7cd065e9d8f489fd420001
