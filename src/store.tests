@@ -249,33 +249,20 @@ fn harmed(file: [u8], from_end: Size, length: Size, harm: Harm) -> List<u8> {
   spoiled
 }
 
-// Makes a commit for each step, and then one that stores "last". Returns where that one starts.
-fn commit_each(edit model: Model, steps: [Step]) -> Size {
+fn commit_each(edit model: Model, steps: [Step]) {
   create("db", page_size, 2)
   var store = Store.open("db")
   for step in steps {
     take_step(edit store, edit model, step)
     store.commit()
   }
-
-  last_start = io.read("db/journal").size
-  _ = store.put(copy "last".bytes)
-  store.commit()
-  last_start
 }
 
 fn expect_error_or_same(steps: [Step], name: Str, from_end: Size, length: Size, harm: Harm) {
   var model = Model {}
-  last_start = commit_each(edit model, steps)
-  journal = io.read("db/journal")
+  commit_each(edit model, steps)
   io.save("db/{name}", harmed(io.read("db/{name}"), from_end, length, harm))
   records = Records.open("db") catch Damage(_) { return }
-
-  // Only damage to the last commit may undo anything, and it undoes only that one.
-  if io.read("db/journal")[last_start..] == journal[last_start..] {
-    model.values.push(copy "last".bytes)
-  }
-
   expect records.catalog.next_id() == model.values.size + 1
   damaged = records.find_damaged()
   for at, value in model.values {
@@ -301,7 +288,7 @@ test "damage gives an error, and never an older or a wrong value" (
 }
 
 test "that's so wherever the damage starts" {
-  steps: List<Step> = [:put(5, 3), :checkpoint, :replace(0, 7), :delete(1), :put(9, 1)]
+  steps: List<Step> = [:put(5, 3), :checkpoint, :replace(0, 7), :delete(1), :put(9, 1), :put(4, 1)]
   name = each("journal", "pages")
   from_end = if name == "pages" { each(0..=page_size) } else { each(0..330) }
   expect_error_or_same(steps, name, from_end, 100, each(:flip, :zero, :cut, :copy_from(50)))
@@ -371,7 +358,7 @@ fn make_db_and_other() {
     io.make_folders("./{name}")
     file_details.make_symlink(if name == "first" { "first" } else { "other" }, "db")
     var model = Model {}
-    _ = commit_each(edit model, [:put(5, 3), :checkpoint, :put(9, puts)])
+    commit_each(edit model, [:put(5, 3), :checkpoint, :put(9, puts)])
   }
 }
 
