@@ -403,3 +403,22 @@ test "files that are replaced while a store is being opened lose no commit" {
 
   expect files_at_db() == swapped_in
 }
+
+test "a commit isn't built on one that a killed run left, and a failed sync then lost" {
+  create("db", page_size, 2)
+  var model = Model {}
+  take_steps(edit model, [:put(5, 1)])
+
+  // The run is killed between adding its commit and syncing it.
+  synced = io.read("db/journal")
+  take_steps(edit model, List.filled(50, Step.put(6, 4)))
+  added = io.read("db/journal")[synced.size..]
+  io.save("db/journal", synced)
+  io.open_to_write("db/journal").add(added)
+
+  Disk.failing_syncs = 1
+  expect Records.open("db") fails io.Error { .. }
+  take_steps(edit model, [:put(7, 1)])
+  Disk.restart(each(0..4))
+  expect_same(Records.open("db"), model)
+}
