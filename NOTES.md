@@ -20,8 +20,8 @@
 5. Retuning changes no identifier and no value. Once it's done, each record is in the smallest
    chosen size that holds it.
 6. The waste that's reported is the waste that's there.
-7. If the files are damaged, I get an error and not a wrong value. The one exception is damage to the
-   last commit, which can't be told from a crash, and undoes that commit.
+7. If the files are damaged, I get an error and not a wrong value. The one exception is damage to a
+   last commit whose mark a crash has taken, which undoes that commit.
 
 ## Other rules that a user would notice
 - Identifiers count up from 1. One whose `put` was never committed is given out again.
@@ -37,13 +37,13 @@
   least the last that it answered.
 - A batch refuses a last line that has no newline, since it may have been cut short. A carriage
   return is part of the value.
-- A commit that a crash cut off before it was acknowledged may not have set its mark. Until the next
-  one, "the last commit" in rule 7 covers both it and the last that was acknowledged.
+- After a crash, the first command that can change the file may save the whole journal again, and
+  needs room for that copy. That marks its last commit.
 - A journal in the first format, `scrf v1`, has no marks, so damage to its end can undo several
   commits. It's still read, and any command that can change the file first saves it as `scrf v2`,
   which older builds refuse.
-- A damaged journal stops every command, and nothing repairs it. One damaged mark alone is taken for
-  a crash if a whole commit follows the other.
+- A damaged journal stops every command, and nothing repairs it. Damage to just the newer mark is
+  taken for a crash, if a whole commit follows the other.
 - If the folder or one of its files is moved or replaced while a command has it open, the command's
   next write stops it with exit code 3, and leaves what's now there alone. Until then, a batch
   answers from the files that it opened.

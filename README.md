@@ -61,10 +61,10 @@ since, with its values. A move is a commit like any other. When the journal has 
 it. Opening the file replays the journal.
 
 Against a power cut, this assumes that a write which is cut off doesn't spoil the bytes beside it.
-Damage to the journal's last commit looks like a write that was cut off, so that commit is dropped
-without an error. Damage that reaches further back is an error, even if the file was cut short,
-because each commit notes where it starts in one of two marks at the head of the journal. Putting
-back an older copy of the whole journal can't be noticed that way.
+Damage to the journal is an error, even if the file was cut short, because each commit notes where
+it ends in one of two marks at the journal's head. That mark is written after the commit's sync, so
+a power cut can lose it. Until the file is next opened for a change, damage to that one commit then
+undoes it without an error. Putting back an older copy of the whole journal can't be noticed.
 
 ## What's proved
 
@@ -93,11 +93,11 @@ These are about one run of the program, and about calls that return. None is abo
 - **A migration keeps every record,** with its length and checksum, since a move writes what it has
   just read from that record. When it says that it's done, each record is in the smallest chosen size
   that holds it, if one does.
-- **A journal that stops short of its marks is refused.** Each commit sets a mark to the size that was
-  synced before it. Given the marks and where the whole frames end, the rule refuses a journal that
-  has lost any of that size, and accepts whatever a crash in the commit could leave. Reading the
+- **A journal that stops short of its marks is refused.** Each commit sets a mark to where it ends.
+  Given the marks and where the whole frames end, the rule refuses a journal that has lost any of a
+  marked commit, and accepts whatever a crash in the commit could leave. Reading the
   marks and frames from the file's bytes is only tested.
-- **Writes come in a safe order.** A commit and its mark are synced before it returns. A checkpoint
+- **Writes come in a safe order.** A commit is synced, and then marked, before it returns. A checkpoint
   syncs the pages before it replaces the journal, and shrinks them only after that. A batch commits
   before it prints replies.
 

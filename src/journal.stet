@@ -82,7 +82,7 @@ fn has_frame_after(file: [u8], salt: [u8], offset: Size) -> Bool {
 
 // A crash can only tear the last commit, since each is synced before the next is added. So a bad
 // frame is left out if it's the last, and is damage if a good one follows it, or if the marks say
-// that one did.
+// that it was synced.
 pub fn parse(file: [u8]) -> Contents fails Damage {
   claim if succeeds {
     if result.marks is some(marks) { marks.allow(result.end) } else { not file.starts_with(magic) }
@@ -150,13 +150,19 @@ pub fn open_log(path: Path) -> io.Appender {
   io.open_appender(path)
 }
 
-// Goes on with the journal whose `log` had these contents. One with no marks is saved again.
+// Goes on with the journal whose `log` had these contents.
 pub fn resume(path: Path, take log: io.Appender, contents: Contents) -> Journal {
   log.cut_to(contents.end)
 
-  // A run that was killed may not have synced its last commit, and we're about to build on it.
+  // The last run's mark has to be on the disk before we set the other.
   log.sync()
-  marks = contents.marks else return start(path, contents.snapshot, contents.commits)
+
+  // A commit that has no mark may have been lost by a sync that failed, though it still reads back.
+  // Only a new copy is sure to be on the disk.
+  if contents.marks is not some(marks) or not marks.reach(contents.end) {
+    return start(path, contents.snapshot, contents.commits)
+  }
+
   Journal {
     path,
     log,
@@ -177,35 +183,29 @@ pub fn Journal.is_in_place(self) -> Bool {
 
 pub fn Journal.restart(edit self, snapshot: [u8]) { self = start(@path, snapshot) }
 
+// The mark costs no sync of its own. It's on the disk by the next commit's, if not before.
 pub fn Journal.commit(edit self, payload: [u8]) {
   claim if succeeds { io.Appender.add returned _ }
   claim if succeeds {
     after io.Appender.add(_, _) returned _ { io.Appender.sync returned _ }
   }
 
-  // A mark only counts what was synced before this commit, and is synced along with it.
-  claim before io.File.write_at(_, at, marked) {
-    (old @marks).turn_for(old @log.synced_size) is some(turn)
-      and at == mark_offset(turn)
-      and marked == mark(old @salt, turn, old @log.synced_size)
-  }
-
-  claim if succeeds { @marks == (old @marks).raised_to(old @log.synced_size) }
-  claim if succeeds and @marks != old @marks { io.File.write_at returned _ }
+  // The commit is marked, and only once it has been synced.
   claim if succeeds {
-    after io.File.write_at(_, _, _) returned _ { io.Appender.sync returned _ }
+    io.File.write_at returned _ and @marks == (old @marks).with_next(@log.size)
   }
 
-  synced = @log.synced_size
+  claim before io.File.write_at(_, at, marked) {
+    turn = (old @marks).next_turn()
+    end = old @log.size + frame(old @salt, old @log.size, payload).size
+    io.Appender.sync returned _ and at == mark_offset(turn) and marked == mark(old @salt, turn, end)
+  }
+
   @log.add(frame(@salt, @log.size, payload))
-
-  // An appender takes a write that comes before its own first one for another program's.
-  if @marks.turn_for(synced) is some(turn) {
-    @head.write_at(mark_offset(turn), mark(@salt, turn, synced))
-    @marks = @marks.replacing(turn, synced)
-  }
-
   @log.sync()
+  turn = @marks.next_turn()
+  @head.write_at(mark_offset(turn), mark(@salt, turn, @log.size))
+  @marks = @marks.with_next(@log.size)
 }
 
 // The bytes that the commits since the snapshot take up.

@@ -24,10 +24,14 @@ test "commits read back in order" {
   expect contents.snapshot == "snap".bytes and texts(contents) == ["one", "two"]
 }
 
-test "a torn commit is left out, and the next one takes its place" {
+// The sample as a crash leaves it just before the last commit is marked.
+fn unmarked_sample() -> List<u8> {
   file = sample()
-  torn = file[..each(79..102)]
-  io.save("journal", torn)
+  concat([file[..mark_offset(1)], mark(parse(file).salt, 1, 56), file[snapshot_offset..]])
+}
+
+test "a torn commit is left out, and the next one takes its place" {
+  io.save("journal", unmarked_sample()[..each(79..102)])
   var journal = open_sample()
   journal.commit("3")
   mended = io.read("journal")
@@ -40,10 +44,11 @@ test "a changed byte is noticed, unless it could be a torn write" {
   file[at] ^= 1
   match at {
     0..=7 => expect parse(file) fails Damage.not_a_journal
-    8..=31 => expect texts(parse(file)) == ["one", "two"]
+    8..=19 => expect parse(file) fails Damage.bad_frame(8)
+    20..=31 => expect texts(parse(file)) == ["one", "two"]
     32..=55 => expect parse(file) fails Damage.bad_frame(32)
     56..=78 => expect parse(file) fails Damage.bad_frame(56)
-    else => expect texts(parse(file)) == ["one"]
+    else => expect parse(file) fails Damage.bad_frame(79)
   }
 }
 
@@ -57,8 +62,14 @@ fn harmed_from(file: [u8], at: Size, harm: Harm) -> List<u8> {
   }
 }
 
-test "damage to the end of the file is noticed, if it reaches past the last commit" {
-  file = harmed_from(sample(), each(56..79), each(Harm.all))
+test "damage to the end of the file is noticed" {
+  at = each(56..102)
+  start = if at < 79 { 56 } else { 79 }
+  expect parse(harmed_from(sample(), at, each(Harm.all))) fails Damage.bad_frame(start)
+}
+
+test "if a power cut took the last mark, damage is noticed once it reaches past the last commit" {
+  file = harmed_from(unmarked_sample(), each(56..79), each(Harm.all))
   expect parse(file) fails Damage.bad_frame(56)
 }
 
@@ -72,8 +83,16 @@ test "that's still so if a mark is damaged too, whichever runs made the commits"
   }
 
   var file = io.read("journal")
-  file[mark_offset(each(0, 1))] ^= 1
-  expect parse(file).commits.size == count
+  turn = each(0, 1)
+  file[mark_offset(turn)] ^= 1
+
+  // Only the mark that was set last could have been spoiled by a crash.
+  if turn == (count - 1) % 2 {
+    expect parse(file).commits.size == count
+  } else {
+    expect parse(file) fails Damage.bad_frame(mark_offset(turn))
+  }
+
   expect parse(file[..file.size - 24]) fails Damage.bad_frame(_)
 }
 
@@ -88,14 +107,14 @@ test "a journal that has lost both marks is refused" {
   expect parse(file) fails Damage.bad_frame(8)
 }
 
-test "a mark that a crash spoiled is set by the next commit" {
+test "a mark that a crash spoiled is set again before the next commit" {
   var file = sample()
   file[mark_offset(1)] ^= 1
   io.save("journal", file)
   var journal = open_sample()
   journal.commit("3")
   mended = io.read("journal")
-  expect parse(mended).marks == Marks { ends: [79, 102] }
+  expect parse(mended).marks == Marks { ends: [123, 102] }
 }
 
 test "a copy of a frame inside a torn commit isn't taken for one" {
