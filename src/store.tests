@@ -422,3 +422,29 @@ test "a commit isn't built on one that a killed run left, and a failed sync then
   Disk.restart(each(0..4))
   expect_same(Records.open("db"), model)
 }
+
+// Opens the records again and again for a minute, and holds them for a second each time.
+fn keep_reading(start: Duration) {
+  _ = tasks.sleep(start)
+  for _ in 0..60 {
+    _records = Records.open("db")
+    _ = tasks.sleep(1s)
+  }
+}
+
+// Returns how long it had to wait.
+fn put_at(start: Duration) -> Duration {
+  _ = tasks.sleep(start)
+  asked = Clock.monotonic()
+  var store = Store.open("db")
+  _ = store.put([])
+  store.commit()
+  Clock.monotonic() - asked
+}
+
+test "two readers that take turns don't keep a writer out" {
+  create("db", page_size, 2)
+  (waited, _, _) =
+    tasks.all(() => put_at(2200ms), () => keep_reading(0s), () => keep_reading(500ms))
+  expect waited < 2s
+}
