@@ -63,8 +63,18 @@ pub fn create(folder: Path, page_size: PageSize, allowed: AllowedSizes) {
   _ = journal.start(journal_path(folder), saved.encode_snapshot(empty))
 }
 
+// Readers that overlap would keep a writer from the folder's lock forever. So each run holds a lock
+// on the file of pages while it waits for that one, and a waiting writer's keeps new readers out.
+fn lock_in_turn(folder: Path, shared: Bool) -> io.Lock {
+  path = pages_path(folder)
+  if not io.exists(path) { return io.lock("{folder}/", shared: shared) }
+  gate = if shared { io.open(path) } else { io.open_to_write(path, create: false) }
+  gate.lock(shared: shared)
+  io.lock("{folder}/", shared: shared)
+}
+
 pub fn Records.open(folder: Path) -> Records {
-  lock = io.lock("{folder}/", shared: true)
+  lock = lock_in_turn(folder, shared: true)
   file = io.read(journal_path(folder))
 
   // A run that was killed may not have synced its last commit, which we're about to show.
@@ -116,7 +126,7 @@ pub fn Records.find_damaged(self) -> List<Id> {
 }
 
 pub fn Store.open(folder: Path) -> Store {
-  lock = io.lock("{folder}/")
+  lock = lock_in_turn(folder, shared: false)
   log = journal.open_log(journal_path(folder))
   file = log.file.read_all()
   contents = journal.parse(file)
