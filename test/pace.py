@@ -1,0 +1,45 @@
+#!/usr/bin/env python3
+# Checks that a small request to the built program, $PROGRAM, costs no more in a large file than in
+# a small one. It counts processor time, so a slow disk or a busy machine doesn't matter.
+import os
+import resource
+import shutil
+import subprocess
+
+PROGRAM = os.environ["PROGRAM"]
+ROUNDS = 2000
+VALUE = "8 bytes."
+
+
+def scrf(*arguments, text=""):
+    before = resource.getrusage(resource.RUSAGE_CHILDREN).ru_utime
+    subprocess.run([PROGRAM, *arguments], input=text.encode(), stdout=subprocess.DEVNULL, check=True)
+    return resource.getrusage(resource.RUSAGE_CHILDREN).ru_utime - before
+
+
+def fill(folder, records):
+    scrf(folder, "create", "--page-size", "16")
+    scrf(folder, "batch", text=f"put {VALUE}\n" * records)
+    scrf(folder, "checkpoint")
+
+
+def seconds_for(folder, text):
+    shutil.rmtree("copy", ignore_errors=True)
+    shutil.copytree(folder, "copy")
+    return scrf("copy", "batch", text=text)
+
+
+def expect_steady(requests):
+    text = "".join(requests.format(id=id) + "\n" for id in range(1, ROUNDS + 1))
+    small, large = seconds_for("small", text), seconds_for("large", text)
+    limit = 5 * (small + opening)
+    assert large < limit, f"{requests!r} took {large:.2f} s in the large file, and {small:.2f} s"
+
+
+fill("small", 2 * ROUNDS)
+fill("large", 100 * ROUNDS)
+
+# A batch may look at every record once, as it opens the file and at its first migration.
+opening = seconds_for("large", "migrate 0\n")
+
+expect_steady("migrate 1")
