@@ -42,4 +42,6 @@ fill("large", 100 * ROUNDS)
 # A batch may look at every record once, as it opens the file and at its first migration.
 opening = seconds_for("large", "migrate 0\n")
 
-expect_steady("migrate 1")
+for request in ["get {id}", f"put {VALUE}", "replace {id} other", "delete {id}"]:
+    for step in ["", "\nmigrate 0", "\nmigrate 1", "\nmigrate 9"]:
+        expect_steady(request + step)
