@@ -32,6 +32,8 @@
 - Tuning again in the middle of a migration is fine. The migration then aims for the new sizes.
 - A migration also closes the gaps that deletes left. It may move a record more than once, and counts
   each move. The file of pages can grow for a while, and only shrinks at a checkpoint.
+- A migration with no limit ends with a checkpoint if that would shrink the file. One with a limit
+  does so only to gain more than half the size of the saved directory.
 - A migration stops at a damaged value, until that record is replaced or deleted.
 - A batch isn't a transaction. After a kill, it has made its changes up to some line, which is at
   least the last that it answered.

@@ -114,6 +114,17 @@ test "migration empties old pages into new ones, as gradually as it's asked to" 
   })
 }
 
+test "a migration with a limit shrinks the file once there's enough to gain" with scenarios {
+  with_empty_file(() => {
+    _ = scrf("batch", "put sixteen-bytes-ok\n".repeat(20))
+    for command in ["checkpoint", "delete 1", "migrate --pages 1"] { _ = scrf(command) }
+    expect read_file("db/pages")?.size == 20 * 16
+    expect scrf("migrate").ends_with(", done\n") and read_file("db/pages")?.size == 19 * 16
+    for id in 2..=15 { _ = scrf("delete {id}") }
+    expect scrf("migrate --pages 9").ends_with(", done\n") and read_file("db/pages")?.size == 5 * 16
+  })
+}
+
 test "the journal doesn't grow forever" with scenarios {
   with_three_records(() => {
     for n in 0..60 {

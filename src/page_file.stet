@@ -130,9 +130,7 @@ fn cells_in_order(directory: Directory, values: Map<Id, List<u8>>) -> List<(Int,
   cells
 }
 
-pub fn PageFile.can_shrink(self, directory: Directory) -> Bool {
-  @file.size() > size_for(directory)
-}
+pub fn PageFile.size(self) -> Size { @file.size() }
 
 // Gives back the free pages at the end. Call it only once no snapshot can refer to them.
 pub fn PageFile.shrink(edit self, directory: Directory) {

@@ -224,8 +224,18 @@ pub fn Store.migrate(edit self, page_limit: Size?) -> Progress {
     }
   }
 
-  if @records.pages.can_shrink(@records.catalog.directory) { @checkpoint() }
+  // Shrinking the file takes a checkpoint, which a small step shouldn't pay for to gain a little.
+  if @spare_bytes() > if page_limit is none { 0 } else { @journal.snapshot_size / 2 } {
+    @checkpoint()
+  }
+
   Progress { records, pages, is_done: true }
+}
+
+// How much of the file of pages is beyond the last page that has a record.
+fn Store.spare_bytes(self) -> Int {
+  catalog = @records.catalog
+  @records.pages.size() - catalog.space.page_count() * catalog.directory.page_size
 }
 
 // The same identifiers have records, with the same lengths and checksums, under the same tuning.

@@ -1,8 +1,8 @@
 // Decides which records to move, a page at a time.
 //
 // It first goes up the file, emptying the pages whose records are in cells of the wrong size. Each
-// is then free to be cut anew for the records of the next. After that it goes down from the end,
-// moving records into any room that's lower, until there's none.
+// is then free to be cut anew for the records of the next. After that it moves the records of
+// the highest pages into any room that's lower, until there's none.
 //
 // Nothing here is saved. What's left to do follows from the catalog, so after a kill a new sweep
 // simply finds it again.
@@ -10,8 +10,7 @@ import ./catalog { Catalog, is_snug }
 import ./directory { Id }
 
 // No page below `settled` has a record in the wrong size, as long as the sizes stay the same.
-// `packing` is where the way down has got to.
-pub type Sweep { pub readonly settled: Size = 0, packing: Size = 0 }
+pub type Sweep { pub readonly settled: Size = 0 }
 
 pub fn Sweep.new() -> Sweep { Sweep {} }
 
@@ -28,13 +27,13 @@ fn has_wrong_size(catalog: Catalog, id: Id) -> Bool {
   catalog.directory.pages[entry.cell.page].cell_size != catalog.cell_size_for(entry.length)
 }
 
-fn has_room_below(catalog: Catalog, number: Size) -> Bool {
-  page = catalog.directory.pages[number]
-  not page.is_free() and catalog.space.page_for(page.cell_size) < number
+fn has_room_below(catalog: Catalog, id: Id) -> Bool {
+  number = catalog.directory.entry_of(id).cell.page
+  catalog.space.page_for(catalog.directory.pages[number].cell_size) < number
 }
 
 pub fn should_move(catalog: Catalog, id: Id) -> Bool {
-  has_wrong_size(catalog, id) or has_room_below(catalog, catalog.directory.entry_of(id).cell.page)
+  has_wrong_size(catalog, id) or has_room_below(catalog, id)
 }
 
 // A page that has a record to move, or none if no page has.
@@ -53,19 +52,5 @@ pub fn Sweep.next_page(edit self, catalog: Catalog) -> Size? {
     @settled += 1
   }
 
-  // A checkpoint may have dropped the pages that we had got to.
-  @packing = min(@packing, pages.size)
-
-  // Emptying a page makes room for those above it, so at the bottom we look again from the top.
-  number = try (highest_to_pack(catalog, @packing) else highest_to_pack(catalog, pages.size))
-  @packing = number
-  number
-}
-
-fn highest_to_pack(catalog: Catalog, end: Size) -> Size? {
-  for number in reverse 0..end {
-    if has_room_below(catalog, number) { return number }
-  }
-
-  none
+  catalog.space.page_to_pack()
 }

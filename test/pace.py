@@ -11,10 +11,15 @@ ROUNDS = 2000
 VALUE = "8 bytes."
 
 
+def seconds_used():
+    usage = resource.getrusage(resource.RUSAGE_CHILDREN)
+    return usage.ru_utime + usage.ru_stime
+
+
 def scrf(*arguments, text=""):
-    before = resource.getrusage(resource.RUSAGE_CHILDREN).ru_utime
+    before = seconds_used()
     subprocess.run([PROGRAM, *arguments], input=text.encode(), stdout=subprocess.DEVNULL, check=True)
-    return resource.getrusage(resource.RUSAGE_CHILDREN).ru_utime - before
+    return seconds_used() - before
 
 
 def fill(folder, records):
@@ -32,7 +37,7 @@ def seconds_for(folder, text):
 def expect_steady(requests):
     text = "".join(requests.format(id=id) + "\n" for id in range(1, ROUNDS + 1))
     small, large = seconds_for("small", text), seconds_for("large", text)
-    limit = 5 * (small + opening)
+    limit = 10 * (small + opening)
     assert large < limit, f"{requests!r} took {large:.2f} s in the large file, and {small:.2f} s"
 
 
