@@ -17,3 +17,8 @@ printf 'b\377' > value
 for n in $(seq 20); do "$PROGRAM" db put "value $n" > "id$n" & done
 wait
 for n in $(seq 20); do test "$("$PROGRAM" db get "$(cat "id$n")")" = "value $n"; done
+
+# A batch that adds its replies to its own input doesn't take them for requests, and so it ends.
+echo "get 2" > requests
+(ulimit -f 1000; "$PROGRAM" db batch < requests >> requests)
+test "$(wc -l < requests)" = 2
