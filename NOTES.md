@@ -37,6 +37,7 @@
 - A migration stops at a damaged value, until that record is replaced or deleted.
 - A batch isn't a transaction. After a kill, it has made its changes up to some line, which is at
   least the last that it answered.
+- A batch whose input is a file reads only as much as the file had when it started.
 - A batch refuses a last line that has no newline, since it may have been cut short. A carriage
   return is part of the value.
 - After a crash, the first command that can change the file may save the whole journal again, and

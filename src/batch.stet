@@ -95,8 +95,8 @@ fn Session.send_replies(edit self) {
 pub fn serve(take store: Store) -> Errors {
   claim never uses Stdout except [Session.send_replies]
 
-  var session = Session { store }, unread = List<u8>()
-  while io.read_stdin_chunk() is some(chunk) {
+  var session = Session { store }, unread = List<u8>(), input = io.stdin()
+  while input.next() is some(chunk) {
     unread.extend(chunk)
     from_end = chunk.size - (chunk.find_last('\n') else continue)
     end = unread.size - from_end
