@@ -186,6 +186,7 @@ pub fn Journal.restart(edit self, snapshot: [u8]) { self = start(@path, snapshot
 // The mark costs no sync of its own. It's on the disk by the next commit's, if not before.
 pub fn Journal.commit(edit self, payload: [u8]) {
   claim if succeeds { io.Appender.add returned _ }
+  claim before io.Appender.add(_, framed) { framed == frame(old @salt, old @log.size, payload) }
   claim if succeeds {
     after io.Appender.add(_, _) returned _ { io.Appender.sync returned _ }
   }

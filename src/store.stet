@@ -313,6 +313,15 @@ pub fn Store.checkpoint(edit self) {
     }
   }
 
+  // Neither file is written over without a fresh look at whose it is.
+  claim before PageFile.write(_, _, _) {
+    after Store.commit(_) returned _ { Store.check_in_place returned _ }
+  }
+
+  claim before Journal.restart(_, _) {
+    after PageFile.write(_, _, _) returned _ { Store.check_in_place returned _ }
+  }
+
   // What's saved is the open catalog, in which no record has changed.
   claim if succeeds {
     any Journal.restart(_, snapshot) returned _ {
