@@ -9,8 +9,19 @@
   cell of the next power of two until the next tuning. So the allowed number limits the chosen
   sizes, and the file may hold pages of other sizes for a while.
 - **Are free pages at the end of the file waste?** The report leaves them out, so that a checkpoint
-  never changes it. Until the next checkpoint gives them back, `pages` can be larger than it says.
+  never changes it. Until the next checkpoint gives them back, `pages` can be far larger than it
+  says: after 2 million deletes, it showed 4 KB of waste in a file of 32 MB. They could count as `free`.
 - **Who starts a retuning?** The caller does, and also says how many pages to empty at a time.
+- **Is a second sync for each commit worth it?** We make one. So a power cut can take the last
+  commit's mark, and damage to that commit then goes unnoticed (rule 7). A second would close that.
+- **Should a batch hold the lock while it's idle?** It does, so it hangs if its input comes from
+  another command on the same folder. Letting go would mean catching up with other runs each time.
+- **Should there be a way to salvage a damaged journal?** There's none, so one bad byte puts every
+  record out of reach until a backup is restored. A command could keep the commits before the damage.
+- **Should an older journal beside newer pages be refused?** It isn't, and gives older values that
+  `check` passes. Noticing it would take a header in the file of pages, which is a new format.
+- **May a power cut spoil a whole sector?** We assume not. If it did, a checkpoint could damage the
+  records beside those that it writes. Preventing that means journaling whole pages.
 
 ## Rules that must always hold
 1. An identifier returns the last value that I committed under it, whatever was killed, and when.
@@ -19,7 +30,7 @@
 4. An identifier is never given out twice, and a deleted record never comes back.
 5. Retuning changes no identifier and no value. Once it's done, each record is in the smallest
    chosen size that holds it.
-6. The waste that's reported is the waste that's there.
+6. The waste that's reported is the waste that's there, up to the last page that has a record.
 7. If the files are damaged, I get an error and not a wrong value. The one exception is damage to a
    last commit whose mark a crash has taken, which undoes that commit.
 

@@ -37,7 +37,8 @@ isn't in the current set is `other`, and pages with no records are `free`.
 It reads a request from each line: `put VALUE`, `get ID`, `replace ID VALUE`, `delete ID`,
 `tune [SIZES]` or `migrate [PAGES]`. It answers each with a line, `ok [ANSWER]` or `error REASON`,
 once the change is on the disk. In values, `%XX` stands for a byte, and a newline or a `%` has to be
-written that way. Other commands wait until the batch ends.
+written that way. Other commands wait until the batch ends, so don't pipe one on the same folder into
+it. Save that command's output to a file first.
 
 | Exit code | Meaning |
 |-|-|
@@ -97,14 +98,16 @@ These are about one run of the program, and about calls that return. None is abo
   Given the marks and where the whole frames end, the rule refuses a journal that has lost any of a
   marked commit, and accepts whatever a crash in the commit could leave. Reading the
   marks and frames from the file's bytes is only tested.
-- **Writes come in a safe order.** A commit is synced, and then marked, before it returns. A checkpoint
-  syncs the pages before it replaces the journal, and shrinks them only after that. A batch commits
-  before it prints replies.
+- **Writes come in a safe order.** A commit is added to the journal, synced and then marked before it
+  returns. A checkpoint syncs the pages before it replaces the journal, and shrinks them only after
+  that. A batch commits before it prints replies.
 
 ## What's checked at run time
 
 - Checksums, on the journal when it's opened and on each value that's read from a page. It's proved
   that `get` returns nothing that fails this check, but damage that keeps the same CRC-32C passes it.
+- That the folder still has the files that were opened, before each commit and before a checkpoint
+  writes either file. It's proved that a checkpoint makes this check. What it notices is only tested.
 - That the cell which is picked for a value is free. A wrong pick would stop the program before that
   change is committed.
 
@@ -118,5 +121,7 @@ These are about one run of the program, and about calls that return. None is abo
 - That commits replay to the state that made them, and that a migration ends, with as few pages of
   each size as it can. Both are compared with a plain list of values, over generated histories.
 - The report's numbers, against a count of every byte after each step of those histories.
+- That readers don't keep a writer waiting, and that a small request, or a step of a migration, costs
+  about the same in a large file as in a small one.
 - Reading the command line and a batch's requests, and printing the answers.
 - Reading a journal in the first format, and saving it in the current one.
