@@ -52,7 +52,8 @@
 - A batch refuses a last line that has no newline, since it may have been cut short. A carriage
   return is part of the value.
 - After a crash, the first command that can change the file may save the whole journal again, and
-  needs room for that copy. That marks its last commit.
+  needs room for that copy. That marks its last commit. The same goes for a file that an older build
+  changed last, since those left their last commit unmarked.
 - A journal in the first format, `scrf v1`, has no marks, so damage to its end can undo several
   commits. It's still read, and any command that can change the file first saves it as `scrf v2`,
   which older builds refuse.
