@@ -1,27 +1,11 @@
 # Notes
 
 ## Open questions about the spec
-- **Which histogram is "recorded"?** We use the lengths of the records that exist at the time of
-  tuning. Deleted and replaced values don't count, so the sizes follow the drift.
-- **What is padding?** A cell's size minus its value's length. Free cells, and the end of a page
-  that's too short for a cell, are reported as waste too, but the tuner doesn't weigh them.
-- **Where does a value go if it's longer than every chosen size?** We don't refuse it. It gets a
-  cell of the next power of two until the next tuning. So the allowed number limits the chosen
-  sizes, and the file may hold pages of other sizes for a while.
 - **Are free pages at the end of the file waste?** The report leaves them out, so that a checkpoint
   never changes it. Until the next checkpoint gives them back, `pages` can be far larger than it
   says: after 2 million deletes, it showed 4 KB of waste in a file of 32 MB. They could count as `free`.
-- **Who starts a retuning?** The caller does, and also says how many pages to empty at a time.
-- **Is a second sync for each commit worth it?** We make one. So a power cut can take the last
-  commit's mark, and damage to that commit then goes unnoticed (rule 7). A second would close that.
 - **Should a batch hold the lock while it's idle?** It does, so it hangs if its input comes from
   another command on the same folder. Letting go would mean catching up with other runs each time.
-- **Should there be a way to salvage a damaged journal?** There's none, so one bad byte puts every
-  record out of reach until a backup is restored. A command could keep the commits before the damage.
-- **Should an older journal beside newer pages be refused?** It isn't, and gives older values that
-  `check` passes. Noticing it would take a header in the file of pages, which is a new format.
-- **May a power cut spoil a whole sector?** We assume not. If it did, a checkpoint could damage the
-  records beside those that it writes. Preventing that means journaling whole pages.
 
 ## Rules that must always hold
 1. An identifier returns the last value that I committed under it, whatever was killed, and when.
@@ -36,6 +20,12 @@
 
 ## Other rules that a user would notice
 - Identifiers count up from 1. One whose `put` was never committed is given out again.
+- A tuning goes by the lengths of the records that exist at the time. Deleted and replaced values
+  don't count, so the sizes follow the drift.
+- Padding is a cell's size less its value's length. The tuner weighs no other kind of waste.
+- A value that's longer than every chosen size gets a cell of the next power of two, or a whole page,
+  until a later tuning. So the file may hold more sizes than the number that's allowed.
+- Only the caller starts a tuning or a migration.
 - A new file has no chosen sizes, and nor has one that was tuned while empty. Its cells are powers
   of two, or a whole page.
 - An empty value takes a cell, and no cell is smaller than one byte.
@@ -57,7 +47,7 @@
 - A journal in the first format, `scrf v1`, has no marks, so damage to its end can undo several
   commits. It's still read, and any command that can change the file first saves it as `scrf v2`,
   which older builds refuse.
-- A damaged journal stops every command, and nothing repairs it. Damage to just the newer mark is
+- A damaged journal stops every command, and nothing salvages it. Damage to just the newer mark is
   taken for a crash, if a whole commit follows the other.
 - Commands that only read can run together. One that changes the file waits for those that are under
   way, and later ones wait for it.

@@ -63,9 +63,10 @@ it. Opening the file replays the journal.
 
 Against a power cut, this assumes that a write which is cut off doesn't spoil the bytes beside it.
 Damage to the journal is an error, even if the file was cut short, because each commit notes where
-it ends in one of two marks at the journal's head. That mark is written after the commit's sync, so
-a power cut can lose it. Until the file is next opened for a change, damage to that one commit then
-undoes it without an error. Putting back an older copy of the whole journal can't be noticed.
+it ends in one of two marks at the journal's head. A commit makes one sync, and its mark is written
+after that, so a power cut can lose the mark. Until the file is next opened for a change, damage to
+that one commit then undoes it without an error. Putting back an older copy of the whole journal
+isn't noticed: it can give older values, which `check` passes.
 
 ## What's proved
 
