@@ -101,6 +101,42 @@ test "the report has each kind of waste" with scenarios {
   })
 }
 
+// Records 1 and 3 are left, and the file of pages has two free ones after the last of them.
+fn with_free_pages_at_the_end(scene: fn()) {
+  with_empty_file(() => {
+    puts =
+      "put abc\nput second, a page..\nput 0123456789\nput fourth, a page..\nput fifth, a page...\n"
+    expect scrf("batch", puts) == "ok 1\nok 2\nok 3\nok 4\nok 5\n" and scrf("checkpoint") == ""
+    expect scrf("batch", "delete 2\ndelete 4\ndelete 5\n") == "ok\nok\nok\n"
+    scene()
+  })
+}
+
+test "the report counts the free pages at the end, until a checkpoint gives them back"
+    with scenarios {
+  with_free_pages_at_the_end(() => {
+    files = (journal_bytes(), read_file_bytes("db/pages"))
+    expect scrf("report") == """
+      size  state  pages  records  values  padding  vacant  ends  wasted
+         -   free      3        0       0        0      48     0      48
+         4  other      1        1       3        1      12     0      13
+        16  other      1        1      10        6       0     0       6
+       all      -      5        2      13        7      60     0      67
+
+      """
+    expect (journal_bytes(), read_file_bytes("db/pages")) == files
+    expect scrf("checkpoint") == ""
+    expect scrf("report") == """
+      size  state  pages  records  values  padding  vacant  ends  wasted
+         -   free      1        0       0        0      16     0      16
+         4  other      1        1       3        1      12     0      13
+        16  other      1        1      10        6       0     0       6
+       all      -      3        2      13        7      28     0      35
+
+      """
+  })
+}
+
 test "migration empties old pages into new ones, as gradually as it's asked to" with scenarios {
   with_empty_file(() => {
     for n in 1..=6 { _ = scrf("put five{n}") }
