@@ -107,7 +107,8 @@ fn expect_packed(records: Records, model: Model) {
   expect rows[rows.size - 1][8] == "{total_pages * page_size - model.lengths().sum()}"
 }
 
-// Labels each byte of each page that has a record, and counts the labels.
+// Labels each byte of each page that has a record or starts in the file, and of the pages before
+// those, and counts the labels.
 fn count_bytes(directory: Directory, model: Model) -> Map<(Int, Text), Int> {
   var pages = Map<u32, (Int, List<Text>)>(), counts = Map<(Int, Text), Int>()
   for at, value in model.values {
@@ -128,7 +129,9 @@ fn count_bytes(directory: Directory, model: Model) -> Map<(Int, Text), Int> {
     counts.increment((size, "records"))
   }
 
-  for number in 0..Int(pages.keys().max() else return counts) + 1 {
+  numbers = pages.keys().map(number => Int(number))
+    + List.filled_by(io.read("db/pages").size, byte => byte / page_size)
+  for number in 0..=(numbers.max() else return counts) {
     (size, labels) = copy pages.get(u32(number)) else (0, List<Text>.filled(page_size, "vacant"))
     counts.increment((size, "pages"))
     for label in labels {
@@ -229,6 +232,38 @@ test "a migration goes on after a checkpoint has dropped the pages that it was p
     :checkpoint,
     :finish_migration,
   ])
+}
+
+// The report's rows, with their cells.
+fn reported_rows() -> List<List<Text>> {
+  report(Records.open("db").catalog).lines().map(line => line.words().map(word => Text(word)))
+}
+
+// The bytes that a report accounts for, as values or as waste.
+fn accounted_for(rows: [List<Text>]) -> Int {
+  totals = rows[rows.size - 1]
+  [totals[4], totals[8]].sum(word => word.to_int() else panic("it's a number"))
+}
+
+// A checkpoint that's killed while it grows the file can leave it at any length.
+test "the report leaves out no byte of the file, and a checkpoint lowers just its free row" (
+  steps: List<Step>,
+  left_over: u8,
+) {
+  var model = Model {}
+  commit_each(edit model, steps)
+  io.save("db/pages", io.read("db/pages") + List.filled(left_over, u8(0)))
+  expect_reported(Records.open("db"), model)
+  before = reported_rows()
+  expect accounted_for(before) >= io.read("db/pages").size
+
+  var store = Store.open("db")
+  store.checkpoint()
+  _ = take store
+  after = reported_rows()
+  expect io.read("db/pages").size == accounted_for(after) <= accounted_for(before)
+  expect after.filter(row => row[1] is "chosen" | "other")
+    == before.filter(row => row[1] is "chosen" | "other")
 }
 
 type Harm = flip | zero | cut | copy_from(u16)
