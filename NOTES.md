@@ -1,9 +1,6 @@
 # Notes
 
 ## Open questions about the spec
-- **Are free pages at the end of the file waste?** The report leaves them out, so that a checkpoint
-  never changes it. Until the next checkpoint gives them back, `pages` can be far larger than it
-  says: after 2 million deletes, it showed 4 KB of waste in a file of 32 MB. They could count as `free`.
 - **Should a batch hold the lock while it's idle?** It does, so it hangs if its input comes from
   another command on the same folder. Letting go would mean catching up with other runs each time.
 
@@ -14,7 +11,7 @@
 4. An identifier is never given out twice, and a deleted record never comes back.
 5. Retuning changes no identifier and no value. Once it's done, each record is in the smallest
    chosen size that holds it.
-6. The waste that's reported is the waste that's there, up to the last page that has a record.
+6. The waste that's reported is the waste that's there, to the very end of the file of pages.
 7. If the files are damaged, I get an error and not a wrong value. The one exception is damage to a
    last commit whose mark a crash has taken, which undoes that commit.
 

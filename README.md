@@ -33,6 +33,10 @@ From `values` on, the columns are bytes. `padding` follows values in their cells
 unused cells, `ends` follows each page's last cell, and `wasted` adds up those three. A size that
 isn't in the current set is `other`, and pages with no records are `free`.
 
+The report counts every page up to the last that has a record, or to the end of `db/pages` if that's
+further, and part of a page counts as a whole one. It doesn't count the journal. A checkpoint gives
+back the free pages at the end, which lowers the `free` row and the totals, and no other row.
+
 **A service should keep `batch` open,** since every other command loads the whole directory first.
 It reads a request from each line: `put VALUE`, `get ID`, `replace ID VALUE`, `delete ID`,
 `tune [SIZES]` or `migrate [PAGES]`. It answers each with a line, `ok [ANSWER]` or `error REASON`,
@@ -121,7 +125,8 @@ These are about one run of the program, and about calls that return. None is abo
   zeroed, cut off or copied over, after generated histories. The journal's own tests also spoil a mark.
 - That commits replay to the state that made them, and that a migration ends, with as few pages of
   each size as it can. Both are compared with a plain list of values, over generated histories.
-- The report's numbers, against a count of every byte after each step of those histories.
+- The report's numbers, against a count of every byte after each step of those histories, and with
+  the file of pages left at any length.
 - That readers don't keep a writer waiting, and that a small request, or a step of a migration, costs
   about the same in a large file as in a small one.
 - Reading the command line and a batch's requests, and printing the answers.

@@ -87,7 +87,7 @@ fn run(folder: Path, command: Command) -> List<u8> {
       errors = batch.serve(Store.open(folder))
       if errors != batch.Errors {} { fail errors }
     }
-    :report => return report(Records.open(folder).catalog).into_bytes()
+    :report => return report(Records.open(folder)).into_bytes()
     :tune(tune) => {
       sizes = change(folder, (edit store) => store.tune(tune.sizes))
       return "{sizes.map(size => "{size}").join(" ")}\n".into_bytes()

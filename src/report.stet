@@ -1,7 +1,7 @@
 // Where the bytes of the pages go, for each cell size.
 import sorted { SortedMap }
 import unicode
-import ./catalog { Catalog }
+import ./store { Records }
 
 // The last four fields add up to the bytes of the pages.
 data Usage {
@@ -14,10 +14,10 @@ data Usage {
 }
 
 // Free pages are under size 0.
-fn usage_by_size(catalog: Catalog) -> SortedMap<Int, Usage> {
-  directory = catalog.directory
+fn usage_by_size(records: Records) -> SortedMap<Int, Usage> {
+  directory = records.catalog.directory
   var by_size = SortedMap<Int, Usage>.new()
-  for size in catalog.tuning.sizes { _ = by_size.put(size, Usage {}) }
+  for size in records.catalog.tuning.sizes { _ = by_size.put(size, Usage {}) }
   for page in directory.pages[..directory.page_count()] {
     values = page.records().sum(id => Int(directory.entry_of(id).length))
     cells = if page.is_free() { directory.page_size } else { page.owners.size * page.cell_size }
@@ -29,6 +29,13 @@ fn usage_by_size(catalog: Catalog) -> SortedMap<Int, Usage> {
       vacant: cells - page.used * page.cell_size,
       ends: directory.page_size - cells,
     })
+  }
+
+  // The file may go on past the last record, and end in part of a page.
+  spare = records.spare_bytes().ceil_div(directory.page_size)
+  if spare > 0 {
+    by_size.get_or_insert(0, Usage {})
+      .add(Usage { pages: spare, vacant: spare * directory.page_size })
   }
 
   by_size
@@ -50,19 +57,19 @@ fn Usage.row(self, size: Str, state: Str) -> List<Text> {
   row
 }
 
-pub fn report(catalog: Catalog) -> Text {
+pub fn report(records: Records) -> Text {
   var rows: List<List<Text>> = [
     ["size", "state", "pages", "records", "values", "padding", "vacant", "ends", "wasted"],
   ]
   var total = Usage {}
-  by_size = usage_by_size(catalog)
+  by_size = usage_by_size(records)
   for (size, usage) in by_size.pairs() {
     total.add(usage)
     rows.push(
       if size == 0 {
         usage.row("-", "free")
       } else {
-        usage.row("{size}", if catalog.tuning.sizes.has(size) { "chosen" } else { "other" })
+        usage.row("{size}", if records.catalog.tuning.sizes.has(size) { "chosen" } else { "other" })
       }
     )
   }

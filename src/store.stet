@@ -125,6 +125,12 @@ pub fn Records.find_damaged(self) -> List<Id> {
   damaged.sorted()
 }
 
+// How much of the file of pages is beyond the last page that has a record. It's negative if that
+// page is only in the journal so far.
+pub fn Records.spare_bytes(self) -> Int {
+  @pages.size() - @catalog.space.page_count() * @catalog.directory.page_size
+}
+
 pub fn Store.open(folder: Path) -> Store {
   lock = lock_in_turn(folder, shared: false)
   log = journal.open_log(journal_path(folder))
@@ -225,17 +231,11 @@ pub fn Store.migrate(edit self, page_limit: Size?) -> Progress {
   }
 
   // Shrinking the file takes a checkpoint, which a small step shouldn't pay for to gain a little.
-  if @spare_bytes() > if page_limit is none { 0 } else { @journal.snapshot_size / 2 } {
+  if @records.spare_bytes() > if page_limit is none { 0 } else { @journal.snapshot_size / 2 } {
     @checkpoint()
   }
 
   Progress { records, pages, is_done: true }
-}
-
-// How much of the file of pages is beyond the last page that has a record.
-fn Store.spare_bytes(self) -> Int {
-  catalog = @records.catalog
-  @records.pages.size() - catalog.space.page_count() * catalog.directory.page_size
 }
 
 // The same identifiers have records, with the same lengths and checksums, under the same tuning.

@@ -79,9 +79,13 @@ fn take_step(edit store: Store, edit model: Model, step: Step) {
   }
 }
 
+fn reported_rows(records: Records) -> List<List<Text>> {
+  report(records).lines().map(line => line.words().map(word => Text(word)))
+}
+
 // Each size has just the pages that its records need, and the report says so.
 fn expect_packed(records: Records, model: Model) {
-  rows = report(records.catalog).lines().map(line => line.words().map(word => Text(word)))
+  rows = reported_rows(records)
   var total_pages = 0
   for size in 1..=page_size {
     lengths = model.lengths().filter(length => model.cell_for(length) == size)
@@ -146,7 +150,7 @@ fn count_bytes(directory: Directory, model: Model) -> Map<(Int, Text), Int> {
 // The report is right in the middle of a migration too, when there are gaps and other sizes.
 fn expect_reported(records: Records, model: Model) {
   counts = count_bytes(records.catalog.directory, model)
-  rows = report(records.catalog).lines().map(line => line.words().map(word => Text(word)))
+  rows = reported_rows(records)
   sizes = List
     .filled_by(page_size + 1, size => size)
     .filter(size => counts.has((size, "pages")) or model.sizes.has(size))
@@ -234,11 +238,6 @@ test "a migration goes on after a checkpoint has dropped the pages that it was p
   ])
 }
 
-// The report's rows, with their cells.
-fn reported_rows() -> List<List<Text>> {
-  report(Records.open("db").catalog).lines().map(line => line.words().map(word => Text(word)))
-}
-
 // The bytes that a report accounts for, as values or as waste.
 fn accounted_for(rows: [List<Text>]) -> Int {
   totals = rows[rows.size - 1]
@@ -254,13 +253,13 @@ test "the report leaves out no byte of the file, and a checkpoint lowers just it
   commit_each(edit model, steps)
   io.save("db/pages", io.read("db/pages") + List.filled(left_over, u8(0)))
   expect_reported(Records.open("db"), model)
-  before = reported_rows()
+  before = reported_rows(Records.open("db"))
   expect accounted_for(before) >= io.read("db/pages").size
 
   var store = Store.open("db")
   store.checkpoint()
   _ = take store
-  after = reported_rows()
+  after = reported_rows(Records.open("db"))
   expect io.read("db/pages").size == accounted_for(after) <= accounted_for(before)
   expect after.filter(row => row[1] is "chosen" | "other")
     == before.filter(row => row[1] is "chosen" | "other")
