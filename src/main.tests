@@ -304,6 +304,18 @@ test "a batch answers as requests arrive, and what it has answered is durable" w
   })
 }
 
+test "what another command prints can be piped into a batch that has started" with scenarios {
+  with_three_records(() => {
+    batch = scenarios.start_command("db batch")
+    expect batch.wait_for_exit(1s) is none
+    get = scenarios.start_command("db get 1")
+    expect get.wait_for_exit(5s) == 0
+    batch.type_text("put {get.stdout()}\n")
+    batch.close_input()
+    expect batch.wait_for_exit(5s) == 0 and batch.stdout() == "ok 4\n" and scrf("get 4") == "one"
+  })
+}
+
 const reads: List<Text> = ["db get 1", "db get 2", "db get 3", "db get 4", "db get 5", "db report"]
 
 table Action | arguments: Str {

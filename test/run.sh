@@ -18,6 +18,11 @@ for n in $(seq 20); do "$PROGRAM" db put "value $n" > "id$n" & done
 wait
 for n in $(seq 20); do test "$("$PROGRAM" db get "$(cat "id$n")")" = "value $n"; done
 
+# A command that starts after a batch can still give it its first input.
+copied=$( (sleep 1; "$PROGRAM" db get 1; echo) | LC_ALL=C sed 's/^/put /' | timeout 60 "$PROGRAM" db batch)
+test "$copied" = "ok 23"
+"$PROGRAM" db get 23 | cmp - value
+
 # A batch that adds its replies to its own input doesn't take them for requests, and so it ends.
 echo "get 2" > requests
 (ulimit -f 1000; "$PROGRAM" db batch < requests >> requests)
