@@ -336,6 +336,50 @@ test "two commands at once act as if one ran after the other" (first: Action, se
   })
 }
 
+test "a command that has had no input yet keeps no other waiting" with scenarios {
+  idle = each("db batch", "db put", "db replace 2")
+  other = each(Action.all.map(action => Text(action.arguments)) + ["db report", "db check"])
+  with_three_records(() => {
+    waiting = scenarios.start_command(idle)
+    expect waiting.wait_for_exit(1s) is none
+    expect scenarios.start_command(other).wait_for_exit(5s) == 0
+    waiting.type_text("get 3\n")
+    waiting.close_input()
+    expect waiting.wait_for_exit(5s) == 0
+  })
+}
+
+test "a batch sees what was done before its first byte, and has the folder from then on"
+    with scenarios {
+  requests = "get 1\nreplace 1 last\n"
+  first_bytes = each(1, 6, requests.size)
+  with_three_records(() => {
+    batch = scenarios.start_command("db batch")
+    expect batch.wait_for_exit(1s) is none
+    expect scenarios.start_command("db replace 1 early").wait_for_exit(5s) == 0
+    batch.type_text(requests[..first_bytes])
+    expect batch.wait_for_exit(1s) is none
+    late = scenarios.start_command("db get 1")
+    expect late.wait_for_exit(5s) is none
+    batch.type_text(requests[first_bytes..])
+    expect late.wait_for_exit(5s) is none
+    batch.close_input()
+    expect batch.wait_for_exit(5s) == 0 and batch.stdout() == "ok early\nok\n"
+    expect late.wait_for_exit(5s) == 0 and late.stdout() == "last"
+  })
+}
+
+test "a batch refuses a missing or a damaged folder, even if it has no input" with scenarios {
+  input = each("", "get", "get 1\n")
+  with_three_records(() => {
+    expect run_command("other batch", input: input)
+      == refusal(3, "\"other/\": no such file or folder")
+    write_file("db/journal", "something else")
+    expect run_command("db batch", input: input)
+      == refusal(4, "the journal isn't in this program's format")
+  })
+}
+
 test "whatever fails, a command happens fully or not at all" with scenarios {
   set_time_limit(120s)
   action = each(Action.all)
