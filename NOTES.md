@@ -1,8 +1,7 @@
 # Notes
 
 ## Open questions about the spec
-- **Should a batch hold the lock while it's idle?** It does, so it hangs if its input comes from
-  another command on the same folder. Letting go would mean catching up with other runs each time.
+None.
 
 ## Rules that must always hold
 1. An identifier returns the last value that I committed under it, whatever was killed, and when.
@@ -33,6 +32,8 @@
 - A migration with no limit ends with a checkpoint if that would shrink the file. One with a limit
   does so only to gain more than half the size of the saved directory.
 - A migration stops at a damaged value, until that record is replaced or deleted.
+- A batch's first input is its first byte, even if that isn't a whole line. It doesn't look at the
+  folder until then, so an idle batch doesn't yet report one that's missing or damaged.
 - A batch isn't a transaction. After a kill, it has made its changes up to some line, which is at
   least the last that it answered.
 - A batch whose input is a file reads only as much as the file had when it started.

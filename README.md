@@ -41,8 +41,13 @@ back the free pages at the end, which lowers the `free` row and the totals, and 
 It reads a request from each line: `put VALUE`, `get ID`, `replace ID VALUE`, `delete ID`,
 `tune [SIZES]` or `migrate [PAGES]`. It answers each with a line, `ok [ANSWER]` or `error REASON`,
 once the change is on the disk. In values, `%XX` stands for a byte, and a newline or a `%` has to be
-written that way. Other commands wait until the batch ends, so don't pipe one on the same folder into
-it. Save that command's output to a file first.
+written that way.
+
+A batch keeps no other command waiting until its first input arrives, or its input ends, so you can
+pipe a command on the same folder into it. From then on it has the folder to itself until it ends.
+A command that starts after the batch's first input, or hasn't had its turn by then, waits for the
+batch. So both hang if the batch is also waiting for that command, to write the rest of its input or
+to read its replies. Put a file between them instead of a pipe.
 
 | Exit code | Meaning |
 |-|-|
@@ -127,6 +132,7 @@ These are about one run of the program, and about calls that return. None is abo
   each size as it can. Both are compared with a plain list of values, over generated histories.
 - The report's numbers, against a count of every byte after each step of those histories, and with
   the file of pages left at any length.
+- That a command which has had no input yet keeps no other waiting.
 - That readers don't keep a writer waiting, and that a small request, or a step of a migration, costs
   about the same in a large file as in a small one.
 - Reading the command line and a batch's requests, and printing the answers.

@@ -92,10 +92,15 @@ fn Session.send_replies(edit self) {
 }
 
 // Serves standard input until it ends.
-pub fn serve(take store: Store) -> Errors {
+pub fn serve(folder: Path) -> Errors {
   claim never uses Stdout except [Session.send_replies]
 
-  var session = Session { store }, unread = List<u8>(), input = io.stdin()
+  // The input may come from another command on this folder, so wait for it before taking the lock.
+  // If it can't be read, the next read fails too, once any fault of the folder's has been reported.
+  var input = io.stdin()
+  _ = input.fill(1) catch _ {}
+
+  var session = Session { store: Store.open(folder) }, unread = List<u8>()
   while input.next() is some(chunk) {
     unread.extend(chunk)
     from_end = chunk.size - (chunk.find_last('\n') else continue)

@@ -84,7 +84,7 @@ fn run(folder: Path, command: Command) -> List<u8> {
     }
     :delete(id) => change(folder, (edit store) => store.delete(id))
     :batch => {
-      errors = batch.serve(Store.open(folder))
+      errors = batch.serve(folder)
       if errors != batch.Errors {} { fail errors }
     }
     :report => return report(Records.open(folder)).into_bytes()

@@ -23,6 +23,13 @@ copied=$( (sleep 1; "$PROGRAM" db get 1; echo) | LC_ALL=C sed 's/^/put /' | time
 test "$copied" = "ok 23"
 "$PROGRAM" db get 23 | cmp - value
 
+# Input that can't be read is a failure, but a damaged folder is reported first.
+exit_code() { "$@" 2> /dev/null && echo 0 || echo $?; }
+cp -R db damaged
+echo "something else" > damaged/journal
+test "$(exit_code "$PROGRAM" db batch < .)" = 3
+test "$(exit_code "$PROGRAM" damaged batch < .)" = 4
+
 # A batch that adds its replies to its own input doesn't take them for requests, and so it ends.
 echo "get 2" > requests
 (ulimit -f 1000; "$PROGRAM" db batch < requests >> requests)
