@@ -292,6 +292,28 @@ test "a batch answers each line, and goes on after an error" with scenarios {
   })
 }
 
+// A request for record 1 that's this many bytes long.
+fn long_get(size: Size) -> Text { "get " + "1".pad_start(size - 4, '0') }
+
+test "a batch refuses a line of more than 100,000 bytes, and serves the next" with scenarios {
+  with_three_records(() => {
+    runaway = "put " + "x".repeat(300_000)
+    input = [long_get(100_000), long_get(100_001), runaway, "put four", runaway].join("\n")
+    expect run_command("db batch", input: input) == CommandResult {
+      exit_code: 1,
+      stdout: """
+        ok one
+        error the line is too long
+        error the line is too long
+        ok 4
+        error the last line has no end
+
+        """,
+      stderr: "scrf: 3 requests failed\n",
+    }
+  })
+}
+
 test "a batch answers as requests arrive, and what it has answered is durable" with scenarios {
   with_empty_file(() => {
     process = scenarios.start_command("db batch")
