@@ -10,6 +10,9 @@ import ./store { Store }
 // Replies are sent once there are this many bytes of them, even if more requests are waiting.
 const max_held_bytes = 1 << 20
 
+// A longer line is refused, whatever it holds. Its newline doesn't count.
+const max_line_bytes = 100_000
+
 // The bytes that a reply doesn't escape.
 const printable = ascii_set_where(c => c is ' '..='~' and c != '%')
 
@@ -102,6 +105,9 @@ pub fn serve(folder: Path) -> Errors {
 
   var session = Session { store: Store.open(folder) }, unread = List<u8>()
   while input.next() is some(chunk) {
+    // However long a line goes on, no more than this is kept from one read to the next.
+    invariant unread.size <= max_line_bytes + 1
+
     unread.extend(chunk)
     from_end = chunk.size - (chunk.find_last('\n') else continue)
     end = unread.size - from_end

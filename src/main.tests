@@ -314,6 +314,72 @@ test "a batch refuses a line of more than 100,000 bytes, and serves the next" wi
   })
 }
 
+type NearLimit = Int where 99_998 <= it <= 100_002
+type Line = empty | put | get(NearLimit) | delete(NearLimit) | runaway
+
+// Where a piece of the input ends: a few bytes from the start of a line, or from its limit.
+type Cut = nowhere | after_start(Few) | before_limit(Few) | after_limit(Few)
+type Few = Int where 0 <= it <= 3
+
+// The delete is of record 1, and is always too long. The runaway line has requests all through it.
+fn text_of(line: Line) -> Text {
+  match line {
+    :empty => ""
+    :put => "put new"
+    :get(size) => long_get(size)
+    :delete(size) => "delete " + "1".pad_start(max(size, 100_001) - 7, '0')
+    :runaway => "put new ".repeat(30_000)
+  }
+}
+
+// Sends the lines in pieces, with a pause at each cut. The last has a newline only if `has_end`.
+fn send_in_pieces(lines: [(Line, Cut)], has_end: Bool) -> CommandResult {
+  batch = scenarios.start_command("db batch")
+  for number, (line, cut) in lines {
+    text = text_of(line) + if has_end or number < lines.size - 1 { "\n" } else { "" }
+    at = min(text.size, match cut {
+      :nowhere => 0
+      :after_start(bytes) => bytes
+      :before_limit(bytes) => 100_000 - bytes
+      :after_limit(bytes) => 100_000 + bytes
+    })
+
+    batch.type_text(text[..at])
+    if cut is not :nowhere { expect batch.wait_for_exit(1s) is none }
+    batch.type_text(text[at..])
+  }
+
+  batch.close_input()
+  exit_code = batch.wait_for_exit(60s) else panic("the batch ends with its input")
+  CommandResult { exit_code, stdout: batch.stdout() }
+}
+
+test "each line gets its one reply, however long it is and however it arrives" (
+  lines: [(Line, Cut); 4],
+  has_end: Bool,
+) with scenarios {
+  var replies = "", records = 3
+  for number, (line, _) in lines {
+    size = text_of(line).size
+    if number == lines.size - 1 and not has_end {
+      if size > 0 { replies.add("error the last line has no end\n") }
+    } else if size > 100_000 {
+      replies.add("error the line is too long\n")
+    } else if line is :put {
+      records += 1
+      replies.add("ok {records}\n")
+    } else {
+      replies.add(if line is :empty { "error that isn't a request\n" } else { "ok one\n" })
+    }
+  }
+
+  with_three_records(() => {
+    exit_code = if replies.contains("error") { 1 } else { 0 }
+    expect send_in_pieces(lines, has_end) == CommandResult { exit_code, stdout: replies }
+    expect scrf("get 1") == "one" and scrf("put next") == "{records + 1}\n"
+  })
+}
+
 test "a batch answers as requests arrive, and what it has answered is durable" with scenarios {
   with_empty_file(() => {
     process = scenarios.start_command("db batch")
