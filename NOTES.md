@@ -13,6 +13,7 @@ None.
 6. The waste that's reported is the waste that's there, to the very end of the file of pages.
 7. If the files are damaged, I get an error and not a wrong value. The one exception is damage to a
    last commit whose mark a crash has taken, which undoes that commit.
+8. Each line that I send a batch gets exactly one reply, in order, and a refused line changes nothing.
 
 ## Other rules that a user would notice
 - Identifiers count up from 1. One whose `put` was never committed is given out again.
@@ -37,8 +38,10 @@ None.
 - A batch isn't a transaction. After a kill, it has made its changes up to some line, which is at
   least the last that it answered.
 - A batch whose input is a file reads only as much as the file had when it started.
-- A batch refuses a last line that has no newline, since it may have been cut short. A carriage
-  return is part of the value.
+- A batch refuses a last line that has no newline, since it may have been cut short. That's its one
+  reason even if the line is too long. A carriage return is part of the value.
+- A checkpoint that's due is made before the next command that can change the file, or a batch's next
+  lines, even if those are then refused. So the report's `free` row can fall at a refused request.
 - After a crash, the first command that can change the file may save the whole journal again, and
   needs room for that copy. That marks its last commit. The same goes for a file that an older build
   changed last, since those left their last commit unmarked.

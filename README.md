@@ -41,7 +41,8 @@ back the free pages at the end, which lowers the `free` row and the totals, and 
 It reads a request from each line: `put VALUE`, `get ID`, `replace ID VALUE`, `delete ID`,
 `tune [SIZES]` or `migrate [PAGES]`. It answers each with a line, `ok [ANSWER]` or `error REASON`,
 once the change is on the disk. In values, `%XX` stands for a byte, and a newline or a `%` has to be
-written that way.
+written that way. A line of more than 100,000 bytes, not counting its newline, is refused with
+`error the line is too long`, and the batch's memory doesn't grow with it.
 
 A batch keeps no other command waiting until its first input arrives, or its input ends, so you can
 pipe a command on the same folder into it. From then on it has the folder to itself until it ends.
@@ -51,7 +52,7 @@ to read its replies. Put a file between them instead of a pipe.
 
 | Exit code | Meaning |
 |-|-|
-| 1 | A request was refused: there's no such record, the value is too long, or a line made no sense |
+| 1 | A request was refused: there's no such record, a value or a line is too long, or a line made no sense |
 | 2 | The command line is wrong |
 | 3 | A file or a stream failed. A change that wasn't acknowledged may or may not have been made |
 | 4 | The files are damaged |
@@ -111,6 +112,7 @@ These are about one run of the program, and about calls that return. None is abo
 - **Writes come in a safe order.** A commit is added to the journal, synced and then marked before it
   returns. A checkpoint syncs the pages before it replaces the journal, and shrinks them only after
   that. A batch commits before it prints replies.
+- **A batch keeps at most 100,001 bytes of an unfinished line** from one read of its input to the next.
 
 ## What's checked at run time
 
@@ -135,5 +137,6 @@ These are about one run of the program, and about calls that return. None is abo
 - That a command which has had no input yet keeps no other waiting.
 - That readers don't keep a writer waiting, and that a small request, or a step of a migration, costs
   about the same in a large file as in a small one.
-- Reading the command line and a batch's requests, and printing the answers.
+- Reading the command line and a batch's requests, and printing the answers. That each line gets one
+  reply, in order, is tried with lines around the limit that arrive in pieces.
 - Reading a journal in the first format, and saving it in the current one.

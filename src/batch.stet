@@ -64,6 +64,7 @@ fn perform(edit store: Store, take request: Request) -> Text {
 }
 
 fn Session.handle(edit self, line: [u8]) {
+  if line.size > max_line_bytes { return @refuse("the line is too long") }
   request = parse_request(line) else return @refuse("that isn't a request")
   answer = perform(edit @store, request) catch e {
     match e {
@@ -94,6 +95,16 @@ fn Session.send_replies(edit self) {
   @replies.clear()
 }
 
+fn Session.answer_lines(edit self, lines: [u8]) {
+  @store.checkpoint_if_due()
+  for line in lines.split('\n') {
+    @handle(line)
+    if @replies.size >= max_held_bytes { @send_replies() }
+  }
+
+  @send_replies()
+}
+
 // Serves standard input until it ends.
 pub fn serve(folder: Path) -> Errors {
   claim never uses Stdout except [Session.send_replies]
@@ -109,16 +120,14 @@ pub fn serve(folder: Path) -> Errors {
     invariant unread.size <= max_line_bytes + 1
 
     unread.extend(chunk)
-    from_end = chunk.size - (chunk.find_last('\n') else continue)
-    end = unread.size - from_end
-    session.store.checkpoint_if_due()
-    for line in unread[..end].split('\n') {
-      session.handle(line)
-      if session.replies.size >= max_held_bytes { session.send_replies() }
+    if chunk.find_last('\n') is some(newline) {
+      end = unread.size - chunk.size + newline
+      session.answer_lines(unread[..end])
+      unread.remove_range(0, end + 1)
     }
 
-    session.send_replies()
-    unread.remove_range(0, end + 1)
+    // What's left is the start of a line. This is enough of it to tell that it's too long.
+    unread.truncate(max_line_bytes + 1)
   }
 
   // Its sender may have died halfway through a value.

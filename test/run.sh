@@ -30,6 +30,13 @@ echo "something else" > damaged/journal
 test "$(exit_code "$PROGRAM" db batch < .)" = 3
 test "$(exit_code "$PROGRAM" damaged batch < .)" = 4
 
+# A runaway line gets one reply, and the next is served.
+replies=$( (printf 'put '; head -c 600000000 /dev/zero | tr '\0' x; printf '\nget 2\n') |
+  exit_code "$PROGRAM" db batch)
+test "$replies" = "error the line is too long
+ok a%FF%00%0A
+1"
+
 # A batch that adds its replies to its own input doesn't take them for requests, and so it ends.
 echo "get 2" > requests
 (ulimit -f 1000; "$PROGRAM" db batch < requests >> requests)
