@@ -66,6 +66,14 @@ test "a refused command changes nothing" with scenarios {
   })
 }
 
+test "a folder can be spelled db/." with scenarios {
+  with_free_pages_at_the_end(() => {
+    expect run_command("db/. get 3") == CommandResult { exit_code: 0, stdout: "0123456789" }
+    expect run_command("db/. checkpoint") == CommandResult { exit_code: 0 }
+    expect read_file("db/pages")?.size == 3 * 16
+  })
+}
+
 test "a checkpoint puts values in their cells, and gives back the pages at the end" with scenarios {
   with_three_records(() => {
     _ = scrf("checkpoint")
