@@ -74,6 +74,45 @@ test "a folder can be spelled db/." with scenarios {
   })
 }
 
+// Makes a record file, runs each command on it, and ends by reading it as plain "db".
+fn outcomes_at(folder: Str) -> List<(Int, Text)> {
+  commands = [
+    "get 1",
+    "create --page-size 16",
+    "create",
+    "put one",
+    "put two",
+    "replace 1 three",
+    "delete 2",
+    "get 2",
+    "batch",
+    "tune",
+    "migrate",
+    "checkpoint",
+    "check",
+    "report",
+  ]
+  var outcomes = List<(Int, Text)>()
+  for command in commands.map(command => "{folder} {command}") + ["db get 1"] {
+    outcome = run_command(command, input: "put four\n")
+    outcomes.push((outcome.exit_code, outcome.stdout))
+  }
+
+  outcomes
+}
+
+test "every command does the same, however its folder is spelled" with scenarios {
+  start = each("", "./", ".//./")
+  endings = ["", "/", "/."]
+  ending = each(endings) + each(endings) + each(endings)
+  scenarios.run(main, autostart: false, () => {
+    plain = outcomes_at("db")
+    expect plain.last() == (0, "three")
+    scenarios.main_host().edit_disk(disk => disk.files.clear())
+    expect outcomes_at("{start}db{ending}") == plain
+  })
+}
+
 test "a checkpoint puts values in their cells, and gives back the pages at the end" with scenarios {
   with_three_records(() => {
     _ = scrf("checkpoint")
