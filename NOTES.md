@@ -55,5 +55,6 @@ None.
 - If the folder or one of its files is moved or replaced while a command has it open, the command's
   next write stops it with exit code 3, and leaves what's now there alone. Until then, a batch
   answers from the files that it opened.
+- Every command treats a folder spelled `db/.` as `db`.
 - `create` refuses a folder that has a journal, or pages that aren't empty.
 - A deleted value's bytes stay in the files until their space is used again.

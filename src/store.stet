@@ -48,9 +48,16 @@ pub Progress is Shown {
 fn journal_path(folder: Path) -> Path { "{folder}/journal" }
 fn pages_path(folder: Path) -> Path { "{folder}/pages" }
 
+// The slash keeps a missing folder from being made as a file. A path that ends in "/." can only be
+// a folder's already, and a slash would make it invalid.
+fn lock_folder(folder: Path, shared: Bool) -> io.Lock {
+  path: Path = if folder.display().ends_with("/.") { folder } else { "{folder}/" }
+  io.lock(path, shared: shared)
+}
+
 pub fn create(folder: Path, page_size: PageSize, allowed: AllowedSizes) {
   io.make_folders(folder)
-  _lock = io.lock("{folder}/")
+  _lock = lock_folder(folder, shared: false)
   if io.exists(journal_path(folder)) {
     io.sync(folder)  // The run that made it may have been stopped before its name was durable.
     fail io.error(journal_path(folder), :exists)
@@ -67,10 +74,10 @@ pub fn create(folder: Path, page_size: PageSize, allowed: AllowedSizes) {
 // on the file of pages while it waits for that one, and a waiting writer's keeps new readers out.
 fn lock_in_turn(folder: Path, shared: Bool) -> io.Lock {
   path = pages_path(folder)
-  if not io.exists(path) { return io.lock("{folder}/", shared: shared) }
+  if not io.exists(path) { return lock_folder(folder, shared) }
   gate = if shared { io.open(path) } else { io.open_to_write(path, create: false) }
   gate.lock(shared: shared)
-  io.lock("{folder}/", shared: shared)
+  lock_folder(folder, shared)
 }
 
 pub fn Records.open(folder: Path) -> Records {

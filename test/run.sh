@@ -2,6 +2,8 @@
 # Tests the built program, $PROGRAM, with what a simulated machine can't show.
 set -eu
 
+exit_code() { "$@" 2> /dev/null && echo 0 || echo $?; }
+
 "$PROGRAM" db create
 
 # Any bytes can be a value, from an argument or from a pipe.
@@ -12,6 +14,13 @@ test "$("$PROGRAM" db get 1 | "$PROGRAM" db put)" = 2
 "$PROGRAM" db replace 1 "$(printf 'b\377')"
 printf 'b\377' > value
 "$PROGRAM" db get 1 | cmp - value
+
+# A folder can be spelled with a dot at its end, even before it exists.
+test "$(exit_code "$PROGRAM" dotted/. get 1)" = 3
+test ! -e dotted
+"$PROGRAM" dotted/. create
+test "$("$PROGRAM" dotted/. put dot)" = 1
+test "$("$PROGRAM" dotted get 1)" = dot
 
 # Runs that start together each get an identifier of their own.
 for n in $(seq 20); do "$PROGRAM" db put "value $n" > "id$n" & done
@@ -24,7 +33,6 @@ test "$copied" = "ok 23"
 "$PROGRAM" db get 23 | cmp - value
 
 # Input that can't be read is a failure, but a damaged folder is reported first.
-exit_code() { "$@" 2> /dev/null && echo 0 || echo $?; }
 cp -R db damaged
 echo "something else" > damaged/journal
 test "$(exit_code "$PROGRAM" db batch < .)" = 3
