@@ -39,7 +39,7 @@ None.
   least the last that it answered.
 - A batch whose input is a file reads only as much as the file had when it started.
 - A batch refuses a last line that has no newline, since it may have been cut short. That's its one
-  reason even if the line is too long. A carriage return is part of the value.
+  reply even if the line is too long. A carriage return is part of the value.
 - A checkpoint that's due is made before the next command that can change the file, or a batch's next
   lines, even if those are then refused. So the report's `free` row can fall at a refused request.
 - After a crash, the first command that can change the file may save the whole journal again, and

@@ -51,6 +51,8 @@ fn parse_request(line: [u8]) -> Request? {
 
 // Returns what the reply has after its "ok".
 fn perform(edit store: Store, take request: Request) -> Text {
+  claim if fails Refusal(_) { identical(store, old store) }
+
   match take request {
     :put(value) => return "{store.put(value)}"
     :get(id) => return store.records.get(id).percent_encode(printable)
@@ -64,6 +66,11 @@ fn perform(edit store: Store, take request: Request) -> Text {
 }
 
 fn Session.handle(edit self, line: [u8]) {
+  claim if line.size > max_line_bytes { succeeds and @errors.refused == old @errors.refused + 1 }
+
+  // A line that's refused, for any reason, changes nothing.
+  claim if @errors.refused != old @errors.refused { identical(@store, old @store) }
+
   if line.size > max_line_bytes { return @refuse("the line is too long") }
   request = parse_request(line) else return @refuse("that isn't a request")
   answer = perform(edit @store, request) catch e {

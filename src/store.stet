@@ -225,6 +225,7 @@ pub fn Store.migrate(edit self, page_limit: Size?) -> Progress {
   }
 
   claim if succeeds { result.is_done or result.pages == page_limit }
+  claim never fails Refusal(_)
 
   var records = 0, pages = 0
   while @sweep.next_page(@records.catalog) is some(number) {
@@ -257,6 +258,7 @@ spec fn has_same_records(before: Catalog, after: Catalog) -> Bool {
 
 fn Store.move_records(edit self, page: Size) -> Int {
   claim has_same_records(old @records.catalog, @records.catalog)
+  claim never fails Refusal(_)
 
   var moved = 0
   for id in @records.catalog.directory.pages[page].records() {
@@ -272,6 +274,7 @@ fn Store.move_records(edit self, page: Size) -> Int {
 // sound.
 fn Store.move_record(edit self, id: Id) {
   claim has_same_records(old @records.catalog, @records.catalog)
+  claim if (old @records.catalog.directory).get(id) is not none { never fails Refusal(_) }
   claim before Store.replace(_, replaced, value) {
     replaced == id and last Records.get(_, asked) returned found and asked == id and found == value
   }
