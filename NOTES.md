@@ -1,7 +1,9 @@
 # Notes
 
 ## Open questions about the spec
-None.
+- **May a checkpoint come before a refused request (rule 8)?** One that's due is made before the next
+  command that can change the file, or a batch's next lines, even if those are then refused. We take
+  it as no part of the request, and it changes no record. But it can lower the report's `free` row.
 
 ## Rules that must always hold
 1. An identifier returns the last value that I committed under it, whatever was killed, and when.
@@ -40,8 +42,6 @@ None.
 - A batch whose input is a file reads only as much as the file had when it started.
 - A batch refuses a last line that has no newline, since it may have been cut short. That's its one
   reply even if the line is too long. A carriage return is part of the value.
-- A checkpoint that's due is made before the next command that can change the file, or a batch's next
-  lines, even if those are then refused. So the report's `free` row can fall at a refused request.
 - After a crash, the first command that can change the file may save the whole journal again, and
   needs room for that copy. That marks its last commit. The same goes for a file that an older build
   changed last, since those left their last commit unmarked.

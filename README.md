@@ -112,9 +112,9 @@ These are about one run of the program, and about calls that return. None is abo
 - **Writes come in a safe order.** A commit is added to the journal, synced and then marked before it
   returns. A checkpoint syncs the pages before it replaces the journal, and shrinks them only after
   that. A batch commits before it prints replies.
-- **A batch's refused line changes nothing.** Handling a line that counts as refused leaves the records
+- **A batch's refused line changes no record.** Handling a line that counts as refused leaves the records
   and the next commit as they were, and a line of more than 100,000 bytes always counts as refused.
-  Cutting the input into lines is only tested.
+  A checkpoint that was already due may come first. Cutting the input into lines is only tested.
 - **A batch keeps at most 100,001 bytes of an unfinished line** from one read of its input to the next.
 
 ## What's checked at run time
