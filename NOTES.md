@@ -1,9 +1,10 @@
 # Notes
 
 ## Open questions about the spec
-- **May a checkpoint come before a refused request (rule 8)?** One that's due is made before the next
-  command that can change the file, or a batch's next lines, even if those are then refused. We take
-  it as no part of the request, and it changes no record. But it can lower the report's `free` row.
+- **What if `--skip` takes `next` past the last identifier?** We refuse the restore with exit code 1,
+  since the file could never take another record. A smaller skip still works.
+- **May a backup be spelled in other ways than `backup` writes it?** We take one with `%0a`, a raw tab
+  or a number such as `007` as altered, even if its checksum is right.
 
 ## Rules that must always hold
 1. An identifier returns the last value that I committed under it, whatever was killed, and when.
@@ -16,6 +17,9 @@
 7. If the files are damaged, I get an error and not a wrong value. The one exception is damage to a
    last commit whose mark a crash has taken, which undoes that commit.
 8. Each line that I send a batch gets exactly one reply, in order, and a refused line changes nothing.
+9. A backup restores exactly the records that were committed at one moment, under their identifiers,
+   or nothing at all. A restored folder is a new record file, and rules 1 and 4 start from its backup.
+10. Backing up or restoring never changes a record or a backup that already exists.
 
 ## Other rules that a user would notice
 - Identifiers count up from 1. One whose `put` was never committed is given out again.
@@ -37,6 +41,8 @@
 - A migration stops at a damaged value, until that record is replaced or deleted.
 - A batch's first input is its first byte, even if that isn't a whole line. It doesn't look at the
   folder until then, so an idle batch doesn't yet report one that's missing or damaged.
+- A checkpoint that's due may come before a refused request. It changes no record, but it can lower
+  the report's `free` row.
 - A batch isn't a transaction. After a kill, it has made its changes up to some line, which is at
   least the last that it answered.
 - A batch whose input is a file reads only as much as the file had when it started.
@@ -56,5 +62,15 @@
   next write stops it with exit code 3, and leaves what's now there alone. Until then, a batch
   answers from the files that it opened.
 - Every command treats a folder spelled `db/.` as `db`.
-- `create` refuses a folder that has a journal, or pages that aren't empty.
+- `create` and `restore` refuse a folder that has a journal, or pages that aren't empty, unless a
+  restore that was stopped left those pages.
+- A restore drafts its files as `.restored-pages` and `.restored-journal`. The next `create` or
+  `restore` that accepts the folder removes whatever has those names.
+- A restore reads its backup twice, so that has to be a file and not a pipe. It judges the backup
+  before it looks at the folder, and a backup that's refused makes no folder.
+- A backup makes no folder for its file. If another backup to that name is under way, it waits for
+  that one to end. It names the lowest damaged record, but a name that's taken is reported first.
+- A batch answers its earlier lines before it starts a backup, even one that's then refused. A bad
+  NAME isn't a request, with or without `--backups`. If the record file itself can't be read or
+  written, the batch stops with exit code 3, as it does for any other request.
 - A deleted value's bytes stay in the files until their space is used again.
