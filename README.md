@@ -52,7 +52,7 @@ to read its replies. Put a file between them instead of a pipe.
 
 | Exit code | Meaning |
 |-|-|
-| 1 | A request was refused: there's no such record, a value or a line is too long, or a line made no sense |
+| 1 | A request was refused: there's no such record, a value or a line is too long, a line made no sense, or a backup's file exists |
 | 2 | The command line is wrong |
 | 3 | A file or a stream failed. A change that wasn't acknowledged may or may not have been made |
 | 4 | The files are damaged |
@@ -63,6 +63,27 @@ place in memory, even after its record is deleted.
 
 **Speed.** With 3 million values of about 40 bytes, a batch stored them all in 4.5 s and read a
 million at random in 1.5 s. Migrating them all took 5 s. A single command took 0.15 s and 130 MB.
+
+## Backups
+
+`scrf db backup FILE` saves every record and prints their number. It only reads the record file, like
+`report`. The file appears only when it's whole and on the disk, before the answer. A backup leaves
+no new file if something has that name (exit code 1), if the file can't be written (3) or if a value
+is damaged (4). One that's killed may leave a hidden draft, which the next to that name removes.
+
+The file is text, and is the same wherever the records lie, even in mid-migration:
+```text
+scrf backup 1
+page-size 16
+sizes 2
+next 8
+1 abc
+3 a%0Ab%25
+end 5bac0e1f
+```
+`sizes` is the number that's allowed, and `next` is the identifier that the next `put` would get. Each
+record has its identifier, a space, and its value escaped as in a batch's reply. The last line has the
+CRC-32 (gzip's) of all the others.
 
 ## How it's stored
 

@@ -1,6 +1,7 @@
 // Answers a stream of requests, one on each line, while the record file stays open. The requests
 // that arrive together share one commit, and none is answered before it.
 import io
+import ./backup_text { escaped }
 import ./catalog { Refusal }
 import ./damage { Damage }
 import ./directory { Id }
@@ -12,9 +13,6 @@ const max_held_bytes = 1 << 20
 
 // A longer line is refused, whatever it holds. Its newline doesn't count.
 const max_line_bytes = 100_000
-
-// The bytes that a reply doesn't escape.
-const printable = ascii_set_where(c => c is ' '..='~' and c != '%')
 
 type Request =
   | put(List<u8>)
@@ -55,7 +53,7 @@ fn perform(edit store: Store, take request: Request) -> Text {
 
   match take request {
     :put(value) => return "{store.put(value)}"
-    :get(id) => return store.records.get(id).percent_encode(printable)
+    :get(id) => return escaped(store.records.get(id))
     :replace(id, value) => store.replace(id, value)
     :delete(id) => store.delete(id)
     :tune(allowed) => return store.tune(allowed).map(size => "{size}").join(" ")

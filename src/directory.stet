@@ -3,6 +3,10 @@
 import ./sizes { CellSize, PageSize }
 
 pub type Id = u32 where it >= 1, "must be from 1 to 4294967295"
+
+// The identifier that the next record gets. It's one past the last if they've all been used.
+pub type NextId = Int where 1 <= it <= 1 << 32
+
 pub data Cell { page: u32, slot: u16 }
 
 // Where a record's value is, how long it is, and its CRC-32C.

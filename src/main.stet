@@ -4,10 +4,12 @@
 import cli
 import io
 import system
+import ./backup
 import ./batch
 import ./catalog { Refusal }
 import ./damage { Damage }
 import ./directory { Id }
+import ./backup_file { BackupFailure }
 import ./report { report }
 import ./sizes { AllowedSizes, PageSize, max_page_size }
 import ./store { Records, Store }
@@ -27,6 +29,7 @@ type Command =
   | migrate(Migrate)               // move records into the chosen sizes, and close the gaps
   | checkpoint                     // write the journal's values to the pages now, and empty it
   | check                          // read every value, and name those that are damaged
+  | backup(file: cli.File)         // save every record in a new file, and print their number
 
 data Create {
   page_size: PageSize = 4096,  // the bytes in a page, which is also the longest value
@@ -101,6 +104,7 @@ fn run(folder: Path, command: Command) -> List<u8> {
       damaged = Records.open(folder).find_damaged()
       if not damaged.is_empty() { fail DamagedValues { damaged } }
     }
+    :backup(file) => return "{backup.save(Records.open(folder), file.path())}\n".into_bytes()
   }
 
   []
@@ -112,6 +116,8 @@ fn main() -> u8 {
     return match e {
       Refusal(refusal) => io.report(1, "scrf: {refusal}")
       io.Error(error) => io.report(3, "scrf: {error}")
+      BackupFailure(failure) =>
+        io.report(if failure is :name_taken { 1 } else { 3 }, "scrf: {failure}")
       Damage(damage) => io.report(4, "scrf: {damage}")
       batch.Errors(errors) => {
         count = (errors.refused + errors.damaged).with_noun("request", "requests")

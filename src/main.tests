@@ -609,3 +609,91 @@ test "a value that a killed run left behind isn't lost once it has been read" wi
     if seen.exit_code == 0 { expect scrf("get 1") == seen.stdout }
   })
 }
+
+// The ticket's example.
+const old_backup = "scrf backup 1\npage-size 16\nsizes 2\nnext 8\n1 abc\n3 a%0Ab%25\n4 \n6 0123456789\nend 0823d417\n"
+
+// These are the records of `old_backup`. Some are in their cells, and some only in the journal.
+fn with_records_to_back_up(scene: fn()) {
+  with_empty_file(() => {
+    _ = scrf("batch", "put abc\nput gone\nput a%0Ab%25\nput old\n")
+    _ = scrf("checkpoint")
+    _ = scrf(
+      "batch",
+      "delete 2\nreplace 4\nput gone\nput 0123456789\nput gone\ndelete 5\ndelete 7\n",
+    )
+    write_file("safe/other", "precious")
+    scene()
+  })
+}
+
+// Every file in the folder, hidden ones too, with its bytes.
+fn files_in(folder: Str) -> Map<Text, List<u8>> {
+  scenarios.main_host().edit_disk(disk => {
+    var files = Map<Text, List<u8>>()
+    for path, contents in disk.files {
+      if path.strip_prefix("{folder}/") is some(name) { files[name] = contents }
+    }
+
+    files
+  })
+}
+
+test "a backup has every record, and only reads the record file" with scenarios {
+  with_records_to_back_up(() => {
+    before = files_in("db")
+    expect scrf("backup safe/new") == "4\n" and files_in("db") == before
+    scenarios.power_loss()
+    expect read_file("safe/new") == old_backup
+      and files_in("safe").keys().sorted() == ["new", "other"]
+  })
+}
+
+test "a backup is the same wherever the records lie" with scenarios {
+  with_records_to_back_up(() => {
+    for number, command in ["tune", "migrate --pages 1", "checkpoint", "migrate"] {
+      _ = scrf(command)
+      expect scrf("backup at-{number}") == "4\n" and read_file("at-{number}") == old_backup
+    }
+  })
+}
+
+test "a backup never takes a name that something has" with scenarios {
+  with_records_to_back_up(() => {
+    before = (files_in("db"), files_in("safe"))
+    for name in ["safe/other", "safe", "safe/.", "db/journal", "db/pages"] {
+      expect run_command("db backup {name}") == refusal(1, "the backup's file exists")
+    }
+
+    expect (files_in("db"), files_in("safe")) == before
+  })
+}
+
+test "a backup that meets a damaged value, or can't be written, leaves no file" with scenarios {
+  with_records_to_back_up(() => {
+    expect run_command("db backup nowhere/new")
+      == refusal(3, "\"nowhere/new\": no such file or folder")
+    write_file("db/pages", (read_file("db/pages") else "").replace("abc", "abd"))
+    expect run_command("db backup safe/new") == refusal(4, "the value of record 1 is damaged")
+    expect files_in("safe").keys() == ["other"]
+  })
+}
+
+test "whatever fails, a backup appears whole or not at all, and can be run again" with scenarios {
+  with_records_to_back_up(() => {
+    first = simulate(() => run_command("db backup safe/new"))
+    found = read_file("safe/new")
+    expect found == old_backup or (found is none and first.stdout == "")
+    expect run_command("db backup safe/new").exit_code == if found is none { 0 } else { 1 }
+    scenarios.power_loss()
+    expect read_file("safe/new") == old_backup and read_file("safe/other") == "precious"
+  })
+}
+
+test "a backup acts as if it ran before or after another command" with scenarios {
+  other = each(Action.all.map(action => Text(action.arguments)) + ["db backup safe/new"])
+  with_records_to_back_up(() => {
+    _ = scrf("tune")
+    check_concurrent("db backup safe/new", other, reads: reads + ["db backup safe/new"])
+  })
+}

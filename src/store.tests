@@ -1,8 +1,11 @@
 // Compares the store with a list of values, over generated histories.
+import crc
 import file_details
 import random
 import system { FakeDisk }
 import tasks
+import ./backup
+import ./backup_file { BackupFailure }
 import ./catalog { Refusal }
 import ./report { report }
 
@@ -503,4 +506,65 @@ test "a writer waits only for the readers before it, and readers wait only for a
 
   expect writer_waited < 1200ms
   expect readers_waited.all(waited => waited < if writer is none { 100ms } else { 1400ms })
+}
+
+// The backup that the ticket describes, written a byte at a time.
+fn Model.backup(self, allowed: Int) -> Text {
+  var text = "scrf backup 1\npage-size {page_size}\nsizes {allowed}\nnext {@values.size + 1}\n"
+  for at, value in @values {
+    bytes = value else continue
+    text.add("{at + 1} ")
+    for byte in bytes {
+      is_plain = 32 <= byte <= 126 and byte != '%'
+      text.add(if is_plain { "{Char(byte)}" } else { "%" + Int(byte).hex(2).upper_ascii() })
+    }
+
+    text.add("\n")
+  }
+
+  text + "end {Int(crc.crc32(0, text)).hex(8)}\n"
+}
+
+fn allowed_after(steps: [Step]) -> Int {
+  var allowed = 2
+  for step in steps {
+    if step is :tune(count) { allowed = count }
+  }
+
+  allowed
+}
+
+test "a backup has the list's values, after any history" (steps: List<Step>) {
+  var model = Model {}
+  commit_each(edit model, steps)
+  expect backup.save(Records.open("db"), "saved") == model.lengths().size
+  expect io.read_text("saved") == model.backup(allowed_after(steps))
+}
+
+// Its file takes several writes.
+fn make_long_file() -> Model {
+  create("db", page_size, 2)
+  var model = Model {}, store = Store.open("db")
+  for _ in 0..700 { take_step(edit store, edit model, :put(page_size, 4)) }
+  store.checkpoint()
+  model
+}
+
+test "a backup whose file fails at any step says so, and leaves nothing" {
+  model = make_long_file()
+  records = Records.open("db")
+  io.make_folders("safe")
+  var failures = 0
+  loop {
+    Fs.failing_changes = [failures]
+    _ = backup.save(records, "safe/new") catch BackupFailure.unwritable(_) {
+      expect io.list_names("safe").is_empty()
+      failures += 1
+      continue
+    }
+
+    break
+  }
+
+  expect failures >= 6 and io.read_text("safe/new") == model.backup(2)
 }
