@@ -33,6 +33,9 @@ fn start_draft(path: Path) -> BackupFile fails io.Error {
     fail io.error(path, :exists)
   }
 
+  // Its last name would be taken for the file's.
+  if path.display().ends_with("/") { fail io.error(path, :is_folder) }
+
   name = path.name() else fail io.error(path, :missing)
   folder = match Disk.open_to_change(:path(path)) {
     :ok(opened) => opened

@@ -673,6 +673,7 @@ test "a backup that meets a damaged value, or can't be written, leaves no file" 
   with_records_to_back_up(() => {
     expect run_command("db backup nowhere/new")
       == refusal(3, "\"nowhere/new\": no such file or folder")
+    expect run_command("db backup safe/new/").exit_code == 3
     write_file("db/pages", (read_file("db/pages") else "").replace("abc", "abd"))
     expect run_command("db backup safe/new") == refusal(4, "the value of record 1 is damaged")
     expect files_in("safe").keys() == ["other"]
