@@ -39,10 +39,10 @@ back the free pages at the end, which lowers the `free` row and the totals, and 
 
 **A service should keep `batch` open,** since every other command loads the whole directory first.
 It reads a request from each line: `put VALUE`, `get ID`, `replace ID VALUE`, `delete ID`,
-`tune [SIZES]` or `migrate [PAGES]`. It answers each with a line, `ok [ANSWER]` or `error REASON`,
-once the change is on the disk. In values, `%XX` stands for a byte, and a newline or a `%` has to be
-written that way. A line of more than 100,000 bytes, not counting its newline, is refused with
-`error the line is too long`, and the batch's memory doesn't grow with it.
+`tune [SIZES]`, `migrate [PAGES]` or `backup NAME`. It answers each with a line, `ok [ANSWER]` or
+`error REASON`, once the change is on the disk. In values, `%XX` stands for a byte, and a newline or
+a `%` has to be written that way. A line of more than 100,000 bytes, not counting its newline, is
+refused with `error the line is too long`, and the batch's memory doesn't grow with it.
 
 A batch keeps no other command waiting until its first input arrives, or its input ends, so you can
 pipe a command on the same folder into it. From then on it has the folder to itself until it ends.
@@ -70,6 +70,13 @@ million at random in 1.5 s. Migrating them all took 5 s. A single command took 0
 `report`. The file appears only when it's whole and on the disk, before the answer. A backup leaves
 no new file if something has that name (exit code 1), if the file can't be written (3) or if a value
 is damaged (4). One that's killed may leave a hidden draft, which the next to that name removes.
+
+That command waits for an open batch, so **a running service asks its batch.** Start it as
+`scrf db batch --backups DIR`, where DIR exists, and send `backup NAME`. That writes `DIR/NAME`, and
+replies `ok` and the number of records. It holds what earlier lines did, committed first, and nothing
+of later lines. NAME has only ASCII letters, digits, `-`, `_` and `.`, and doesn't start with `.`. A
+backup that fails gets `error` and the reason, and the batch goes on. A file that can't be written
+counts as a refusal there.
 
 The file is text, and is the same wherever the records lie, even in mid-migration:
 ```text

@@ -1,6 +1,8 @@
 // Answers a stream of requests, one on each line, while the record file stays open. The requests
 // that arrive together share one commit, and none is answered before it.
 import io
+import ./backup
+import ./backup_file { BackupFailure }
 import ./backup_text { escaped }
 import ./catalog { Refusal }
 import ./damage { Damage }
@@ -14,6 +16,12 @@ const max_held_bytes = 1 << 20
 // A longer line is refused, whatever it holds. Its newline doesn't count.
 const max_line_bytes = 100_000
 
+const name_bytes = ascii_set_where(c => c is 'a'..='z' | 'A'..='Z' | '0'..='9' | '-' | '_' | '.')
+
+// It can't lead out of the folder for backups, or be the hidden name of a draft.
+type BackupName = Text
+  where not it.is_empty() and not it.starts_with(".") and it.bytes.all(c => name_bytes.has(c))
+
 type Request =
   | put(List<u8>)
   | get(Id)
@@ -21,11 +29,12 @@ type Request =
   | delete(Id)
   | tune(AllowedSizes?)
   | migrate(Size?)
+  | backup(BackupName)
 
 // How many requests were answered with an error.
 pub data Errors { refused: Int = 0, damaged: Int = 0 }
 
-type Session { store: Store, replies: Text = "", errors: Errors = Errors {} }
+type Session { store: Store, backups: Path?, replies: Text = "", errors: Errors = Errors {} }
 
 fn parse_id(word: [u8]) -> Id? { Id.of(try word.parse_digits(10)) }
 
@@ -43,13 +52,16 @@ fn parse_request(line: [u8]) -> Request? {
     "tune" => :tune(none)
     "migrate" if rest is some(count) => :migrate(try Size.of(try count.parse_digits(10)))
     "migrate" => :migrate(none)
+    "backup" => :backup(try BackupName.of(try (try rest).utf8()))
     else => none
   }
 }
 
 // Returns what the reply has after its "ok".
-fn perform(edit store: Store, take request: Request) -> Text {
-  claim if fails Refusal(_) { identical(store, old store) }
+fn perform(edit store: Store, backups: Path?, take request: Request) -> Text {
+  // A backup holds nothing that a crash could still take from the record file.
+  proved require request is not :backup(_) or store.is_committed()
+  claim if fails Refusal(_) or old request is :backup(_) { identical(store, old store) }
 
   match take request {
     :put(value) => return "{store.put(value)}"
@@ -58,6 +70,10 @@ fn perform(edit store: Store, take request: Request) -> Text {
     :delete(id) => store.delete(id)
     :tune(allowed) => return store.tune(allowed).map(size => "{size}").join(" ")
     :migrate(pages) => return "{store.migrate(pages)}"
+    :backup(name) => {
+      folder = backups else fail Refusal.no_backup_folder
+      return "{backup.save(store.records, "{folder}/{name}")}"
+    }
   }
 
   ""
@@ -66,14 +82,26 @@ fn perform(edit store: Store, take request: Request) -> Text {
 fn Session.handle(edit self, line: [u8]) {
   claim if line.size > max_line_bytes { succeeds and @errors.refused == old @errors.refused + 1 }
 
-  // A line that's refused, for any reason, changes nothing.
-  claim if @errors.refused != old @errors.refused { identical(@store, old @store) }
+  // A line that's refused, for any reason, changes nothing. A backup commits the earlier ones
+  // first.
+  claim if @errors.refused != old @errors.refused {
+    identical(@store, old @store)
+      or (parse_request(line) is some(:backup(_))
+        and Store.commit returned _
+        and @store.is_committed()
+        and identical(@store.records, old @store.records))
+  }
 
   if line.size > max_line_bytes { return @refuse("the line is too long") }
   request = parse_request(line) else return @refuse("that isn't a request")
-  answer = perform(edit @store, request) catch e {
+
+  // This commits the earlier lines, and their replies needn't wait for the backup.
+  if request is :backup(_) { @send_replies() }
+
+  answer = perform(edit @store, @backups, request) catch e {
     match e {
       Refusal(refusal) => @refuse("{refusal}")
+      BackupFailure(failure) => @refuse("{failure}")
       Damage(damage) => {
         @replies.add("error {damage}\n")
         @errors.damaged += 1
@@ -111,7 +139,7 @@ fn Session.answer_lines(edit self, lines: [u8]) {
 }
 
 // Serves standard input until it ends.
-pub fn serve(folder: Path) -> Errors {
+pub fn serve(folder: Path, backups: Path?) -> Errors {
   claim never uses Stdout except [Session.send_replies]
 
   // The input may come from another command on this folder, so wait for it before taking the lock.
@@ -119,7 +147,7 @@ pub fn serve(folder: Path) -> Errors {
   var input = io.stdin()
   _ = input.fill(1) catch _ {}
 
-  var session = Session { store: Store.open(folder) }, unread = List<u8>()
+  var session = Session { store: Store.open(folder), backups }, unread = List<u8>()
   while input.next() is some(chunk) {
     // However long a line goes on, no more than this is kept from one read to the next.
     invariant unread.size <= max_line_bytes + 1
@@ -147,6 +175,12 @@ pub fn serve(folder: Path) -> Errors {
 expect parse_request("put a b%0A") == :put(copy "a b\n".bytes)
 expect parse_request("replace 7") == :replace(7, [])
 expect parse_request("migrate 0") == :migrate(0)
+expect parse_request("backup Night_1-a..b") == :backup("Night_1-a..b")
+expect parse_request("backup") is none
+
+expect ["", ".", "..", ".a", "../a", "a/b", "/a", "a b", " a", "a\r", "a%41", "é", "a\0"].all(
+  name => parse_request("backup {name}") is none
+)
 
 expect ["", "put 100%", "get", "get 0", "get 1 2", "delete -1", "tune 257", "PUT a"].all(
   line => parse_request(line) is none

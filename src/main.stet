@@ -23,7 +23,7 @@ type Command =
   | get(id: Id)                    // print a record's value
   | replace(id: Id, value: Text?)  // give a record a new value, or standard input
   | delete(id: Id)                 // remove a record
-  | batch                          // answer a request on each line of standard input
+  | batch(Batch)                   // answer a request on each line of standard input
   | report                         // print the wasted bytes for each cell size
   | tune(Tune)                     // choose the sizes that pad the records least, and print them
   | migrate(Migrate)               // move records into the chosen sizes, and close the gaps
@@ -36,6 +36,10 @@ data Create {
   sizes: AllowedSizes = 16,    // how many cell sizes a tuning may choose
 }
 
+data Batch {
+  backups: cli.File?,  // the folder that `backup NAME` writes to
+}
+
 data Tune {
   sizes: AllowedSizes?,  // how many to choose, now and from now on
 }
@@ -46,6 +50,7 @@ data Migrate {
 
 Options is cli.Cli { folder as "FOLDER", command as "COMMAND" }
 Create is cli.Cli { page_size as "--page-size BYTES", sizes as "--sizes N" }
+Batch is cli.Cli { backups as "--backups DIR" }
 Tune is cli.Cli { sizes as "--sizes N" }
 Migrate is cli.Cli { pages as "--pages N" }
 
@@ -86,8 +91,8 @@ fn run(folder: Path, command: Command) -> List<u8> {
       change(folder, (edit store) => store.replace(id, value))
     }
     :delete(id) => change(folder, (edit store) => store.delete(id))
-    :batch => {
-      errors = batch.serve(folder)
+    :batch(options) => {
+      errors = batch.serve(folder, options.backups?.path())
       if errors != batch.Errors {} { fail errors }
     }
     :report => return report(Records.open(folder)).into_bytes()

@@ -698,3 +698,86 @@ test "a backup acts as if it ran before or after another command" with scenarios
     check_concurrent("db backup safe/new", other, reads: reads + ["db backup safe/new"])
   })
 }
+
+// Each line of a backup that's a record's.
+fn records_in(path: Str) -> List<Text> {
+  lines = (read_file(path) else panic("there's a backup")).lines()
+  lines[4..lines.size - 1].map(line => Text(line))
+}
+
+test "a batch's backup has what earlier lines did, and nothing of later ones" with scenarios {
+  with_records_to_back_up(() => {
+    input = "backup first\nput x\ndelete 1\nbackup second\nreplace 6 later\nput y\n"
+    expect scrf("batch --backups safe", input) == "ok 4\nok 8\nok\nok 4\nok\nok 9\n"
+    expect read_file("safe/first") == old_backup
+    expect records_in("safe/second") == ["3 a%0Ab%25", "4 ", "6 0123456789", "8 x"]
+  })
+}
+
+test "a batch goes on after a backup that fails" with scenarios {
+  (options, name, reason, exit_code) = each(
+    ("", "new", "this batch has no folder for backups", 1),
+    ("", "../up", "that isn't a request", 1),
+    ("--backups safe", "../up", "that isn't a request", 1),
+    ("--backups safe", "other", "the backup's file exists", 1),
+    ("--backups db", "journal", "the backup's file exists", 1),
+    ("--backups nowhere", "new", "\"nowhere/new\": no such file or folder", 1),
+    ("--backups safe", "new", "the value of record 1 is damaged", 4),
+  )
+  with_records_to_back_up(() => {
+    write_file("db/pages", (read_file("db/pages") else "").replace("abc", "abd"))
+    expect run_command("db batch {options}", input: "put x\nbackup {name}\nget 8\n")
+      == CommandResult {
+        exit_code,
+        stdout: "ok 8\nerror {reason}\nok x\n",
+        stderr: "scrf: 1 request failed\n",
+      }
+
+    expect files_in("safe").keys() == ["other"] and read_file("safe/other") == "precious"
+  })
+}
+
+test "a batch whose backup found the disk full can make it later" with scenarios {
+  with_records_to_back_up(() => {
+    batch = scenarios.start_command("db batch --backups safe")
+    batch.type_text("get 1\n")
+    expect batch.wait_for_exit(1s) is none
+    free_bytes = scenarios.main_host().edit_disk(disk => replace(edit disk.free_bytes, 10))
+    batch.type_text("backup new\n")
+    expect batch.wait_for_exit(1s) is none and files_in("safe").keys() == ["other"]
+    scenarios.main_host().edit_disk(disk => disk.free_bytes = free_bytes)
+    batch.type_text("backup new\n")
+    batch.close_input()
+    expect batch.wait_for_exit(5s) == 1 and read_file("safe/new") == old_backup
+    expect batch.stdout() == "ok abc\nerror \"safe/new\": the disk is full\nok 4\n"
+  })
+}
+
+test "whatever fails, a batch's backup has only changes that were committed" with scenarios {
+  set_time_limit(120s)
+  with_records_to_back_up(() => {
+    outcome = simulate(() => {
+      run_command("db batch --backups safe", input: "put x\nbackup new\nreplace 3 later\n")
+    })
+
+    scenarios.power_loss()
+    if read_file("safe/new") is none {
+      expect not outcome.stdout.lines().has("ok 5")
+    } else {
+      expect records_in("safe/new") == ["1 abc", "3 a%0Ab%25", "4 ", "6 0123456789", "8 x"]
+      expect scrf("get 8") == "x"
+    }
+  })
+}
+
+test "of two batches that back up to one name, only one does" with scenarios {
+  with_records_to_back_up(() => {
+    for command in ["second create", "second put x"] { _ = run_command(command) }
+    check_concurrent(
+      "db batch --backups safe",
+      "second batch --backups safe",
+      first_input: "backup new\n",
+      second_input: "backup new\n",
+    )
+  })
+}

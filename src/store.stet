@@ -298,6 +298,8 @@ fn Store.stage(edit self, take change: Change) {
   @staged.push(change)
 }
 
+pub spec fn Store.is_committed(self) -> Bool { @staged.is_empty() }
+
 // Makes the changes since the last commit durable, all together.
 pub fn Store.commit(edit self) {
   claim if succeeds and not (old @staged).is_empty() { Journal.commit returned _ }
