@@ -10,12 +10,16 @@
 //
 // CHECKSUM is the CRC-32 of all the lines before it.
 import ./directory { Id, NextId }
-import ./sizes { AllowedSizes, PageSize }
+import ./sizes { AllowedSizes, PageSize, max_page_size }
 
 // The bytes that aren't escaped.
 const printable = ascii_set_where(c => c is ' '..='~' and c != '%')
 
+// The longest identifier, and a whole page in which every byte is escaped.
+pub const max_line_bytes = "4294967295 \n".size + 3 * max_page_size
+
 pub data Header { page_size: PageSize, allowed: AllowedSizes, next: NextId }
+pub data Record { id: Id, value: List<u8> }
 
 // A value as it's written in a backup, and in a batch's reply.
 pub fn escaped(value: [u8]) -> Text { value.percent_encode(printable) }
@@ -27,6 +31,25 @@ pub fn header_lines(header: Header) -> Text {
 pub fn record_line(id: Id, value: [u8]) -> Text { "{id} {escaped(value)}\n" }
 
 pub fn end_line(checksum: u32) -> Text { "end {Int(checksum).hex(8)}\n" }
+
+// This and `parse_record` accept only what a backup would have written.
+pub fn parse_header(text: [u8]) -> Header? {
+  [_, _, _, _, page_size, _, allowed, _, next] = text.words().list() else return none
+  header = Header {
+    page_size: try PageSize.of(try page_size.parse_digits(10)),
+    allowed: try AllowedSizes.of(try allowed.parse_digits(10)),
+    next: try NextId.of(try next.parse_digits(10)),
+  }
+
+  if header_lines(header).bytes == text { header } else { none }
+}
+
+pub fn parse_record(line: [u8]) -> Record? {
+  (digits, rest) = (try line.strip_suffix("\n")).cut(' ')
+  id = try Id.of(try digits.parse_digits(10))
+  value = try (try rest).percent_decode()
+  if record_line(id, value).bytes == line { Record { id, value } } else { none }
+}
 
 expect record_line(3, "a\nb% é") == "3 a%0Ab%25 %C3%A9\n" and record_line(4, "") == "4 \n"
 expect end_line(0x823d417) == "end 0823d417\n"

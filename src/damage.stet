@@ -8,6 +8,7 @@ pub type Damage =
   | bad_commit
   | pages_cut_short
   | bad_value(Id)
+  | bad_backup
 
 pub Damage is Shown {
   fn text(self) -> LogLine {
@@ -18,6 +19,7 @@ pub Damage is Shown {
       :bad_commit => "a commit in the journal makes no sense"
       :pages_cut_short => "the file of pages is too short"
       :bad_value(id) => "the value of record {id} is damaged"
+      :bad_backup => "the backup is damaged"
     }
   }
 }
