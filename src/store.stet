@@ -8,6 +8,7 @@ import ./damage { Damage }
 import ./directory { Directory, Id, end_of, start_of }
 import ./journal { Journal }
 import ./page_file { PageFile, others_end_by, was_written }
+import ./record_folder { journal_path, lock_folder, lock_unused, pages_path }
 import ./saved
 import ./sizes { AllowedSizes, CellSize, PageSize, holds, is_tightest }
 import ./survey
@@ -45,27 +46,8 @@ pub Progress is Shown {
   }
 }
 
-fn journal_path(folder: Path) -> Path { "{folder}/journal" }
-fn pages_path(folder: Path) -> Path { "{folder}/pages" }
-
-// The slash keeps a missing folder from being made as a file. A path that ends in "/." can only be
-// a folder's already, and a slash would make it invalid.
-fn lock_folder(folder: Path, shared: Bool) -> io.Lock {
-  path: Path = if folder.display().ends_with("/.") { folder } else { "{folder}/" }
-  io.lock(path, shared: shared)
-}
-
 pub fn create(folder: Path, page_size: PageSize, allowed: AllowedSizes) {
-  io.make_folders(folder)
-  _lock = lock_folder(folder, shared: false)
-  if io.exists(journal_path(folder)) {
-    io.sync(folder)  // The run that made it may have been stopped before its name was durable.
-    fail io.error(journal_path(folder), :exists)
-  }
-
-  // An empty one is left from a run that was stopped, but any other is somebody's data.
-  if io.open_to_write(pages_path(folder)).size() > 0 { fail io.error(pages_path(folder), :exists) }
-
+  _lock = lock_unused(folder)
   empty = Catalog.new(Directory.new(page_size, 0), Tuning { allowed, sizes: [] })
   _ = journal.start(journal_path(folder), saved.encode_snapshot(empty))
 }
