@@ -55,7 +55,7 @@ to read its replies. Put a file between them instead of a pipe.
 | 1 | A request was refused: there's no such record, a value or a line is too long, a line made no sense, or a backup's file exists |
 | 2 | The command line is wrong |
 | 3 | A file or a stream failed. A change that wasn't acknowledged may or may not have been made |
-| 4 | The files are damaged |
+| 4 | The files are damaged, or the backup is |
 
 **Limits.** A value is at most a page long, and a page has 16 to 32,768 bytes. A tuning chooses up to
 256 sizes (16 by default). There are 2^32 - 1 identifiers. Each one that was ever issued keeps a
@@ -92,12 +92,20 @@ end 5bac0e1f
 record has its identifier, a space, and its value escaped as in a batch's reply. The last line has the
 CRC-32 (gzip's) of all the others.
 
+`scrf new restore FILE` makes a record file from a backup, and prints the number of records. Each has
+its identifier and its value, and other identifiers below `next` stay deleted. The file is tuned and
+packed, as `tune` and a whole `migrate` would leave it. It refuses the folders that `create` refuses,
+and a backup that's cut short, altered, extended or impossible (exit code 4). A restore that fails or
+is killed leaves the whole record file or none. If none, just run it again.
+
 ## How it's stored
 
 `db/pages` holds only cells. `db/journal` holds a snapshot of the directory, and then each commit
 since, with its values. A move is a commit like any other. When the journal has grown, or on
 `scrf db checkpoint`, its values are written to their cells and synced, and a new journal replaces
 it. Opening the file replays the journal.
+
+A restore drafts both files under hidden names, and renames the pages and then the journal.
 
 Against a power cut, this assumes that a write which is cut off doesn't spoil the bytes beside it.
 Damage to the journal is an error, even if the file was cut short, because each commit notes where

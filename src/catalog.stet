@@ -1,7 +1,7 @@
 // All that the engine keeps in memory, and the changes that can be made to it. A change is applied
 // by the same function when it's first made and when the journal is replayed.
 import crc
-import ./directory { Cell, Directory, Entry, Id }
+import ./directory { Cell, Directory, Entry, Id, NextId }
 import ./sizes { AllowedSizes, CellSize, cell_size_for, holds, is_tightest }
 import ./space { Space }
 
@@ -66,6 +66,8 @@ pub fn Catalog.next_id(self) -> Id {
 
   Id.of(@directory.entries.size) else fail Refusal.out_of_ids
 }
+
+pub fn Catalog.skip_to(edit self, next: NextId) { @directory.skip_to(next) }
 
 pub fn Catalog.cell_size_for(self, length: Size) -> CellSize {
   claim if holds(@tuning.sizes, length) { is_tightest(@tuning.sizes, length, result) }

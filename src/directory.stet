@@ -152,6 +152,15 @@ pub fn Directory.issue_id(edit self) -> Id {
   id
 }
 
+// Uses up the identifiers below `next`, as if their records had been deleted.
+pub fn Directory.skip_to(edit self, next: NextId) {
+  require @entries.size <= next
+  claim @entries.size == next and @pages == old @pages and @page_size == old @page_size
+  claim every id: Id { @get(id) == (old self).get(id) }
+
+  @entries.grow_to(next, none)
+}
+
 // Whether this is a free cell of that size, in a page that exists or is the next one.
 pub fn Directory.is_vacant(self, cell: Cell, cell_size: CellSize) -> Bool {
   if cell.page < @pages.size and not @pages[cell.page].is_free() {

@@ -1,8 +1,12 @@
-// The names in a record file's folder, and which folders a new record file may be made in.
+// The names in a record file's folder, and how a new record file gets them.
 import io
+import ./journal
+import ./page_file { PageFile }
 
 pub fn journal_path(folder: Path) -> Path { "{folder}/journal" }
 pub fn pages_path(folder: Path) -> Path { "{folder}/pages" }
+fn draft_journal_path(folder: Path) -> Path { "{folder}/.restored-journal" }
+fn draft_pages_path(folder: Path) -> Path { "{folder}/.restored-pages" }
 
 // The slash keeps a missing folder from being made as a file. A path that ends in "/." can only be
 // a folder's already, and a slash would make it invalid.
@@ -15,12 +19,58 @@ pub fn lock_folder(folder: Path, shared: Bool) -> io.Lock {
 pub fn lock_unused(folder: Path) -> io.Lock {
   io.make_folders(folder)
   lock = lock_folder(folder, shared: false)
+  refuse_if_used(folder)
+  remove_drafts(folder)
+  _ = io.open_to_write(pages_path(folder))
+  lock
+}
+
+fn refuse_if_used(folder: Path) {
   if io.exists(journal_path(folder)) {
     io.sync(folder)  // The run that made it may have been stopped before its name was durable.
     fail io.error(journal_path(folder), :exists)
   }
 
   // An empty one is left from a run that was stopped, but any other is somebody's data.
-  if io.open_to_write(pages_path(folder)).size() > 0 { fail io.error(pages_path(folder), :exists) }
-  lock
+  if not is_half_published(folder)
+      and io.open_to_write(pages_path(folder), durable: false).size() > 0 {
+    fail io.error(pages_path(folder), :exists)
+  }
+}
+
+// A restore drafts its pages and then its journal, and renames them in the same order. So a draft
+// journal with no draft pages shows that it stopped between the renames, and the pages are its own.
+fn is_half_published(folder: Path) -> Bool {
+  io.exists(draft_journal_path(folder))
+    and not io.exists(draft_pages_path(folder))
+    and not io.exists(journal_path(folder))
+}
+
+// Call this and the rest only with the lock from `lock_unused`.
+pub fn start_draft_pages(folder: Path) -> PageFile {
+  PageFile.new(io.create_new(draft_pages_path(folder), replacing: pages_path(folder)), 0)
+}
+
+// Makes a record file of these pages, which have been synced. It exists from the last rename.
+pub fn publish_drafts(folder: Path, pages: PageFile, snapshot: [u8]) {
+  check_in_place(folder, pages)
+  _ = journal.start(draft_journal_path(folder), snapshot)
+
+  // The lock doesn't stop someone from moving the folder, or copying a record file into it.
+  check_in_place(folder, pages)
+  refuse_if_used(folder)
+  io.rename(draft_pages_path(folder), pages_path(folder))
+  io.rename_new(draft_journal_path(folder), journal_path(folder))
+}
+
+fn check_in_place(folder: Path, pages: PageFile) {
+  path = draft_pages_path(folder)
+  if not pages.is_at(path) { fail io.error(path, :changed) }
+}
+
+// Undoes a restore that didn't finish. It goes backwards, so that it too can be stopped anywhere.
+pub fn remove_drafts(folder: Path) {
+  if is_half_published(folder) { io.remove(pages_path(folder)) }
+  if io.exists(draft_journal_path(folder)) { io.remove(draft_journal_path(folder)) }
+  if io.exists(draft_pages_path(folder)) { io.remove(draft_pages_path(folder)) }
 }
