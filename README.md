@@ -98,6 +98,16 @@ packed, as `tune` and a whole `migrate` would leave it. It refuses the folders t
 and a backup that's cut short, altered, extended or impossible (exit code 4). A restore that fails or
 is killed leaves the whole record file or none. If none, just run it again.
 
+`--page-size N` and `--sizes N` override the backup's, so this is also how to change the page size and
+keep the identifiers. If a value doesn't fit, the restore exits with 1 and names the lowest such record.
+
+**A restored folder is a new record file.** It knows nothing of what happened after its backup: a value
+that was replaced since is the old one again, a record that was deleted since is back, and identifiers
+are issued from the backup's `next`. So a client that holds a later identifier could be given a
+stranger's record. `--skip N` (up to 10,000,000) adds N to `next`, so that those identifiers find no
+record. Make N at least the number of `put`s since the backup. A skipped identifier takes as much
+memory as a deleted one, in every later command.
+
 ## How it's stored
 
 `db/pages` holds only cells. `db/journal` holds a snapshot of the directory, and then each commit

@@ -11,7 +11,7 @@ import ./damage { Damage }
 import ./directory { Id }
 import ./backup_file { BackupFailure }
 import ./report { report }
-import ./restore { restore }
+import ./restore { Restore, restore }
 import ./sizes { AllowedSizes, PageSize, max_page_size }
 import ./store { Records, Store }
 
@@ -19,19 +19,19 @@ import ./store { Records, Store }
 data Options { folder: cli.File, command: Command }
 
 type Command =
-  | create(Create)  // make an empty record file
-  | put(value: Text?)  // store a value, or standard input, and print its identifier
-  | get(id: Id)  // print a record's value
-  | replace(id: Id, value: Text?)  // give a record a new value, or standard input
-  | delete(id: Id)  // remove a record
-  | batch(Batch)  // answer a request on each line of standard input
-  | report  // print the wasted bytes for each cell size
-  | tune(Tune)  // choose the sizes that pad the records least, and print them
-  | migrate(Migrate)  // move records into the chosen sizes, and close the gaps
-  | checkpoint  // write the journal's values to the pages now, and empty it
-  | check  // read every value, and name those that are damaged
-  | backup(file: cli.File)  // save every record in a new file, and print their number
-  | restore(file: cli.File)  // make a record file from a backup, and print the number of records
+  | create(Create)                    // make an empty record file
+  | put(value: Text?)                 // store a value, or standard input, and print its identifier
+  | get(id: Id)                       // print a record's value
+  | replace(id: Id, value: Text?)     // give a record a new value, or standard input
+  | delete(id: Id)                    // remove a record
+  | batch(Batch)                      // answer a request on each line of standard input
+  | report                            // print the wasted bytes for each cell size
+  | tune(Tune)                        // choose the sizes that pad the records least, and print them
+  | migrate(Migrate)                  // move records into the chosen sizes, and close the gaps
+  | checkpoint                        // write the journal's values to the pages now, and empty it
+  | check                             // read every value, and name those that are damaged
+  | backup(file: cli.File)            // save every record in a new file, and print their number
+  | restore(file: cli.File, Restore)  // make a record file from a backup, and count its records
 
 data Create {
   page_size: PageSize = 4096,  // the bytes in a page, which is also the longest value
@@ -112,7 +112,7 @@ fn run(folder: Path, command: Command) -> List<u8> {
       if not damaged.is_empty() { fail DamagedValues { damaged } }
     }
     :backup(file) => return "{backup.save(Records.open(folder), file.path())}\n".into_bytes()
-    :restore(file) => return "{restore(folder, file.path())}\n".into_bytes()
+    :restore(file, options) => return "{restore(folder, file.path(), options)}\n".into_bytes()
   }
 
   []

@@ -1,5 +1,6 @@
 // These tests run the real main on a simulated machine.
 import codec
+import crc
 import server/scenarios {
   CommandResult, check_all_or_nothing, check_concurrent, read_file, read_file_bytes, run_command,
   write_file,
@@ -885,5 +886,97 @@ test "a restore acts as if it ran before or after another command" with scenario
     // With no record file, these name the folder if that's missing, and otherwise its journal.
     if other is "db put x" | "db get 1" { write_file("db/unrelated", "") }
     check_concurrent("db restore safe/old", other, reads: reads)
+  })
+}
+
+test "a service is restored, backed up as it runs, and restored with wider pages" with scenarios {
+  with_old_backup(() => {
+    expect scrf("restore safe/old") == "4\n"
+    input = "get 3\nget 7\nput x\ndelete 1\nbackup night-1\nreplace 6 later\nput y\nbackup old\nbackup ../up\nget 4\n"
+    expect run_command("db batch --backups safe", input: input) == CommandResult {
+      exit_code: 1,
+      stdout: """
+        ok a%0Ab%25
+        error there's no record 7
+        ok 8
+        ok
+        ok 4
+        ok
+        ok 9
+        error the backup's file exists
+        error that isn't a request
+        ok
+
+        """,
+      stderr: "scrf: 3 requests failed\n",
+    }
+
+    expect run_command("copy restore safe/night-1 --page-size 64 --skip 100")
+      == CommandResult { stdout: "4\n" }
+    requests = "get 1\nget 6\nget 8\nget 9\nput more than sixteen bytes\nbackup night-2\n"
+    expect run_command("copy batch", input: requests) == CommandResult {
+      exit_code: 1,
+      stdout: """
+        error there's no record 1
+        ok 0123456789
+        ok x
+        error there's no record 9
+        ok 109
+        error this batch has no folder for backups
+
+        """,
+      stderr: "scrf: 3 requests failed\n",
+    }
+
+    expect run_command("copy backup safe/wide") == CommandResult { stdout: "5\n" }
+    expect run_command("narrow restore safe/wide --page-size 16")
+      == refusal(1, "the value of record 109 is longer than a page")
+  })
+}
+
+fn write_backup(path: Str, lines: Str) {
+  write_file(
+    path,
+    "scrf backup 1\n{lines}end {Int(crc.crc32(0, "scrf backup 1\n{lines}")).hex(8)}\n",
+  )
+}
+
+test "a restore names the lowest record that doesn't fit, unless the backup is damaged"
+    with scenarios {
+  with_old_backup(() => {
+    records = "1 {"%00".repeat(16)}\n2 {"x".repeat(17)}\n5 {"x".repeat(20)}\n"
+    write_backup("wide", "page-size 20\nsizes 2\nnext 6\n{records}")
+    for (page_size, id) in [(16, 2), (17, 5), (19, 5)] {
+      expect run_command("db restore wide --page-size {page_size}")
+        == refusal(1, "the value of record {id} is longer than a page")
+    }
+
+    write_file("extended", "{read_file("wide") else ""}\n")
+    write_backup("overfull", "page-size 19\nsizes 2\nnext 6\n{records}")
+    for arguments in [
+      "extended --page-size 16",
+      "overfull --page-size 16",
+      "overfull --page-size 64",
+    ] {
+      expect run_command("db restore {arguments}") == refusal(4, "the backup is damaged")
+    }
+
+    expect files_in("db").is_empty() and scrf("restore wide") == "3\n"
+  })
+}
+
+test "a restore's options are kept, and can't go beyond the limits" with scenarios {
+  with_old_backup(() => {
+    for wrong in ["--skip=-1", "--skip 10000001", "--page-size 15", "--sizes 0", "--sizes 257"] {
+      expect run_command("db restore safe/old {wrong}").exit_code == 2
+    }
+
+    write_backup("late", "page-size 16\nsizes 2\nnext 4294967295\n")
+    expect run_command("db restore late --skip 2")
+      == refusal(1, "there aren't that many identifiers left to skip")
+    expect scrf("restore safe/old --page-size 17 --sizes 3 --skip 5") == "4\n"
+    expect scrf("tune") == "1 4 10\n" and scrf("backup again") == "4\n"
+    expect read_file("again")?.starts_with("scrf backup 1\npage-size 17\nsizes 3\nnext 13\n")
+      == true
   })
 }

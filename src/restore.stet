@@ -1,14 +1,16 @@
 // Makes a record file from a backup, which it reads twice. The first reading checks all of it and
 // counts its lengths, so that the second can put each value straight into a cell of a chosen size.
+import cli
 import io
 import ./backup_reader { BackupReader }
 import ./backup_text { Header }
-import ./catalog { Catalog, Tuning }
+import ./catalog { Catalog, Refusal, Tuning }
 import ./damage { Damage }
-import ./directory { Directory }
+import ./directory { Directory, Id, NextId }
 import ./page_file { PageFile }
 import ./record_folder { lock_unused, publish_drafts, remove_drafts, start_draft_pages }
 import ./saved
+import ./sizes { AllowedSizes, PageSize }
 import ./survey
 import ./tuner
 
@@ -16,14 +18,27 @@ import ./tuner
 const max_held_bytes = 8 << 20
 const overhead_per_value = 100
 
-// `histogram` has the number of records of each length, up to a page's.
-data Plan { header: Header, histogram: List<Size> }
+pub type Skip = Int where 0 <= it <= 10_000_000, "must be from 0 to 10000000"
+
+pub data Restore {
+  page_size: PageSize?,  // the bytes in a page, in place of the backup's
+  sizes: AllowedSizes?,  // how many cell sizes to choose, in place of the backup's
+  skip: Skip = 0,        // how many identifiers to leave unused, after the backup's
+}
+
+Restore is cli.Cli {
+  page_size as "--page-size N", sizes as "--sizes N", skip as "--skip N"
+}
+
+// `found` is the backup's header, and `wanted` is the new file's. `histogram` has the number of
+// records of each length, up to a new page's.
+data Plan { found: Header, wanted: Header, histogram: List<Size> }
 
 // Returns the number of records.
-pub fn restore(folder: Path, path: Path) -> Int {
+pub fn restore(folder: Path, path: Path, options: Restore) -> Int {
   file = io.open(path)
   if file.stat().kind is not :file { fail file.error(:not_file) }
-  plan = make_plan(file)
+  plan = make_plan(file, options)
   _lock = lock_unused(folder)
   build(folder, file, plan, max_held_bytes) catch e {
     // After `changed`, what's in the folder may be someone else's.
@@ -37,11 +52,24 @@ pub fn restore(folder: Path, path: Path) -> Int {
   plan.histogram.sum()
 }
 
-fn make_plan(file: io.File) -> Plan {
+// It refuses nothing until it has read to the end, since damage is reported first.
+fn make_plan(file: io.File, options: Restore) -> Plan {
   var reader = BackupReader.new(file)
-  var histogram = List<Size>.filled(reader.header.page_size + 1, 0)
-  while reader.next() is some(record) { histogram[record.value.size] += 1 }
-  Plan { header: reader.header, histogram }
+  found = reader.header
+  page_size = options.page_size else found.page_size
+  var histogram = List<Size>.filled(page_size + 1, 0), first_too_long: Id? = none
+  while reader.next() is some(record) {
+    if record.value.size <= page_size {
+      histogram[record.value.size] += 1
+    } else if first_too_long is none {
+      first_too_long = record.id
+    }
+  }
+
+  if first_too_long is some(id) { fail Refusal.does_not_fit(id) }
+  next = NextId.of(found.next + options.skip) else fail Refusal.skips_too_far
+  wanted = Header { page_size, allowed: options.sizes else found.allowed, next }
+  Plan { found, wanted, histogram }
 }
 
 fn build(folder: Path, file: io.File, plan: Plan, max_held: Size) {
@@ -52,14 +80,13 @@ fn build(folder: Path, file: io.File, plan: Plan, max_held: Size) {
 
 // Each value goes to the lowest page that has room for it, which leaves the pages packed.
 fn load(file: io.File, plan: Plan, edit pages: PageFile, max_held: Size) -> Catalog {
-  header = plan.header
-  sizes = tuner.choose_sizes(plan.histogram, header.allowed)
-  var catalog =
-    Catalog.new(Directory.new(header.page_size, 0), Tuning { allowed: header.allowed, sizes })
+  Header { page_size, allowed, next } = plan.wanted
+  tuning = Tuning { allowed, sizes: tuner.choose_sizes(plan.histogram, allowed) }
+  var catalog = Catalog.new(Directory.new(page_size, 0), tuning)
 
   // The file may have been altered since the plan was made, so nothing is taken on trust.
   var reader = BackupReader.new(file), held = 0
-  if reader.header != header { fail Damage.bad_backup }
+  if reader.header != plan.found { fail Damage.bad_backup }
   while reader.next() is some(record) {
     held += record.value.size + overhead_per_value
     catalog.skip_to(record.id)
@@ -72,7 +99,7 @@ fn load(file: io.File, plan: Plan, edit pages: PageFile, max_held: Size) -> Cata
   }
 
   if survey.histogram(catalog.directory) != plan.histogram { fail Damage.bad_backup }
-  catalog.skip_to(header.next)
+  catalog.skip_to(next)
   write_values(edit catalog, edit pages)
   catalog
 }
