@@ -21,9 +21,9 @@ const overhead_per_value = 100
 pub type Skip = Int where 0 <= it <= 10_000_000, "must be from 0 to 10000000"
 
 pub data Restore {
-  page_size: PageSize?,  // the bytes in a page, in place of the backup's
-  sizes: AllowedSizes?,  // how many cell sizes to choose, in place of the backup's
-  skip: Skip = 0,        // how many identifiers to leave unused, after the backup's
+  page_size: PageSize? = none,  // the bytes in a page, in place of the backup's
+  sizes: AllowedSizes? = none,  // how many cell sizes to choose, in place of the backup's
+  skip: Skip = 0,               // how many identifiers to leave unused, after the backup's
 }
 
 Restore is cli.Cli {

@@ -8,6 +8,7 @@ import ./backup
 import ./backup_file { BackupFailure }
 import ./catalog { Refusal }
 import ./report { report }
+import ./restore { Restore, restore }
 
 with Fs, Disk, FileInfo, FileControl = FakeDisk.new()
 
@@ -566,5 +567,31 @@ test "a backup whose file fails at any step says so, and leaves nothing" {
     break
   }
 
+  expect not Fs.failing_changes.is_empty()  // The last try ended before its fault.
   expect failures >= 6 and io.read_text("safe/new") == model.backup(2)
+}
+
+test "a restored file is the list, as a tuning and a migration would leave it, and can go on" (
+  before: List<Step>,
+  allowed: Few?,
+  skip: Length,
+  after: List<Step>,
+) {
+  var model = Model {}
+  commit_each(edit model, before)
+  _ = backup.save(Records.open("db"), "saved")
+  count = allowed else allowed_after(before)
+  take_steps(edit model, [:tune(count), :finish_migration])
+  packed = report(Records.open("db"))
+
+  io.remove_tree("db")
+  expect restore("db", "saved", Restore { sizes: allowed, skip }) == model.lengths().size
+  Disk.restart(before.size)
+  model.values.grow_by(skip, none)
+  expect_same(Records.open("db"), model)
+  expect_packed(Records.open("db"), model)
+  expect report(Records.open("db")) == packed
+  _ = backup.save(Records.open("db"), "again")
+  expect io.read_text("again") == model.backup(count)
+  take_steps(edit model, after + [:put(1, 1)])
 }

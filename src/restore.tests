@@ -1,0 +1,118 @@
+// What can happen in the middle of a restore. main.tests has its kills and power cuts.
+import crc
+import system { FakeDisk }
+import ./backup_text { end_line, header_lines, record_line }
+import ./report { report }
+import ./store { Records, Store }
+
+with Fs, Disk, FileInfo, FileControl = FakeDisk.new()
+
+// It has a record for each value, from identifier 1 up.
+fn backup_of(values: [Text], next: NextId = 100) -> Text {
+  var text = header_lines(Header { page_size: 16, allowed: 2, next })
+  for at, value in values { text.add(record_line(u32(at + 1), value)) }
+  text + end_line(crc.crc32(0, text))
+}
+
+fn open_backup(values: [Text]) -> io.File {
+  io.save("backup", backup_of(values))
+  io.open_to_write("backup")
+}
+
+fn files_in(folder: Path) -> List<(Text, List<u8>)> {
+  io.list_names(folder).map(name => (name, io.read("{folder}/{name}")))
+}
+
+test "the file is the same however few values are held at a time" (
+  lengths: [u8; 30],
+  max_held: u16,
+) {
+  values = List.filled_by(30, at => Text("{at}".repeat(16).first_bytes(lengths[at] % 17)))
+  file = open_backup(values)
+  _ = restore("whole", "backup", Restore {})
+  lock = lock_unused("db")
+  build("db", file, make_plan(file, Restore {}), max_held % 1000)
+  _ = take lock
+  Disk.restart(max_held)
+  records = Records.open("db")
+  for at, value in values { expect records.get(u32(at + 1)) == value.bytes }
+  expect report(records) == report(Records.open("whole"))
+  expect io.read("db/pages") == io.read("whole/pages")
+}
+
+test "a backup that's altered between its two readings restores nothing" {
+  file = open_backup(["one", "three"])
+  plan = make_plan(file, Restore {})
+  file.resize(0)
+  file.add(
+    each(
+      backup_of(["one", "three"]).replace("one", "owe"),
+      backup_of(["one", "three"], next: 3),
+      backup_of(["one", "three", "two"]),
+      backup_of(["one", "a longer value"]),
+      backup_of(["one"]),
+      "",
+    )
+  )
+
+  _lock = lock_unused("db")
+  expect build("db", file, plan, 0) fails Damage.bad_backup
+  expect not io.exists("db/journal")
+}
+
+test "a restore leaves alone a record file that has arrived in its folder" {
+  store.create("other", 16, 2)
+  var other = Store.open("other")
+  _ = other.put(copy "precious".bytes)
+  other.checkpoint()
+  arrived = files_in("other")
+
+  file = open_backup(["one"])
+  _lock = lock_unused("db")
+  var pages = start_draft_pages("db")
+  snapshot = saved.encode_snapshot(load(file, make_plan(file, Restore {}), edit pages, 0))
+  if each(false, true) {
+    io.rename("db", "moved")
+    io.rename("other", "db")
+    expect publish_drafts("db", pages, snapshot) fails io.Error { reason: :changed, .. }
+  } else {
+    for (name, contents) in arrived { io.save("db/{name}", contents) }
+    expect publish_drafts("db", pages, snapshot) fails io.Error { reason: :exists, .. }
+    remove_drafts("db")
+  }
+
+  expect files_in("db") == arrived
+}
+
+test "a restore that fails at any step leaves the whole record file, or gives back its space" {
+  _ = open_backup(["one", "three"])
+  for step in 0..100 {
+    io.remove_tree("db")
+    Fs.failing_changes = [step]
+    _ = restore("db", "backup", Restore {}) catch io.Error(_) {
+      if io.exists("db/journal") {
+        expect Records.open("db").get(2) == "three".bytes
+      } else if io.exists("db") {
+        expect files_in("db").all(file => file == ("pages", []))
+      }
+
+      continue
+    }
+
+    has_met_fault = replace(edit Fs.failing_changes, []).is_empty()
+    expect Records.open("db").get(2) == "three".bytes
+    if not has_met_fault { return }
+  }
+
+  panic("a restore has fewer steps")
+}
+
+test "pages that were put beside a stopped restore's drafts are somebody's data" {
+  _ = open_backup(["one"])
+  Fs.files["db/.restored-pages"] = []
+  if each(false, true) { Fs.files["db/.restored-journal"] = [] }
+  io.save("db/pages", "precious")
+  before = files_in("db")
+  expect restore("db", "backup", Restore {}) fails io.Error { reason: :exists, .. }
+  expect files_in("db") == before
+}
