@@ -844,7 +844,7 @@ test "a backup that's damaged or can't be read restores nothing" with scenarios 
     write_file("altered", old_backup.replace("abc", "abd"))
     expect run_command("db restore altered") == refusal(4, "the backup is damaged")
     expect run_command("db restore missing") == refusal(3, "\"missing\": no such file or folder")
-    expect run_command("db restore safe").exit_code == 3
+    expect run_command("db restore safe") == refusal(3, "\"safe\": it's a folder")
     expect not scenarios.main_host().edit_disk(disk => disk.is_folder("db"))
   })
 }

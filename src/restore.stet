@@ -37,7 +37,11 @@ data Plan { found: Header, wanted: Header, histogram: List<Size> }
 // Returns the number of records.
 pub fn restore(folder: Path, path: Path, options: Restore) -> Int {
   file = io.open(path)
-  if file.stat().kind is not :file { fail file.error(:not_file) }
+  kind = file.stat().kind
+  if kind is not :file {
+    fail file.error(if kind is :folder { :is_folder } else { :not_file })
+  }
+
   plan = make_plan(file, options)
   _lock = lock_unused(folder)
   build(folder, file, plan, max_held_bytes) catch e {
