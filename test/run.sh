@@ -49,3 +49,24 @@ ok a%FF%00%0A
 echo "get 2" > requests
 (ulimit -f 1000; "$PROGRAM" db batch < requests >> requests)
 test "$(wc -l < requests)" = 2
+
+# A backup doesn't follow a link that has its name, and takes no pipe for a file.
+ln -s elsewhere dangling
+test "$(exit_code "$PROGRAM" db backup dangling)" = 1
+test ! -e elsewhere
+mkfifo pipe
+test "$(exit_code timeout 60 "$PROGRAM" restored restore pipe)" = 3
+
+# A batch's folder for backups may be missing at first, or have a name that would break a reply.
+folder=$(printf 'two\nlines')
+test "$(echo "backup a" | exit_code "$PROGRAM" db batch --backups "$folder" | wc -l)" = 2
+mkdir "$folder"
+test "$(echo "backup a" | "$PROGRAM" db batch --backups "$folder/.")" = "ok 23"
+
+# Of backups that start together, one takes the name and the rest are refused.
+for n in $(seq 10); do exit_code "$PROGRAM" db backup raced | tail -n 1 > "code$n" & done
+wait
+test "$(cat code* | sort | tr -d '\n')" = 0111111111
+cmp raced "$folder/a"
+test "$("$PROGRAM" restored restore raced)" = 23
+"$PROGRAM" restored get 1 | cmp - value
