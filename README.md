@@ -78,6 +78,12 @@ of later lines. NAME has only ASCII letters, digits, `-`, `_` and `.`, and doesn
 backup that fails gets `error` and the reason, and the batch goes on. A file that can't be written
 counts as a refusal there.
 
+**The batch pauses for the whole backup.** Earlier lines get their replies first, and later ones wait.
+That took about 3.5 s for 3 million values of about 40 bytes, or 1.5 s for 1 GB of the largest values,
+with the pages in the system's cache. It's longer if they have to come from a slow disk. Restoring
+those took 4 s and 6 s. Neither command holds all the values in memory, and each took about 130 MB
+for the 3 million, as any command does.
+
 The file is text, and is the same wherever the records lie, even in mid-migration:
 ```text
 scrf backup 1
@@ -159,9 +165,21 @@ These are about one run of the program, and about calls that return. None is abo
   returns. A checkpoint syncs the pages before it replaces the journal, and shrinks them only after
   that. A batch commits before it prints replies.
 - **A batch's refused line changes no record.** Handling a line that counts as refused leaves the records
-  and the next commit as they were, and a line of more than 100,000 bytes always counts as refused.
-  A checkpoint that was already due may come first. Cutting the input into lines is only tested.
+  and the next commit as they were, except that a `backup` first commits the earlier lines. A line of
+  more than 100,000 bytes always counts as refused. A checkpoint that was already due may come first.
+  Cutting the input into lines is only tested.
 - **A batch keeps at most 100,001 bytes of an unfinished line** from one read of its input to the next.
+- **A backup has exactly the open file's records.** It's given the header, then one line for each
+  record in rising order, with the value that `get` returned, and then the CRC-32 of all that. A batch
+  has nothing uncommitted when it starts one, and making it changes no record in memory. Its file is
+  synced before it's named, and its name is synced before the backup returns.
+- **A record's line reads back** as the same identifier and value, whatever bytes that has. No other
+  line is taken for that record.
+- **A restore's directory has the records that it read, and no others,** under their identifiers, and
+  each value is written to its record's cell. The sizes are optimal for those records, and each is in
+  the smallest that holds it. It reads the backup to its end before it touches the folder, and again
+  before it names the files. Cutting the backup into lines, judging its checksum, and that a sound
+  backup is accepted, are only tested.
 
 ## What's checked at run time
 
@@ -169,6 +187,8 @@ These are about one run of the program, and about calls that return. None is abo
   that `get` returns nothing that fails this check, but damage that keeps the same CRC-32C passes it.
 - That the folder still has the files that were opened, before each commit and before a checkpoint
   writes either file. It's proved that a checkpoint makes this check. What it notices is only tested.
+- That a backup has the same header and the same lengths when a restore reads it again, as well as a
+  right checksum. The proof that the sizes are optimal relies on this.
 - That the cell which is picked for a value is free. A wrong pick would stop the program before that
   change is committed.
 
@@ -179,6 +199,11 @@ These are about one run of the program, and about calls that return. None is abo
   script kills the real program among two million records, and checks that each kill fell in mid-move.
 - **Damage gives an error, and not an older or a wrong value.** Ranges of either file are flipped,
   zeroed, cut off or copied over, after generated histories. The journal's own tests also spoil a mark.
+- **A backup or a restore happens whole or not at all, and replaces nothing.** Simulations try kills,
+  power cuts and disk faults in each, run it again, and run it beside other commands. A script kills
+  both among three million records, and checks their memory with 200 MB of values.
+- That a restored file is packed, and reports what `tune` and `migrate` would have left, over generated
+  histories. Its options and the record that it names for not fitting are tried on examples.
 - That commits replay to the state that made them, and that a migration ends, with as few pages of
   each size as it can. Both are compared with a plain list of values, over generated histories.
 - The report's numbers, against a count of every byte after each step of those histories, and with

@@ -11,9 +11,25 @@ const run_size = 1 << 16
 // Returns the number of records. A failure leaves no new file. An `io.Error` is always about the
 // record file, since the backup's own are `BackupFailure`s.
 pub fn save(records: Records, path: Path) -> Int {
-  file = BackupFile.start(path)
+  claim never uses files except [
+    files.read,
+    BackupFile.start,
+    BackupFile.add,
+    BackupFile.finish,
+    BackupFile.discard,
+  ]
+  claim before BackupFile.finish(_) { write_lines returned _ }
+  claim if succeeds {
+    BackupFile.finish returned _ and BackupFile.discard never called
+  }
+
+  claim if fails {
+    after BackupFile.start(_) returned _ { BackupFile.discard called }
+  }
+
+  var file = BackupFile.start(path)
   {
-    count = write_lines(records, file)
+    count = write_lines(records, edit file)
     file.finish()
     count
   } catch e {
@@ -22,27 +38,64 @@ pub fn save(records: Records, path: Path) -> Int {
   }
 }
 
-fn write_lines(records: Records, file: BackupFile) -> Int {
+fn header_of(records: Records) -> Header {
+  Header {
+    page_size: records.catalog.directory.page_size,
+    allowed: records.catalog.tuning.allowed,
+    next: records.catalog.directory.entries.size,
+  }
+}
+
+fn write_lines(records: Records, edit file: BackupFile) -> Int {
+  proved require file.added.is_empty()
+
+  // Each record has a line, which has what `get` returned for it. Nothing else has one.
+  claim before record_line(id, value) {
+    last Records.get(_, asked) returned found and asked == id and found == value
+  }
+
+  claim if succeeds {
+    every id: Id {
+      records.catalog.directory.get(id) is none
+        or any record_line(listed, _) returned _ { listed == id }
+    }
+  }
+
+  claim before record_line(id, _) {
+    every record_line(earlier, _) returned _ { earlier < id }
+  }
+
+  claim if succeeds { result == record_line.calls.size }
+
+  // The file gets the header, those lines, and then the checksum of them all.
+  claim if succeeds {
+    lines = header_lines(header_of(records)).bytes
+      + record_line.calls.flat_map(call => (call.result else "").bytes)
+    file.added == lines + end_line(crc.crc32_of(0, lines)).bytes
+  }
+
   directory = records.catalog.directory
   var count = 0, checksum: u32 = 0
-  var run = header_lines(Header {
-    page_size: directory.page_size,
-    allowed: records.catalog.tuning.allowed,
-    next: directory.entries.size,
-  })
-
+  var run = header_lines(header_of(records))
   for number in 1..directory.entries.size {
+    invariant checksum == crc.crc32_of(0, file.added)
+    invariant file.added + run.bytes
+      == header_lines(header_of(records)).bytes
+        + record_line.calls.flat_map(call => (call.result else "").bytes)
+
     id: Id = u32(number)
     if directory.get(id) is none { continue }
     run.add(record_line(id, records.get(id)))
     count += 1
     if run.size >= run_size {
+      proof crc.crc32_of_concatenation(0, file.added, run)
       file.add(run)
       checksum = crc.crc32(checksum, run)
       run.clear()
     }
   }
 
+  proof crc.crc32_of_concatenation(0, file.added, run)
   file.add(run + end_line(crc.crc32(checksum, run)))
   count
 }

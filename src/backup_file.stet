@@ -16,7 +16,12 @@ pub BackupFailure is Shown {
 }
 
 // `draft` has a hidden name in `folder`. If a kill leaves it there, the next try removes it.
-pub type BackupFile { path: Path, folder: OpenFile, draft: io.File }
+pub type BackupFile {
+  path: Path,
+  folder: OpenFile,
+  draft: io.File,
+  pub readonly added: ProofOnly<List<u8>> = proof_only([]),
+}
 
 fn failure(path: Path, reason: FsError) -> BackupFailure {
   if reason is :exists { :name_taken } else { :unwritable(io.error(path, reason)) }
@@ -27,6 +32,8 @@ pub fn BackupFile.start(path: Path) -> BackupFile fails BackupFailure {
 }
 
 fn start_draft(path: Path) -> BackupFile fails io.Error {
+  claim before Disk.draft(_, _, overwrite, _) { overwrite is :nothing }
+
   if io.exists(path) {
     // The run that made it may have been stopped before its name was durable.
     io.sync_parent(path) catch _ {}
@@ -53,11 +60,25 @@ fn start_draft(path: Path) -> BackupFile fails io.Error {
   }
 }
 
-pub fn BackupFile.add(self, bytes: [u8]) fails BackupFailure {
+pub fn BackupFile.add(edit self, bytes: [u8]) fails BackupFailure {
+  claim if succeeds {
+    any io.File.add(_, data) returned _ { data == bytes }
+  }
+
+  claim if succeeds { @added == old @added + bytes }
+
   @draft.add(bytes) catch e { fail failure(@path, e.reason) }
+  @added = proof_only(@added + bytes)
 }
 
 pub fn BackupFile.finish(self) fails BackupFailure {
+  // Its bytes are on the disk before it has its name, and its name is before this returns.
+  claim before Disk.publish(_, _, _) { io.File.sync returned _ }
+  claim if succeeds {
+    Disk.publish returned :done
+      and after Disk.publish(_, _, _) returned _ { io.sync_parent returned _ }
+  }
+
   @publish() catch e { fail failure(@path, e.reason) }
 }
 

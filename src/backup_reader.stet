@@ -30,6 +30,13 @@ pub fn BackupReader.new(file: io.File) -> BackupReader {
 
 // Returns none at the end of a backup that's whole.
 pub fn BackupReader.next(edit self) -> Record? {
+  claim @header == old @header
+  claim if succeeds and result is some(record) {
+    old @last_id < record.id < @header.next
+      and record.value.size <= @header.page_size
+      and @last_id == record.id
+  }
+
   checksum = @lines.checksum
   line = @lines.next()
   if parse_record(line) is some(record)

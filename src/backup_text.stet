@@ -34,6 +34,8 @@ pub fn end_line(checksum: u32) -> Text { "end {Int(checksum).hex(8)}\n" }
 
 // This and `parse_record` accept only what a backup would have written.
 pub fn parse_header(text: [u8]) -> Header? {
+  claim if result is some(header) { header_lines(header).bytes == text }
+
   [_, _, _, _, page_size, _, allowed, _, next] = text.words().list() else return none
   header = Header {
     page_size: try PageSize.of(try page_size.parse_digits(10)),
@@ -45,10 +47,20 @@ pub fn parse_header(text: [u8]) -> Header? {
 }
 
 pub fn parse_record(line: [u8]) -> Record? {
+  claim if result is some(record) { record_line(record.id, record.value).bytes == line }
+
   (digits, rest) = (try line.strip_suffix("\n")).cut(' ')
   id = try Id.of(try digits.parse_digits(10))
   value = try (try rest).percent_decode()
   if record_line(id, value).bytes == line { Record { id, value } } else { none }
+}
+
+// Whatever a value holds, its record takes one line, and that reads back.
+pub proof fn record_reads_back(id: Id, value: [u8]) {
+  claim record_line(id, value).bytes.find('\n') == record_line(id, value).size - 1
+  claim parse_record(record_line(id, value).bytes) is some(record)
+    and record.id == id
+    and record.value == value
 }
 
 expect record_line(3, "a\nb% é") == "3 a%0Ab%25 %C3%A9\n" and record_line(4, "") == "4 \n"

@@ -53,6 +53,14 @@ pub fn start_draft_pages(folder: Path) -> PageFile {
 
 // Makes a record file of these pages, which have been synced. It exists from the last rename.
 pub fn publish_drafts(folder: Path, pages: PageFile, snapshot: [u8]) {
+  claim before io.rename(_, _, _) {
+    journal.start returned _
+      and after journal.start(_, _, _) returned _ { refuse_if_used returned _ }
+  }
+
+  claim before io.rename_new(_, _, _) { io.rename returned _ }
+  claim if succeeds { io.rename_new returned _ }
+
   check_in_place(folder, pages)
   _ = journal.start(draft_journal_path(folder), snapshot)
 

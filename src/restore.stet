@@ -3,11 +3,11 @@
 import cli
 import io
 import ./backup_reader { BackupReader }
-import ./backup_text { Header }
-import ./catalog { Catalog, Refusal, Tuning }
+import ./backup_text { Header, Record }
+import ./catalog { Catalog, Refusal, Tuning, checksum, is_settled, is_snug }
 import ./damage { Damage }
-import ./directory { Directory, Id, NextId }
-import ./page_file { PageFile }
+import ./directory { Directory, Id, NextId, start_of }
+import ./page_file { PageFile, others_end_by, was_written }
 import ./record_folder { lock_unused, publish_drafts, remove_drafts, start_draft_pages }
 import ./saved
 import ./sizes { AllowedSizes, PageSize }
@@ -33,9 +33,12 @@ Restore is cli.Cli {
 // `found` is the backup's header, and `wanted` is the new file's. `histogram` has the number of
 // records of each length, up to a new page's.
 data Plan { found: Header, wanted: Header, histogram: List<Size> }
+  where histogram.size == wanted.page_size + 1 and found.next <= wanted.next
 
 // Returns the number of records.
 pub fn restore(folder: Path, path: Path, options: Restore) -> Int {
+  claim before lock_unused(_) { make_plan returned _ }
+
   file = io.open(path)
   kind = file.stat().kind
   if kind is not :file {
@@ -58,6 +61,9 @@ pub fn restore(folder: Path, path: Path, options: Restore) -> Int {
 
 // It refuses nothing until it has read to the end, since damage is reported first.
 fn make_plan(file: io.File, options: Restore) -> Plan {
+  claim if succeeds or fails Refusal(_) { BackupReader.next returned none }
+  claim if succeeds { result.wanted.next == result.found.next + options.skip }
+
   var reader = BackupReader.new(file)
   found = reader.header
   page_size = options.page_size else found.page_size
@@ -77,6 +83,10 @@ fn make_plan(file: io.File, options: Restore) -> Plan {
 }
 
 fn build(folder: Path, file: io.File, plan: Plan, max_held: Size) {
+  claim before publish_drafts(_, _, snapshot) {
+    any load returned catalog { snapshot == saved.encode_snapshot(catalog) }
+  }
+
   var pages = start_draft_pages(folder)
   catalog = load(file, plan, edit pages, max_held)
   publish_drafts(folder, pages, saved.encode_snapshot(catalog))
@@ -84,14 +94,59 @@ fn build(folder: Path, file: io.File, plan: Plan, max_held: Size) {
 
 // Each value goes to the lowest page that has room for it, which leaves the pages packed.
 fn load(file: io.File, plan: Plan, edit pages: PageFile, max_held: Size) -> Catalog {
+  claim if succeeds { BackupReader.next returned none and is_settled(result) }
+  claim if succeeds { result.directory.entries.size == plan.wanted.next }
+
+  // It has the records that were read, and no others.
+  claim if succeeds {
+    every BackupReader.next(_) returned found {
+      if found is some(record) { describes(result.directory, record) }
+    }
+  }
+
+  claim if succeeds {
+    every id: Id {
+      result.directory.get(id) is none
+        or any BackupReader.next(_) returned found { found?.id == id }
+    }
+  }
+
+  // Each one's value has been written to its cell.
+  claim if succeeds {
+    after BackupReader.next(_) returned some(record) {
+      was_written(start_of(result.directory, record.id), record.value)
+    }
+  }
+
+  // It's tuned for them.
+  claim if succeeds {
+    tuner.is_optimal(result.tuning.sizes, survey.histogram(result.directory), plan.wanted.allowed)
+      and every id: Id { is_snug(result, id) }
+  }
+
   Header { page_size, allowed, next } = plan.wanted
   tuning = Tuning { allowed, sizes: tuner.choose_sizes(plan.histogram, allowed) }
+  spec chosen = tuning
   var catalog = Catalog.new(Directory.new(page_size, 0), tuning)
 
   // The file may have been altered since the plan was made, so nothing is taken on trust.
   var reader = BackupReader.new(file), held = 0
   if reader.header != plan.found { fail Damage.bad_backup }
   while reader.next() is some(record) {
+    invariant others_end_by(catalog.directory, catalog.unwritten, pages.durable_size)
+    invariant reader.header == plan.found
+      and catalog.directory.entries.size == reader.last_id + 1 <= plan.found.next
+    invariant catalog.tuning == chosen and catalog.directory.page_size == page_size
+    invariant every id: Id { is_snug(catalog, id) }
+    invariant every BackupReader.next(_) returned found {
+      if found is some(earlier) { describes(catalog.directory, earlier) }
+    }
+
+    invariant after BackupReader.next(_) returned some(earlier) {
+      catalog.unwritten.get(earlier.id) == earlier.value
+        or was_written(start_of(catalog.directory, earlier.id), earlier.value)
+    }
+
     held += record.value.size + overhead_per_value
     catalog.skip_to(record.id)
     write = catalog.plan_write(record.id, record.value) catch _ { fail Damage.bad_backup }
@@ -108,7 +163,20 @@ fn load(file: io.File, plan: Plan, edit pages: PageFile, max_held: Size) -> Cata
   catalog
 }
 
+spec fn describes(directory: Directory, record: Record) -> Bool {
+  directory.get(record.id) is some(entry)
+    and entry.length == record.value.size
+    and entry.checksum == checksum(record.value)
+}
+
 fn write_values(edit catalog: Catalog, edit pages: PageFile) {
+  proved require others_end_by(catalog.directory, catalog.unwritten, pages.durable_size)
+  claim if succeeds {
+    every id, value in old catalog.unwritten {
+      was_written(start_of(old catalog.directory, id), value)
+    }
+  }
+
   pages.write(catalog.directory, catalog.unwritten)
   catalog.settle()
 }
