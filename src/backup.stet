@@ -88,14 +88,12 @@ fn write_lines(records: Records, edit file: BackupFile) -> Int {
     run.add(record_line(id, records.get(id)))
     count += 1
     if run.size >= run_size {
-      proof crc.crc32_of_concatenation(0, file.added, run)
       file.add(run)
       checksum = crc.crc32(checksum, run)
       run.clear()
     }
   }
 
-  proof crc.crc32_of_concatenation(0, file.added, run)
   file.add(run + end_line(crc.crc32(checksum, run)))
   count
 }
