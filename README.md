@@ -59,7 +59,8 @@ to read its replies. Put a file between them instead of a pipe.
 
 **Limits.** A value is at most a page long, and a page has 16 to 32,768 bytes. A tuning chooses up to
 256 sizes (16 by default). There are 2^32 - 1 identifiers. Each one that was ever issued keeps a
-place in memory, even after its record is deleted.
+place in memory, even after its record is deleted. So a restore needs about 16 bytes for each one
+below `next`, however few records the backup has.
 
 **Speed.** With 3 million values of about 40 bytes, a batch stored them all in 4.5 s and read a
 million at random in 1.5 s. Migrating them all took 5 s. A single command took 0.15 s and 130 MB.
@@ -79,10 +80,10 @@ backup that fails gets `error` and the reason, and the batch goes on. A file tha
 counts as a refusal there.
 
 **The batch pauses for the whole backup.** Earlier lines get their replies first, and later ones wait.
-That took about 3.5 s for 3 million values of about 40 bytes, or 1.5 s for 1 GB of the largest values,
+That took 2 to 3.5 s for 3 million values of about 40 bytes, or 1.5 s for 1 GB of the largest values,
 with the pages in the system's cache. It's longer if they have to come from a slow disk. Restoring
-those took 4 s and 6 s. Neither command holds all the values in memory, and each took about 130 MB
-for the 3 million, as any command does.
+those took 2 to 4 s, and 6 s. Neither command holds all the values in memory, and each took about
+130 MB for the 3 million, as any command does.
 
 The file is text, and is the same wherever the records lie, even in mid-migration:
 ```text
