@@ -70,3 +70,9 @@ test "$(cat code* | sort | tr -d '\n')" = 0111111111
 cmp raced "$folder/a"
 test "$("$PROGRAM" restored restore raced)" = 23
 "$PROGRAM" restored get 1 | cmp - value
+
+# A folder can be a link, even if a value or the folder for backups names the place that it's in.
+mkdir links
+ln -s ../restored links/db
+test "$("$PROGRAM" links/db put links)" = 24
+test "$(echo "backup b" | "$PROGRAM" links/db batch --backups links)" = "ok 24"
