@@ -1,10 +1,12 @@
 # Notes
 
 ## Open questions about the spec
-- **What if `--skip` takes `next` past the last identifier?** We refuse the restore with exit code 1,
-  since the file could never take another record. A smaller skip still works.
-- **May a backup be spelled in other ways than `backup` writes it?** We take one with `%0a`, a raw tab
-  or a number such as `007` as altered, even if its checksum is right.
+- **May a backup replace a record file's journal or pages?** The ticket lets any file give way, but
+  that would lose records, against rules 1 and 10. So we refuse, with `the backup's file exists`:
+  - the two files of the record file that's being backed up, under any name;
+  - a file named `journal` that begins as a journal does;
+  - a file named `pages`, of 16 bytes or more, that doesn't begin as a backup does. That's a guess,
+    since pages have no header, and the program may not look at the files beside FILE.
 
 ## Rules that must always hold
 1. An identifier returns the last value that I committed under it, whatever was killed, and when.
@@ -19,7 +21,9 @@
 8. Each line that I send a batch gets exactly one reply, in order, and a refused line changes nothing.
 9. A backup restores exactly the records that were committed at one moment, under their identifiers,
    or nothing at all. A restored folder is a new record file, and rules 1 and 4 start from its backup.
-10. Backing up or restoring never changes a record or a backup that already exists.
+10. Backing up or restoring never changes a record. A backup is replaced only when I ask for that,
+    and is never changed otherwise.
+11. At every moment of a replacement, its name holds the whole old file or the whole new backup.
 
 ## Other rules that a user would notice
 - Identifiers count up from 1. One whose `put` was never committed is given out again.
@@ -68,8 +72,13 @@
   `restore` that accepts the folder removes whatever has those names.
 - A restore reads its backup twice, so that has to be a file and not a pipe. It judges the backup
   before it looks at the folder, and a backup that's refused makes no folder.
+- A `--skip` that takes `next` past the last identifier is refused, with exit code 1.
+- A backup that's spelled in a way that `backup` never writes, as with `%0a`, a raw tab or `007`, is
+  damaged, even if its checksum is right.
 - A backup makes no folder for its file. If another backup to that name is under way, it waits for
   that one to end. It names the lowest damaged record, but a name that's taken is reported first.
+- A replacement keeps the old file's permissions, and a read-only file gives way too. A pipe, a socket
+  or a device is refused, as a folder is. Another hard link to the old file keeps the old bytes.
 - A batch answers its earlier lines before it starts a backup, even one that's then refused. A bad
   NAME isn't a request, with or without `--backups`. If the record file itself can't be read or
   written, the batch stops with exit code 3, as it does for any other request.
