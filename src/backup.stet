@@ -2,15 +2,16 @@
 import crc
 import ./backup_text { Header, end_line, header_lines, record_line }
 import ./directory { Id }
-import ./backup_file { BackupFile }
+import ./backup_file { BackupFile, OldFile }
 import ./store { Records }
 
 // Lines are written once there are this many bytes of them.
 const run_size = 1 << 16
 
-// Returns the number of records. A failure leaves no new file. An `io.Error` is always about the
-// record file, since the backup's own are `BackupFailure`s.
-pub fn save(records: Records, path: Path) -> Int {
+// Returns the number of records. A failure leaves no new file, unless that has already replaced the
+// old one. An `io.Error` is always about the record file, since the backup's own are
+// `BackupFailure`s.
+pub fn save(records: Records, path: Path, old_file: OldFile = :keep) -> Int {
   claim never uses files except [
     files.read,
     BackupFile.start,
@@ -24,10 +25,10 @@ pub fn save(records: Records, path: Path) -> Int {
   }
 
   claim if fails {
-    after BackupFile.start(_) returned _ { BackupFile.discard called }
+    after BackupFile.start(_, _, _) returned _ { BackupFile.discard called }
   }
 
-  var file = BackupFile.start(path)
+  var file = BackupFile.start(path, old_file, records.folder)
   {
     count = write_lines(records, edit file)
     file.finish()

@@ -1,8 +1,12 @@
 // A backup's file is written a piece at a time, and only gets its name once it's whole and on the
-// disk. It never replaces anything. `io.save_new` does the same, but needs all the bytes at once.
+// disk. `io.save_new` needs all the bytes at once, and `io.save_with` would follow a link.
 import io
-import system { Disk, FsError, OpenFile }
+import system { Disk, FsError, OpenFile, Overwrite }
 import tasks
+import ./record_folder { holds_records }
+
+// What becomes of a file that already has the backup's name.
+pub type OldFile = keep | replace
 
 pub type BackupFailure = name_taken | unwritable(io.Error)
 
@@ -18,8 +22,11 @@ pub BackupFailure is Shown {
 // `draft` has a hidden name in `folder`. If a kill leaves it there, the next try removes it.
 pub type BackupFile {
   path: Path,
+  old_file: OldFile,
+  source: Path,  // the record file's folder
   folder: OpenFile,
   draft: io.File,
+  is_replacing: Bool = false,  // `finish` found an old file
   pub readonly added: ProofOnly<List<u8>> = proof_only([]),
 }
 
@@ -27,21 +34,30 @@ fn failure(path: Path, reason: FsError) -> BackupFailure {
   if reason is :exists { :name_taken } else { :unwritable(io.error(path, reason)) }
 }
 
-pub fn BackupFile.start(path: Path) -> BackupFile fails BackupFailure {
-  start_draft(path) catch e { fail failure(path, e.reason) }
+// Whether the backup may take the name from whatever has it.
+fn gives_way(path: Path, old_file: OldFile, source: Path) -> Bool {
+  old_file is :replace
+    and io.stat_no_follow(path)?.kind == :file
+    and not holds_records(path, source)
 }
 
-fn start_draft(path: Path) -> BackupFile fails io.Error {
-  claim before Disk.draft(_, _, overwrite, _) { overwrite is :nothing }
+pub fn BackupFile.start(path: Path, old_file: OldFile, source: Path) -> BackupFile
+    fails BackupFailure {
+  start_draft(path, old_file, source) catch e { fail failure(path, e.reason) }
+}
 
-  if io.exists(path) {
+fn start_draft(path: Path, old_file: OldFile, source: Path) -> BackupFile fails io.Error {
+  claim before Disk.draft_in_turn(_, _, allowed, _) { allowed is :nothing or old_file is :replace }
+
+  // Its last name would be taken for the file's.
+  names_folder = path.display().ends_with("/")
+  if io.exists(path) and (names_folder or not gives_way(path, old_file, source)) {
     // The run that made it may have been stopped before its name was durable.
     io.sync_parent(path) catch _ {}
     fail io.error(path, :exists)
   }
 
-  // Its last name would be taken for the file's.
-  if path.display().ends_with("/") { fail io.error(path, :is_folder) }
+  if names_folder { fail io.error(path, :is_folder) }
 
   name = path.name() else fail io.error(path, :missing)
   folder = match Disk.open_to_change(:path(path)) {
@@ -49,9 +65,17 @@ fn start_draft(path: Path) -> BackupFile fails io.Error {
     :failed(reason) => fail io.error(path, reason)
   }
 
+  // With :read_only, a file gives way even if it can't be written, and passes on its permissions.
+  overwrite: Overwrite = if old_file is :replace { :read_only } else { :nothing }
   loop {
-    match Disk.draft(folder, name.bytes, :nothing, none) {
-      :ok(draft) => return BackupFile { path, folder, draft: io.File.of(draft, path.display()) }
+    match Disk.draft_in_turn(folder, name.bytes, overwrite, none) {
+      :ok(draft) => return BackupFile {
+        path,
+        old_file,
+        source,
+        folder,
+        draft: io.File.of(draft, path.display()),
+      }
 
       // Another run is writing this name. It will either take it or give it up.
       :failed(:busy) if tasks.sleep(10ms) is :woke => {}
@@ -71,7 +95,7 @@ pub fn BackupFile.add(edit self, bytes: [u8]) fails BackupFailure {
   @added = proof_only(@added + bytes)
 }
 
-pub fn BackupFile.finish(self) fails BackupFailure {
+pub fn BackupFile.finish(edit self) fails BackupFailure {
   // Its bytes are on the disk before it has its name, and its name is before this returns.
   claim before Disk.publish(_, _, _) { io.File.sync returned _ }
   claim if succeeds {
@@ -82,8 +106,15 @@ pub fn BackupFile.finish(self) fails BackupFailure {
   @publish() catch e { fail failure(@path, e.reason) }
 }
 
-fn BackupFile.publish(self) fails io.Error {
+fn BackupFile.publish(edit self) fails io.Error {
   @draft.sync()
+
+  // Something else may have taken the name since the start, and this rename wouldn't notice.
+  if @old_file is :replace and io.exists(@path) {
+    if not gives_way(@path, @old_file, @source) { fail io.error(@path, :exists) }
+    @is_replacing = true
+  }
+
   match Disk.publish(@draft.handle, even_if_canceled: false, stays_open: true) {
     :done => io.sync_parent(@path)
     :failed(reason) => fail io.error(@path, reason)
@@ -94,6 +125,9 @@ fn BackupFile.publish(self) fails io.Error {
 // Removes the file after a failure. If that came in `finish`, it may have its name already.
 pub fn BackupFile.discard(self) {
   _ = Disk.unlink(@draft.handle)
+
+  // If it has taken the old file's place, it's the only backup that's left.
+  if @is_replacing { return }
   {
     if io.stat_no_follow(@path) is some(found) and found.is_same_file(@draft.stat()) {
       io.remove(@path)

@@ -9,7 +9,7 @@ import ./batch
 import ./catalog { Refusal }
 import ./damage { Damage }
 import ./directory { Id }
-import ./backup_file { BackupFailure }
+import ./backup_file { BackupFailure, OldFile }
 import ./report { report }
 import ./restore { Restore, restore }
 import ./sizes { AllowedSizes, PageSize, max_page_size }
@@ -30,7 +30,7 @@ type Command =
   | migrate(Migrate)                  // move records into the chosen sizes, and close the gaps
   | checkpoint                        // write the journal's values to the pages now, and empty it
   | check                             // read every value, and name those that are damaged
-  | backup(file: cli.File)            // save every record in a new file, and print their number
+  | backup(file: cli.File, Backup)    // save every record in a file, and print their number
   | restore(file: cli.File, Restore)  // make a record file from a backup, and count its records
 
 data Create {
@@ -50,11 +50,16 @@ data Migrate {
   pages: Size?,  // stop after emptying this many pages
 }
 
+data Backup {
+  replace: Bool,  // let a file that has the name give way to the new backup
+}
+
 Options is cli.Cli { folder as "FOLDER", command as "COMMAND" }
 Create is cli.Cli { page_size as "--page-size BYTES", sizes as "--sizes N" }
 Batch is cli.Cli { backups as "--backups DIR" }
 Tune is cli.Cli { sizes as "--sizes N" }
 Migrate is cli.Cli { pages as "--pages N" }
+Backup is cli.Cli { replace as "--replace" }
 
 data DamagedValues { damaged: List<Id> }
 
@@ -111,7 +116,10 @@ fn run(folder: Path, command: Command) -> List<u8> {
       damaged = Records.open(folder).find_damaged()
       if not damaged.is_empty() { fail DamagedValues { damaged } }
     }
-    :backup(file) => return "{backup.save(Records.open(folder), file.path())}\n".into_bytes()
+    :backup(file, options) => {
+      old_file: OldFile = if options.replace { :replace } else { :keep }
+      return "{backup.save(Records.open(folder), file.path(), old_file)}\n".into_bytes()
+    }
     :restore(file, options) => return "{restore(folder, file.path(), options)}\n".into_bytes()
   }
 

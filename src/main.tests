@@ -700,6 +700,70 @@ test "a backup acts as if it ran before or after another command" with scenarios
   })
 }
 
+test "a backup replaces any old file, or none, but only when it's asked to" with scenarios {
+  had: Text? = each(none, "", "scrf backup 1\npage-", "longer than the new backup\n".repeat(9))
+  with_records_to_back_up(() => {
+    before = files_in("db")
+    if had is some(text) {
+      write_file("safe/night", text)
+      expect run_command("db backup safe/night") == refusal(1, "the backup's file exists")
+      expect read_file("safe/night") == text
+    }
+
+    expect scrf("backup safe/night --replace") == "4\n" and files_in("db") == before
+    scenarios.power_loss()
+    expect read_file("safe/night") == old_backup
+      and files_in("safe").keys().sorted() == ["night", "other"]
+  })
+}
+
+test "a backup replaces no folder, and no file of a record file" with scenarios {
+  with_records_to_back_up(() => {
+    for command in ["create", "put x", "checkpoint"] { _ = run_command("second {command}") }
+    before = ["db", "second", "safe"].map(folder => files_in(folder))
+    for name in [
+      "safe", "safe/", "safe/.", "db/journal", "db/pages", "safe/../db/pages", "second/journal",
+      "second/pages",
+    ] {
+      expect run_command("db backup {name} --replace") == refusal(1, "the backup's file exists")
+    }
+
+    expect ["db", "second", "safe"].map(folder => files_in(folder)) == before
+  })
+}
+
+test "a replacement that fails has a backup's error, and leaves the old file" with scenarios {
+  with_records_to_back_up(() => {
+    for (name, exit_code) in [("nowhere/new", 3), ("safe/other/", 1), ("safe/other/new", 3)] {
+      outcome = run_command("db backup {name} --replace")
+      expect outcome.exit_code == exit_code and outcome == run_command("db backup {name}")
+    }
+
+    free_bytes = scenarios.main_host().edit_disk(disk => replace(edit disk.free_bytes, 10))
+    expect run_command("db backup safe/other --replace")
+      == refusal(3, "\"safe/other\": the disk is full")
+    scenarios.main_host().edit_disk(disk => disk.free_bytes = free_bytes)
+    write_file("db/pages", (read_file("db/pages") else "").replace("abc", "abd"))
+    expect run_command("db backup safe/other --replace")
+      == refusal(4, "the value of record 1 is damaged")
+    expect files_in("safe").keys() == ["other"] and read_file("safe/other") == "precious"
+  })
+}
+
+test "whatever fails, a replacement leaves the old file or the new one, and can be run again"
+    with scenarios {
+  set_time_limit(120s)
+  with_records_to_back_up(() => {
+    first = simulate(() => run_command("db backup safe/other --replace"))
+    if each(false, true) { scenarios.power_loss() }
+    found = read_file("safe/other")
+    expect found == old_backup or (found == "precious" and first.stdout == "")
+    expect scrf("backup safe/other --replace") == "4\n"
+    scenarios.power_loss()
+    expect files_in("safe").keys() == ["other"] and read_file("safe/other") == old_backup
+  })
+}
+
 // Each line of a backup that's a record's.
 fn records_in(path: Str) -> List<Text> {
   lines = (read_file(path) else panic("there's a backup")).lines()

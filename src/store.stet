@@ -22,14 +22,18 @@ const checkpoint_pages = 64
 const pages_per_commit = 64
 
 // The records, open for reading. Nobody else can change them until it's dropped.
-pub type Records { pub readonly catalog: Catalog, pages: PageFile, lock: io.Lock }
+pub type Records {
+  pub readonly folder: Path,
+  pub readonly catalog: Catalog,
+  pages: PageFile,
+  lock: io.Lock,
+}
   // A value that isn't in the journal is in the part of the file that's on the disk.
   claim others_end_by(@catalog.directory, @catalog.unwritten, @pages.durable_size)
 
 // The records, open for changing. Nobody else can read them until it's dropped.
 pub type Store {
   pub readonly records: Records,
-  folder: Path,
   journal: Journal,
   staged: List<Change> = [],
   sweep: Sweep = Sweep.new(),
@@ -68,10 +72,15 @@ pub fn Records.open(folder: Path) -> Records {
 
   // A run that was killed may not have synced its last commit, which we're about to show.
   io.sync(journal_path(folder))
-  Records.recover(journal.parse(file), io.open(pages_path(folder)), lock)
+  Records.recover(folder, journal.parse(file), io.open(pages_path(folder)), lock)
 }
 
-fn Records.recover(contents: journal.Contents, take file: io.File, take lock: io.Lock) -> Records {
+fn Records.recover(
+  folder: Path,
+  contents: journal.Contents,
+  take file: io.File,
+  take lock: io.Lock,
+) -> Records {
   var catalog = saved.decode_snapshot(contents.snapshot)
   pages = PageFile.new(file, catalog.directory.pages.size * catalog.directory.page_size)
 
@@ -80,7 +89,7 @@ fn Records.recover(contents: journal.Contents, take file: io.File, take lock: io
 
   for commit in contents.commits { saved.replay_commit(edit catalog, commit) }
 
-  Records { catalog, pages, lock }
+  Records { folder, catalog, pages, lock }
 }
 
 pub fn Records.get(self, id: Id) -> List<u8> {
@@ -125,15 +134,17 @@ pub fn Store.open(folder: Path) -> Store {
   log = journal.open_log(journal_path(folder))
   file = log.file.read_all()
   contents = journal.parse(file)
-  records = Records.recover(contents, io.open_to_write(pages_path(folder), create: false), lock)
-  Store { records, folder, journal: journal.resume(journal_path(folder), log, contents) }
+  records =
+    Records.recover(folder, contents, io.open_to_write(pages_path(folder), create: false), lock)
+  Store { records, journal: journal.resume(journal_path(folder), log, contents) }
 }
 
 // The lock doesn't stop someone from moving the folder or restoring a backup. Going on would then
 // lose our changes, or mix our files with theirs.
 fn Store.check_in_place(self) {
-  if not @journal.is_in_place() { fail io.error(journal_path(@folder), :changed) }
-  if not @records.pages.is_at(pages_path(@folder)) { fail io.error(pages_path(@folder), :changed) }
+  folder = @records.folder
+  if not @journal.is_in_place() { fail io.error(journal_path(folder), :changed) }
+  if not @records.pages.is_at(pages_path(folder)) { fail io.error(pages_path(folder), :changed) }
 }
 
 // The record has this value, in a cell of the size that the current tuning gives it, and no other
