@@ -2,7 +2,7 @@
 // that arrive together share one commit, and none is answered before it.
 import io
 import ./backup
-import ./backup_file { BackupFailure }
+import ./backup_file { BackupFailure, OldFile }
 import ./backup_text { escaped }
 import ./catalog { Refusal }
 import ./damage { Damage }
@@ -29,7 +29,7 @@ type Request =
   | delete(Id)
   | tune(AllowedSizes?)
   | migrate(Size?)
-  | backup(BackupName)
+  | backup(BackupName, OldFile)
 
 // How many requests were answered with an error.
 pub data Errors { refused: Int = 0, damaged: Int = 0 }
@@ -52,7 +52,11 @@ fn parse_request(line: [u8]) -> Request? {
     "tune" => :tune(none)
     "migrate" if rest is some(count) => :migrate(try Size.of(try count.parse_digits(10)))
     "migrate" => :migrate(none)
-    "backup" => :backup(try BackupName.of(try (try rest).utf8()))
+    "backup" => {
+      (name, option) = (try rest).cut(' ')
+      if option is some(word) and word != "replace".bytes { return none }
+      :backup(try BackupName.of(try name.utf8()), if option is none { :keep } else { :replace })
+    }
     else => none
   }
 }
@@ -60,8 +64,8 @@ fn parse_request(line: [u8]) -> Request? {
 // Returns what the reply has after its "ok".
 fn perform(edit store: Store, backups: Path?, take request: Request) -> Text {
   // A backup holds nothing that a crash could still take from the record file.
-  proved require request is not :backup(_) or store.is_committed()
-  claim if fails Refusal(_) or old request is :backup(_) { identical(store, old store) }
+  proved require request is not :backup(_, _) or store.is_committed()
+  claim if fails Refusal(_) or old request is :backup(_, _) { identical(store, old store) }
 
   match take request {
     :put(value) => return "{store.put(value)}"
@@ -70,9 +74,9 @@ fn perform(edit store: Store, backups: Path?, take request: Request) -> Text {
     :delete(id) => store.delete(id)
     :tune(allowed) => return store.tune(allowed).map(size => "{size}").join(" ")
     :migrate(pages) => return "{store.migrate(pages)}"
-    :backup(name) => {
+    :backup(name, old_file) => {
       folder = backups else fail Refusal.no_backup_folder
-      return "{backup.save(store.records, "{folder}/{name}")}"
+      return "{backup.save(store.records, "{folder}/{name}", old_file)}"
     }
   }
 
@@ -86,7 +90,7 @@ fn Session.handle(edit self, line: [u8]) {
   // first.
   claim if @errors.refused != old @errors.refused {
     identical(@store, old @store)
-      or (parse_request(line) is some(:backup(_))
+      or (parse_request(line) is some(:backup(_, _))
         and Store.commit returned _
         and @store.is_committed()
         and identical(@store.records, old @store.records))
@@ -96,7 +100,7 @@ fn Session.handle(edit self, line: [u8]) {
   request = parse_request(line) else return @refuse("that isn't a request")
 
   // This commits the earlier lines, and their replies needn't wait for the backup.
-  if request is :backup(_) { @send_replies() }
+  if request is :backup(_, _) { @send_replies() }
 
   answer = perform(edit @store, @backups, request) catch e {
     match e {
@@ -175,11 +179,17 @@ pub fn serve(folder: Path, backups: Path?) -> Errors {
 expect parse_request("put a b%0A") == :put(copy "a b\n".bytes)
 expect parse_request("replace 7") == :replace(7, [])
 expect parse_request("migrate 0") == :migrate(0)
-expect parse_request("backup Night_1-a..b") == :backup("Night_1-a..b")
+expect parse_request("backup Night_1-a..b") == :backup("Night_1-a..b", :keep)
+expect parse_request("backup replace") == :backup("replace", :keep)
+expect parse_request("backup replace replace") == :backup("replace", :replace)
 expect parse_request("backup") is none
 
+expect ["", " replace", "replace ", "replace\r", "Replace", "--replace", "replace now"].all(
+  option => parse_request("backup a {option}") is none
+)
+
 expect ["", ".", "..", ".a", "../a", "a/b", "/a", "a b", " a", "a\r", "a%41", "é", "a\0"].all(
-  name => parse_request("backup {name}") is none
+  name => parse_request("backup {name}") is none and parse_request("backup {name} replace") is none
 )
 
 expect ["", "put 100%", "get", "get 0", "get 1 2", "delete -1", "tune 257", "PUT a"].all(

@@ -788,6 +788,11 @@ test "a batch goes on after a backup that fails" with scenarios {
     ("--backups db", "journal", "the backup's file exists", 1),
     ("--backups nowhere", "new", "\"nowhere/new\": no such file or folder", 1),
     ("--backups safe", "new", "the value of record 1 is damaged", 4),
+    ("", "other replace", "this batch has no folder for backups", 1),
+    ("--backups db", "journal replace", "the backup's file exists", 1),
+    ("--backups db", "pages replace", "the backup's file exists", 1),
+    ("--backups nowhere", "new replace", "\"nowhere/new\": no such file or folder", 1),
+    ("--backups safe", "other replace", "the value of record 1 is damaged", 4),
   )
   with_records_to_back_up(() => {
     write_file("db/pages", (read_file("db/pages") else "").replace("abc", "abd"))
@@ -995,6 +1000,48 @@ test "a service is restored, backed up as it runs, and restored with wider pages
     expect run_command("copy backup safe/wide") == CommandResult { stdout: "5\n" }
     expect run_command("narrow restore safe/wide --page-size 16")
       == refusal(1, "the value of record 109 is longer than a page")
+  })
+}
+
+test "a service replaces last night's backup, and a command replaces one that was cut short"
+    with scenarios {
+  with_old_backup(() => {
+    for path in ["safe/night", "safe/week/monday"] { write_file(path, old_backup) }
+    write_file("safe/cut", "scrf backup 1\npage-size 16\nsizes 2\nnext 8\n1 abc\n3 ")
+    expect scrf("restore safe/night") == "4\n"
+    exchanges = [
+      ("put new", "ok 8"),
+      ("delete 1", "ok"),
+      ("delete 4", "ok"),
+      ("backup night", "error the backup's file exists"),
+      ("backup night replace", "ok 3"),
+      ("replace 8 later", "ok"),
+      ("backup night Replace", "error that isn't a request"),
+      ("backup night replace now", "error that isn't a request"),
+      ("backup replace", "ok 3"),
+      ("backup replace", "error the backup's file exists"),
+      ("backup fresh replace", "ok 3"),
+      ("backup week replace", "error the backup's file exists"),
+    ]
+    input = exchanges.map(((request, _)) => "{request}\n").join("")
+    expect run_command("db batch --backups safe", input: input) == CommandResult {
+      exit_code: 1,
+      stdout: exchanges.map(((_, reply)) => "{reply}\n").join(""),
+      stderr: "scrf: 5 requests failed\n",
+    }
+
+    expect run_command("copy restore safe/night") == CommandResult { stdout: "3\n" }
+    expect run_command("copy batch", input: "get 1\nget 3\nget 8\nbackup night replace\n")
+      == CommandResult {
+        exit_code: 1,
+        stdout: "error there's no record 1\nok a%0Ab%25\nok new\nerror this batch has no folder for backups\n",
+        stderr: "scrf: 2 requests failed\n",
+      }
+
+    expect run_command("db backup safe/cut") == refusal(1, "the backup's file exists")
+    expect scrf("backup safe/cut --replace") == "3\n"
+    expect run_command("again restore safe/cut") == CommandResult { stdout: "3\n" }
+    expect run_command("again get 8") == CommandResult { stdout: "later" }
   })
 }
 
