@@ -77,8 +77,9 @@
   damaged, even if its checksum is right.
 - A backup makes no folder for its file. If another backup to that name is under way, it waits for
   that one to end. It names the lowest damaged record, but a name that's taken is reported first.
-- A replacement keeps the old file's permissions, and a read-only file gives way too. A pipe, a socket
-  or a device is refused, as a folder is. Another hard link to the old file keeps the old bytes.
+- A replacement keeps the old file's permissions, or warns that it has fewer. A read-only file gives
+  way too, but a pipe, a socket or a device is refused, as a folder is. Another hard link to the old
+  file keeps the old bytes.
 - A batch answers its earlier lines before it starts a backup, even one that's then refused. A bad
   NAME isn't a request, with or without `--backups`. If the record file itself can't be read or
   written, the batch stops with exit code 3, as it does for any other request.

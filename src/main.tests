@@ -852,6 +852,21 @@ test "of two batches that back up to one name, only one does" with scenarios {
   })
 }
 
+test "a replacement and another backup to its name act as if one ran after the other"
+    with scenarios {
+  set_time_limit(120s)
+  (first, second) = each(("--replace", " replace"), ("--replace", ""), ("", " replace"))
+  name = each("new", "other")
+  with_records_to_back_up(() => {
+    for command in ["second create", "second put x"] { _ = run_command(command) }
+    check_concurrent(
+      "db backup safe/{name} {first}",
+      "second batch --backups safe",
+      second_input: "backup {name}{second}\n",
+    )
+  })
+}
+
 fn with_old_backup(scene: fn()) {
   scenarios.run(main, autostart: false, () => {
     write_file("safe/old", old_backup)
@@ -955,6 +970,14 @@ test "a restore acts as if it ran before or after another command" with scenario
     // With no record file, these name the folder if that's missing, and otherwise its journal.
     if other is "db put x" | "db get 1" { write_file("db/unrelated", "") }
     check_concurrent("db restore safe/old", other, reads: reads)
+  })
+}
+
+test "a restore whose backup is replaced has all of the old one or all of the new" with scenarios {
+  set_time_limit(120s)
+  with_old_backup(() => {
+    for command in ["second create", "second put x"] { _ = run_command(command) }
+    check_concurrent("db restore safe/old", "second backup safe/old --replace", reads: reads)
   })
 }
 

@@ -5,7 +5,7 @@ import random
 import system { FakeDisk }
 import tasks
 import ./backup
-import ./backup_file { BackupFailure }
+import ./backup_file { BackupFailure, OldFile }
 import ./catalog { Refusal }
 import ./report { report }
 import ./restore { Restore, restore }
@@ -552,13 +552,14 @@ fn make_long_file() -> Model {
 }
 
 test "a backup whose file fails at any step says so, and leaves nothing" {
+  old_file = each(OldFile.all)
   model = make_long_file()
   records = Records.open("db")
   io.make_folders("safe")
   var failures = 0
   loop {
     Fs.failing_changes = [failures]
-    _ = backup.save(records, "safe/new") catch BackupFailure.unwritable(_) {
+    _ = backup.save(records, "safe/new", old_file) catch BackupFailure.unwritable(_) {
       expect io.list_names("safe").is_empty()
       failures += 1
       continue
@@ -569,6 +570,44 @@ test "a backup whose file fails at any step says so, and leaves nothing" {
 
   expect not Fs.failing_changes.is_empty()  // The last try ended before its fault.
   expect failures >= 6 and io.read_text("safe/new") == model.backup(2)
+}
+
+fn night_holds(text: Str) -> Bool { Fs.files.get("safe/night") == text.bytes }
+
+test "a replacement that fails leaves the old file, or at the very last step the new one" {
+  new = make_long_file().backup(2)
+  records = Records.open("db")
+  io.make_folders("safe")
+  var step = 0, left_by_failures = List<Text>()
+
+  // This ends with a try that finishes before its fault.
+  while Fs.failing_changes.is_empty() {
+    io.save("safe/night", "old")
+    Fs.failing_changes = [step]
+    step += 1
+    has_saved = always(
+      () => night_holds("old") or night_holds(new),
+      () => {
+        _ = backup.save(records, "safe/night", :replace) catch BackupFailure.unwritable(_) {
+          return false
+        }
+
+        true
+      },
+    )
+
+    // It goes on if it can't copy the old file's permissions, with narrower ones.
+    if has_saved {
+      expect night_holds(new)
+    } else {
+      left_by_failures.push(io.read_text("safe/night"))
+    }
+
+    expect io.list_names("safe") == ["night"]
+  }
+
+  expect left_by_failures.pop() == new
+  expect left_by_failures.size >= 5 and left_by_failures.all(found => found == "old")
 }
 
 test "a restored file is the list, as a tuning and a migration would leave it, and can go on" (
