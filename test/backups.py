@@ -44,10 +44,14 @@ def drafted_bytes(folder):
 
 
 # Waits for the command's own writes and not for a time, so it works on a machine of any speed.
+def wait_until_drafting(folder, run):
+    while drafted_bytes(folder) == 0 and run.poll() is None:
+        time.sleep(0.001)
+
+
 def kill_once_drafting(folder, *arguments):
     with subprocess.Popen([PROGRAM, *arguments], stdout=subprocess.DEVNULL) as run:
-        while drafted_bytes(folder) == 0 and run.poll() is None:
-            time.sleep(0.001)
+        wait_until_drafting(folder, run)
         run.kill()
     assert run.returncode == -signal.SIGKILL, "it ended before the kill"
 
@@ -90,6 +94,25 @@ def running_service():
     assert sorted(os.listdir("safe")) == ["again", "night"]
     expect_same("safe/again", "expected")
 
+    kill_once_drafting("safe", "db", "backup", "safe/night", "--replace")
+    expect_same("safe/night", "expected")
+
+    # A restore is held in the middle of the old backup while the new one takes its name.
+    with subprocess.Popen([PROGRAM, "old", "restore", "safe/night"], stdout=subprocess.PIPE) as run:
+        wait_until_drafting("old", run)
+        run.send_signal(signal.SIGSTOP)
+        try:
+            assert not os.path.exists("old/journal"), "it ended before it was held"
+            assert scrf("db", "backup", "safe/night", "--replace") == b"%d\n" % (len(values) + 1)
+        finally:
+            run.send_signal(signal.SIGCONT)
+        assert run.stdout.read() == b"%d\n" % len(values)
+
+    values[min(values)] = values[RECORDS + 1] = b"later"
+    write_backup("tonight", 4096, RECORDS + 2, (b"%d %s\n" % pair for pair in values.items()))
+    expect_same("safe/night", "tonight")
+    assert sorted(os.listdir("safe")) == ["again", "night"]
+
 
 def peak_megabytes(*arguments):
     run = subprocess.Popen([PROGRAM, *arguments], stdout=subprocess.DEVNULL)
@@ -104,6 +127,8 @@ def largest_values():
     write_backup("wide", 32_768, 6401, (b"%d %s\n" % (id, value_of(id)) for id in range(1, 6401)))
     assert peak_megabytes("wide-db", "restore", "wide") < 100
     assert peak_megabytes("wide-db", "backup", "wide-again") < 100
+    expect_same("wide", "wide-again")
+    assert peak_megabytes("wide-db", "backup", "wide-again", "--replace") < 100
     expect_same("wide", "wide-again")
 
 

@@ -76,3 +76,22 @@ mkdir links
 ln -s ../restored links/db
 test "$("$PROGRAM" links/db put links)" = 24
 test "$(echo "backup b" | "$PROGRAM" links/db batch --backups links)" = "ok 24"
+
+# A replacement refuses a link, wherever it leads, and a record file that's reached through one.
+ln -s ../raced links/out
+ln -s b links/in
+for name in dangling pipe links/db links/in links/out links/db/journal links/db/pages; do
+  test "$(exit_code timeout 60 "$PROGRAM" restored backup $name --replace)" = 1
+done
+for name in db in out; do
+  replies=$(echo "backup $name replace" | exit_code "$PROGRAM" restored batch --backups links)
+  test "$replies" = "error the backup's file exists
+1"
+done
+cmp raced "$folder/a"
+
+# Replacements that start together take turns, and all succeed.
+for n in $(seq 10); do "$PROGRAM" restored backup raced --replace > "count$n" & done
+wait
+for n in $(seq 10); do test "$(cat "count$n")" = 24; done
+cmp raced links/b
