@@ -19,6 +19,7 @@ pub fn save(records: Records, path: Path, old_file: OldFile = :keep) -> Int {
     BackupFile.finish,
     BackupFile.discard,
   ]
+  claim before BackupFile.start(_, chosen, _) { chosen == old_file }
   claim before BackupFile.finish(_) { write_lines returned _ }
   claim if succeeds {
     BackupFile.finish returned _ and BackupFile.discard never called

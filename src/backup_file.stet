@@ -43,12 +43,17 @@ fn gives_way(path: Path, old_file: OldFile, source: Path) -> Bool {
 
 pub fn BackupFile.start(path: Path, old_file: OldFile, source: Path) -> BackupFile
     fails BackupFailure {
+  claim before Disk.draft_in_turn(_, _, allowed, _) { allowed is :nothing or old_file is :replace }
+  claim if succeeds {
+    result.old_file == old_file
+      and identical(result.path, path)
+      and identical(result.source, source)
+  }
+
   start_draft(path, old_file, source) catch e { fail failure(path, e.reason) }
 }
 
 fn start_draft(path: Path, old_file: OldFile, source: Path) -> BackupFile fails io.Error {
-  claim before Disk.draft_in_turn(_, _, allowed, _) { allowed is :nothing or old_file is :replace }
-
   // Its last name would be taken for the file's.
   names_folder = path.display().ends_with("/")
   if io.exists(path) and (names_folder or not gives_way(path, old_file, source)) {
@@ -103,6 +108,17 @@ pub fn BackupFile.finish(edit self) fails BackupFailure {
       and after Disk.publish(_, _, _) returned _ { io.sync_parent returned _ }
   }
 
+  // A replacement looks at the name again, and only takes it from a plain file with no records.
+  claim before Disk.publish(_, _, _) {
+    old @old_file is :keep
+      or last io.exists(old @path) returned false
+      or (last io.stat_no_follow(old @path) returned some(found)
+        and found.kind is :file
+        and last holds_records(old @path, old @source) returned false)
+  }
+
+  claim if Disk.publish called and io.exists(old @path) returned true { @is_replacing }
+
   @publish() catch e { fail failure(@path, e.reason) }
 }
 
@@ -124,9 +140,10 @@ fn BackupFile.publish(edit self) fails io.Error {
 
 // Removes the file after a failure. If that came in `finish`, it may have its name already.
 pub fn BackupFile.discard(self) {
-  _ = Disk.unlink(@draft.handle)
-
   // If it has taken the old file's place, it's the only backup that's left.
+  claim if @is_replacing { io.remove never called }
+
+  _ = Disk.unlink(@draft.handle)
   if @is_replacing { return }
   {
     if io.stat_no_follow(@path) is some(found) and found.is_same_file(@draft.stat()) {

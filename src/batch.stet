@@ -39,6 +39,10 @@ type Session { store: Store, backups: Path?, replies: Text = "", errors: Errors 
 fn parse_id(word: [u8]) -> Id? { Id.of(try word.parse_digits(10)) }
 
 fn parse_request(line: [u8]) -> Request? {
+  claim if result is some(:backup(name, :replace)) {
+    line == "backup ".bytes + name.bytes + " replace".bytes
+  }
+
   (verb, rest) = line.cut(' ')
   match try verb.utf8() {
     "put" => :put(try (rest else []).percent_decode())
@@ -66,6 +70,7 @@ fn perform(edit store: Store, backups: Path?, take request: Request) -> Text {
   // A backup holds nothing that a crash could still take from the record file.
   proved require request is not :backup(_, _) or store.is_committed()
   claim if fails Refusal(_) or old request is :backup(_, _) { identical(store, old store) }
+  claim before backup.save(_, _, chosen) { old request is :backup(_, asked) and chosen == asked }
 
   match take request {
     :put(value) => return "{store.put(value)}"
@@ -85,6 +90,7 @@ fn perform(edit store: Store, backups: Path?, take request: Request) -> Text {
 
 fn Session.handle(edit self, line: [u8]) {
   claim if line.size > max_line_bytes { succeeds and @errors.refused == old @errors.refused + 1 }
+  claim before perform(_, _, asked) { parse_request(line) == asked }
 
   // A line that's refused, for any reason, changes nothing. A backup commits the earlier ones
   // first.

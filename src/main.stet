@@ -85,6 +85,11 @@ fn change<T: Owned, E>(folder: Path, work: fn(edit Store) -> T fails E) -> T {
 // Returns what to print. Input is read before the file is locked, and output is printed after it's
 // unlocked, so that one command can be piped into another.
 fn run(folder: Path, command: Command) -> List<u8> {
+  // A batch asks line by line.
+  claim before backup.save(_, _, chosen) {
+    chosen is :keep or command is :batch(_) or (command is :backup(_, asked) and asked.replace)
+  }
+
   match command {
     :create(create) => store.create(folder, create.page_size, create.sizes)
     :put(argument) => {
