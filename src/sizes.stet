@@ -1,14 +1,14 @@
 // Cell sizes, and which of them a value gets.
 
-pub const min_page_size = 16
-
 // A length and a place in a page each take 16 bits in the directory.
 pub const max_page_size = 32_768
 pub const max_allowed_sizes = 256
 
-pub type PageSize = Int where min_page_size <= it <= max_page_size, "must be from 16 to 32768"
+pub type PageSize = Int where 16 <= it <= max_page_size, "must be from 16 to 32768"
 pub type AllowedSizes = Int where 1 <= it <= max_allowed_sizes, "must be from 1 to 256"
 pub type CellSize = Int where 1 <= it <= max_page_size
+
+pub const min_page_size: PageSize = 16
 
 // Whether `size` is the smallest of `sizes` that holds a value of this length.
 pub spec fn is_tightest(sizes: [CellSize], length: Int, size: Int) -> Bool {
