@@ -6,7 +6,8 @@
   - the two files of the record file that's being backed up, under any name;
   - a file named `journal` that begins as a journal does;
   - a file named `pages`, of 16 bytes or more, that doesn't begin as a backup does. That's a guess,
-    since pages have no header, and the program may not look at the files beside FILE.
+    since pages have no header, and the program may not look at the files beside FILE. It would miss
+    another record file's pages if their first value began with a backup's first line.
 
 ## Rules that must always hold
 1. An identifier returns the last value that I committed under it, whatever was killed, and when.

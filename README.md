@@ -39,8 +39,8 @@ back the free pages at the end, which lowers the `free` row and the totals, and 
 
 **A service should keep `batch` open,** since every other command loads the whole directory first.
 It reads a request from each line: `put VALUE`, `get ID`, `replace ID VALUE`, `delete ID`,
-`tune [SIZES]`, `migrate [PAGES]` or `backup NAME`. It answers each with a line, `ok [ANSWER]` or
-`error REASON`, once the change is on the disk. In values, `%XX` stands for a byte, and a newline or
+`tune [SIZES]`, `migrate [PAGES]` or `backup NAME [replace]`. It answers each with a line, `ok [ANSWER]`
+or `error REASON`, once the change is on the disk. In values, `%XX` stands for a byte, and a newline or
 a `%` has to be written that way. A line of more than 100,000 bytes, not counting its newline, is
 refused with `error the line is too long`, and the batch's memory doesn't grow with it.
 
@@ -78,6 +78,19 @@ replies `ok` and the number of records. It holds what earlier lines did, committ
 of later lines. NAME has only ASCII letters, digits, `-`, `_` and `.`, and doesn't start with `.`. A
 backup that fails gets `error` and the reason, and the batch goes on. A file that can't be written
 counts as a refusal there.
+
+**A nightly job can keep one name,** by asking for tonight's backup to replace last night's:
+```sh
+scrf db backup safe/night --replace                         # if no batch is open
+echo 'backup night replace' | scrf db batch --backups safe  # the line that a service sends its batch
+```
+The old file needn't be a sound backup, or be there at all. It stays as it was until the new one is
+whole and on the disk, so a damaged value or a full disk leaves you last night's, and you need room
+for both. A kill, or a failure at the very last step, leaves the old file or the whole new one, and
+you can run it again. A restore that's already reading the old one finishes with that.
+
+A folder or a symbolic link with that name is still refused with `the backup's file exists` (exit
+code 1). So are a record file's `journal` and `pages`, and NOTES.md says how those are told.
 
 **The batch pauses for the whole backup.** Earlier lines get their replies first, and later ones wait.
 That took 2 to 3.5 s for 3 million values of about 40 bytes, or 1.5 s for 1 GB of the largest values,
@@ -174,6 +187,10 @@ These are about one run of the program, and about calls that return. None is abo
   record in rising order, with the value that `get` returned, and then the CRC-32 of all that. A batch
   has nothing uncommitted when it starts one, and making it changes no record in memory. Its file is
   synced before it's named, and its name is synced before the backup returns.
+- **A backup only replaces a file when you ask.** It lets the disk overwrite one only if the command
+  has the option `--replace`, or the batch's line is exactly `backup NAME replace`. Just before the
+  rename, a replacement has seen that the name is free, or is a plain file's. Reading the command
+  line, and that the disk then does as it's told, are only tested.
 - **A record's line reads back** as the same identifier and value, whatever bytes that has. No other
   line is taken for that record.
 - **A restore's directory has the records that it read, and no others,** under their identifiers, and
@@ -200,9 +217,14 @@ These are about one run of the program, and about calls that return. None is abo
   script kills the real program among two million records, and checks that each kill fell in mid-move.
 - **Damage gives an error, and not an older or a wrong value.** Ranges of either file are flipped,
   zeroed, cut off or copied over, after generated histories. The journal's own tests also spoil a mark.
-- **A backup or a restore happens whole or not at all, and replaces nothing.** Simulations try kills,
-  power cuts and disk faults in each, run it again, and run it beside other commands. A script kills
-  both among three million records, and checks their memory with 200 MB of values.
+- **A backup or a restore happens whole or not at all, and replaces nothing unasked.** Simulations try
+  kills, power cuts and disk faults in each, run it again, and run it beside other commands. A script
+  kills both among three million records, and checks their memory with 200 MB of values.
+- **During a replacement, the name always holds the whole old file or the whole new backup.** A test
+  looks after every file operation, with a fault at each step. Simulations try kills and power cuts, and
+  run it beside a restore or another backup. A script kills one among three million records, and makes
+  one while a restore is reading the old file.
+- Telling a record file's journal and pages from other files. It's proved that a replacement asks.
 - That a restored file is packed, and reports what `tune` and `migrate` would have left, over generated
   histories. Its options and the record that it names for not fitting are tried on examples.
 - That commits replay to the state that made them, and that a migration ends, with as few pages of
