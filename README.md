@@ -146,58 +146,58 @@ isn't noticed: it can give older values, which `check` passes.
 
 ## What's proved
 
-These are about one run of the program, and about calls that return. None is about a crash.
+These rules are about one run of the program. That a later run finds the same records, after a crash
+or not, is only tested. So is reading a command or a batch's line, and carrying out the request that
+it names. And unless a rule says when something is refused, the proof doesn't promise that it
+succeeds: that sound files can be read, migrated, backed up and restored is only tested.
 
-- **The chosen sizes are optimal, and they're used.** The histogram counts the records of each length
-  exactly, and no other set of at most the allowed number of sizes holds those lengths with less
-  padding. `tune` makes that set the current one, and nothing but a tuning changes it. Each later
-  value gets the smallest chosen size that holds it, if one does.
+- **The chosen sizes are optimal, and they're used.** `tune` counts the records of each length exactly.
+  No other set of at most the allowed number of sizes holds them with less padding than the set that
+  it chooses. Only a tuning changes that set. Each later value gets the smallest chosen size that
+  holds it, if one does.
 - **No cell belongs to two records.** In any directory, even one read from a damaged file, two
-  records' cells share no byte, and each value's length fits its cell. Placing or removing one record
-  leaves the others where they were.
+  records' cells share no byte, and each value fits its cell. Placing or removing one record leaves
+  the others where they were.
 - **A change does what it says, and nothing else.** `put` and `replace` leave the record with the new
-  value, and `delete` removes it. Other records keep their values and their cells. A request is only
+  value, and `delete` removes it. Other records keep their values and their cells. These three are only
   refused if there's no such record, the value is too long or the identifiers have run out, and then
-  nothing changes. No identifier is taken back, and no deleted record is revived. This is about the
-  records in memory, and the list of changes that the next commit hands to the journal.
+  nothing changes. `put` uses a new identifier, and no deleted record comes back. This is about the
+  records in memory, and the changes that the next commit hands to the journal.
 - **`get` looks in the right place.** It returns the value that's waiting in the journal, if there is
   one, and otherwise reads at the start of the record's own cell.
-- **A checkpoint writes each waiting value to its own cell,** before it replaces the journal. It
-  writes over no other record's value, and cuts none off. This is about the writes that it asks the
-  disk for.
-- **A snapshot reads back.** If its bytes are intact, it's never refused, and gives the same tuning,
-  the same number of pages, and the same cell, length and checksum for each identifier as the open
-  file had.
-- **A migration keeps every record,** with its length and checksum, since a move writes what it has
-  just read from that record. When it says that it's done, each record is in the smallest chosen size
-  that holds it, if one does.
-- **A journal that stops short of its marks is refused.** Each commit sets a mark to where it ends.
-  Given the marks and where the whole frames end, the rule refuses a journal that has lost any of a
-  marked commit, and accepts whatever a crash in the commit could leave. Reading the
-  marks and frames from the file's bytes is only tested.
-- **Writes come in a safe order.** A commit is added to the journal, synced and then marked before it
-  returns. A checkpoint syncs the pages before it replaces the journal, and shrinks them only after
-  that. A batch commits before it prints replies.
-- **A batch's refused line changes no record.** Handling a line that counts as refused leaves the records
-  and the next commit as they were, except that a `backup` first commits the earlier lines. A line of
-  more than 100,000 bytes always counts as refused. A checkpoint that was already due may come first.
+- **A checkpoint writes each waiting value to its own cell,** before it replaces the journal. It asks
+  the disk for nothing that would write over another record's value, or cut one off.
+- **A saved directory reads back.** If the journal's snapshot is intact, it's never refused. It gives
+  the same tuning, the same number of pages, and the same cell, length and checksum for each identifier.
+- **A migration keeps every record.** A move writes the value that it has just read from that record.
+  When a migration says that it's done, each record is in the smallest chosen size that holds it, if
+  one does.
+- **A journal that has lost any of a marked commit is refused.** What a crash in mid-commit could
+  leave isn't taken for such a loss. This is about comparing the marks with where the commits end.
+  Finding both in the file's bytes is only tested.
+- **Writes come in a safe order.** A commit is added to the journal, synced and then marked. A
+  checkpoint syncs the pages before it replaces the journal, and shrinks them only after that. A batch
+  commits before it prints replies. That a single command does so too is only tested.
+- **A batch's refused line changes no record,** and a line of more than 100,000 bytes is always refused.
+  An error about damage isn't a refusal: a `migrate` may have moved records before it met the damage.
   Cutting the input into lines is only tested.
 - **A batch keeps at most 100,001 bytes of an unfinished line** from one read of its input to the next.
-- **A backup has exactly the open file's records.** It's given the header, then one line for each
-  record in rising order, with the value that `get` returned, and then the CRC-32 of all that. A batch
-  has nothing uncommitted when it starts one, and making it changes no record in memory. Its file is
-  synced before it's named, and its name is synced before the backup returns.
-- **A backup only replaces a file when you ask.** It lets the disk overwrite one only if the command
-  has the option `--replace`, or the batch's line is exactly `backup NAME replace`. Just before the
-  rename, a replacement has seen that the name is free, or is a plain file's. Reading the command
-  line, and that the disk then does as it's told, are only tested.
-- **A record's line reads back** as the same identifier and value, whatever bytes that has. No other
-  line is taken for that record.
-- **A restore's directory has the records that it read, and no others,** under their identifiers, and
-  each value is written to its record's cell. The sizes are optimal for those records, and each is in
-  the smallest that holds it. It reads the backup to its end before it touches the folder, and again
-  before it names the files. Cutting the backup into lines, judging its checksum, and that a sound
-  backup is accepted, are only tested.
+- **A backup has exactly the open file's records.** After its header, it has one line for each record,
+  in rising order, with the value that `get` returned, and then the CRC-32 of all that. A batch commits
+  its earlier lines first, and the backup changes no record. The file is synced before it's named, and
+  its name is synced before the answer. The header's numbers are only tested. They include `next`,
+  which keeps a restored file from giving out old identifiers again.
+- **A backup only writes over a file when you ask,** by the option `--replace` or by the exact line
+  `backup NAME replace`. Just before it does, it has checked that the name is still free or a plain
+  file's. It's only tested that this is the name that you gave, and that a backup which fails removes
+  no file but its own.
+- **A record's line in a backup reads back** as the same identifier and value, whatever bytes that
+  has. No other line is taken for that record.
+- **A restore stores each record that it reads, and no others,** under its identifier and in its own
+  cell. The sizes are optimal for those records, and each is in the smallest that holds it. It finishes
+  one reading of the backup before it touches the folder, and a second before it names the files. The
+  reading itself is only tested: that it finds every record as it was written, goes on to the end of
+  the file, and refuses a damaged backup.
 
 ## What's checked at run time
 
@@ -224,7 +224,8 @@ These are about one run of the program, and about calls that return. None is abo
   looks after every file operation, with a fault at each step. Simulations try kills and power cuts, and
   run it beside a restore or another backup. A script kills one among three million records, and makes
   one while a restore is reading the old file.
-- Telling a record file's journal and pages from other files. It's proved that a replacement asks.
+- Telling a record file's journal and pages from other files. It's proved that a replacement makes
+  this check before it writes over a file.
 - That a restored file is packed, and reports what `tune` and `migrate` would have left, over generated
   histories. Its options and the record that it names for not fitting are tried on examples.
 - That commits replay to the state that made them, and that a migration ends, with as few pages of
