@@ -59,3 +59,55 @@ I saw each of these. The first six are gaps that README.md or NOTES.md names.
    changes nothing if the value is `-h` or `--help`. If it's `--`, the record gets standard input
    instead, and so was emptied under `< /dev/null`. That's usual for a command line, and a `--` before
    the value avoids it, but README.md doesn't say so.
+
+## 2027-01-07, second review, of 40a5f17
+
+No new bug. The code hasn't changed since the review above, so its bug and its list still stand.
+
+### What I tried, on the built program
+- Power cuts, by replaying the program's traced file calls on a model of a disk that drops, tears and
+  garbles what wasn't synced. That made about 136,000 crashed folders from 1,000 histories of creates,
+  restores, batches, migrations and replacements, some with kills before the cut. Each opened with all
+  that had been acknowledged, and any backup was whole. With the model ignoring the syncs of the pages,
+  23 of 24 histories failed, so it can see a loss. I cut no real power.
+- Without root's power over permissions: read-only record files, write-only folders, other owners'
+  files, odd umasks, and leftover drafts that are read-only, somebody else's, or not plain files.
+- Disks that lack `renameat2`, hard links, locks or syncs, by injected errors. Limits on the size of a
+  file, on open files and on memory.
+- One batch through 5,000 backups, 15,000 refused ones and 5,000 rounds of `migrate` and `tune`, and
+  another through 10,000 backups of a damaged value. Neither leaked open files, nor the first memory.
+- Changing a link or a folder under an open batch, for the record file and for `--backups`. Input from
+  sockets, a terminal, /proc and a file that was partly read. Signals in mid-value, and odd numbers
+  and options.
+- 4.9 GB of pages, backed up, restored and migrated. 3 million records with 256 sizes in pages of 256
+  bytes, where a migration took 41 s. Nothing took longer.
+
+### For the owner to decide
+I saw each of these. Only the first two harm records.
+1. **An open batch doesn't notice a `cp` over `db/pages`, and can spoil a copy that's being put back.**
+   ```sh
+   scrf db create; scrf db put a; scrf db put bb; scrf db checkpoint; cp -R db copy
+   scrf db delete 2
+   (echo 'get 1'; sleep 2; echo 'put c'; echo migrate) | scrf db batch &
+   sleep 1; cp copy/pages db/pages; wait; cp copy/journal db/journal
+   scrf db get 1
+   ```
+   The batch answered `ok` throughout and cut the copied pages short, so `get` exited with 4. With `mv`,
+   or with the journal copied first, the batch stops with 3 and `get` prints `a`. NOTES.md promises that
+   for a file that's "replaced", with no exception. I haven't counted it as a bug, since a test leaves
+   this case out on purpose, as damage, and no wrong value was given.
+2. **A checkpoint in a hard-linked copy destroys the original's records.** After `scrf db create`,
+   `scrf db put a` and `cp -al db snap`, checkpoint `db`, put `bb` in it, and checkpoint it again.
+   `scrf snap checkpoint` then exits with 0, and `scrf db get 1` says that the file of pages is too short.
+   The two folders share one file of pages, and nothing warns against such a copy.
+3. **Records can't be rescued from a disk that refuses to sync.** With `EROFS` or `EINVAL` injected
+   into the journal's sync, `get`, `check` and `backup` exit with 3, though README.md says that a backup
+   only reads. A disk that has gone read-only, or a read-only image, may answer so. I mounted neither.
+4. **Another owner's private file can block every nightly backup.** A leftover draft of mode 600 did,
+   as root's killed backup could leave, and so did an old backup of mode 400 with another owner and
+   group. Each try exits with 3 and says why, until someone removes that file.
+5. **One-byte values in the largest pages are slow to replace, and then to open.** With 3 million of them
+   in pages of 32,768 bytes, 530,000 lines of `replace 1 y` took 7.5 s. A single `get` then took 6.8 s, as
+   against 0.14 s before. The cost goes at the next checkpoint.
+6. **A restore that runs out of memory exits with 102,** which README.md doesn't list, and leaves its
+   draft. I gave it a `next` of 4294967296 and 8 GB. `create` accepted the folder afterward.
