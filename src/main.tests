@@ -1,6 +1,7 @@
 // These tests run the real main on a simulated machine.
 import codec
 import crc
+import file_details
 import server/scenarios {
   CommandResult, check_all_or_nothing, check_concurrent, read_file, read_file_bytes, run_command,
   write_file,
@@ -1112,5 +1113,28 @@ test "a restore's options are kept, and can't go beyond the limits" with scenari
     expect scrf("tune") == "1 4 10\n" and scrf("backup again") == "4\n"
     expect read_file("again")?.starts_with("scrf backup 1\npage-size 17\nsizes 3\nnext 13\n")
       == true
+  })
+}
+
+// Does what `cp -al` does, for these files.
+fn link_into_snap(names: [Text]) {
+  scenarios.main_host().run_function(() => {
+    io.make_folders("snap")
+    for name in names { file_details.make_hard_link("db/{name}", "snap/{name}") }
+  })
+}
+
+test "a checkpoint in a hard-linked copy leaves the original's records" with scenarios {
+  with_empty_file(() => {
+    _ = scrf("put a")
+    link_into_snap(["journal", "pages"])
+    outcomes = ["db checkpoint", "db put bb", "db checkpoint", "snap checkpoint"].map(
+      command => run_command(command)
+    )
+
+    expect scrf("get 1") == "a"
+    expect outcomes == ["db", "db", "db", "snap"].map(
+      folder => refusal(3, "\"{folder}/journal\" has another hard link")
+    )
   })
 }
