@@ -1116,11 +1116,17 @@ test "a restore's options are kept, and can't go beyond the limits" with scenari
   })
 }
 
-// Does what `cp -al` does, for these files.
-fn link_into_snap(names: [Text]) {
+// Makes "snap" a copy of "db", in which these files are hard links.
+fn link_into_snap(linked: [Text]) {
   scenarios.main_host().run_function(() => {
     io.make_folders("snap")
-    for name in names { file_details.make_hard_link("db/{name}", "snap/{name}") }
+    for name in io.list_names("db") {
+      if linked.has(name) {
+        file_details.make_hard_link("db/{name}", "snap/{name}")
+      } else {
+        io.copy_file("db/{name}", "snap/{name}")
+      }
+    }
   })
 }
 
@@ -1136,5 +1142,79 @@ test "a checkpoint in a hard-linked copy leaves the original's records" with sce
     expect outcomes == ["db", "db", "db", "snap"].map(
       folder => refusal(3, "\"{folder}/journal\" has another hard link")
     )
+  })
+}
+
+fn bytes_of_both() -> List<List<u8>?> {
+  ["db/journal", "db/pages", "snap/journal", "snap/pages"].map(path => read_file_bytes(path))
+}
+
+test "whichever file two folders share, no command changes it, and both can still be read"
+    with scenarios {
+  linked = each<List<Text>>(["journal"], ["pages"], ["journal", "pages"])
+  folder = each("db", "snap")
+  changes = ["put new", "replace 1 x", "delete 1", "tune", "migrate", "checkpoint", "batch"]
+  readings = ["get 1", "get 3", "check", "report", "backup night --replace"]
+  with_three_records(() => {
+    answers = readings.map(command => run_command("db {command}"))
+
+    // Opening a journal to change it would cut off this torn commit.
+    write_file("db/journal", concat([journal_bytes(), "torn"]))
+    link_into_snap(linked)
+    before = bytes_of_both()
+    for command in changes {
+      outcome = run_command("{folder} {command}", input: "put new\n")
+      expect bytes_of_both() == before
+      expect outcome == refusal(3, "\"{folder}/{linked[0]}\" has another hard link")
+    }
+
+    for command in ["create", "restore night"] {
+      expect run_command("{folder} {command}").exit_code == 3
+    }
+
+    expect readings.map(command => run_command("{folder} {command}")) == answers
+    expect bytes_of_both() == before
+    for name in linked {
+      scenarios.main_host().run_function(() => io.remove("snap/{name}"))
+    }
+
+    expect scrf("put new") == "4\n"
+  })
+}
+
+test "a copy that's linked under an open batch is refused at once, and so is a change that waited"
+    with scenarios {
+  with_three_records(() => {
+    batch = scenarios.start_command("db batch")
+    batch.type_text("get 1\n")
+    expect batch.wait_for_exit(1s) is none
+    link_into_snap(["journal", "pages"])
+    expect scenarios.start_command("snap put x").wait_for_exit(5s) == 3
+
+    scenarios.main_host().run_function(() => io.remove_tree("snap"))
+    waiting = scenarios.start_command("db put x")
+    expect waiting.wait_for_exit(1s) is none
+    link_into_snap(["journal", "pages"])
+    batch.close_input()
+    expect batch.wait_for_exit(5s) == 0 and waiting.wait_for_exit(5s) == 3
+  })
+}
+
+test "a batch doesn't go on in a hard-linked copy that has taken its folder's place"
+    with scenarios {
+  with_three_records(() => {
+    batch = scenarios.start_command("db batch")
+    batch.type_text("get 1\n")
+    expect batch.wait_for_exit(1s) is none
+    link_into_snap(["journal", "pages"])
+    scenarios.main_host().run_function(() => {
+      io.rename("db", "original")
+      io.rename("snap", "db")
+    })
+
+    batch.type_text("replace 1 changed\n")
+    batch.close_input()
+    exit_code = batch.wait_for_exit(5s)
+    expect run_command("original get 1").stdout == "one" and exit_code == 3
   })
 }

@@ -116,3 +116,21 @@ test "pages that were put beside a stopped restore's drafts are somebody's data"
   expect restore("db", "backup", Restore {}) fails io.Error { reason: :exists, .. }
   expect files_in("db") == before
 }
+
+// On such a disk, a rename that mustn't replace anything is a hard link and then a removal.
+test "a restore that's killed at any step, even on a disk like NFS, leaves a file that can change" {
+  _ = open_backup(["one"])
+  Disk.supports_new_renames = false
+  Disk.snapshot_at = each(0..40)
+  _ = restore("db", "backup", Restore {})
+  expect Disk.changes_tried < 40
+  with Fs, Disk, FileInfo, FileControl = Disk.at_snapshot() {
+    if not io.exists("db/journal") { _ = restore("db", "backup", Restore {}) }
+    for _ in 0..2 {
+      var store = Store.open("db")
+      store.checkpoint()
+    }
+
+    expect Records.open("db").get(1) == "one".bytes
+  }
+}
