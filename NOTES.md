@@ -25,6 +25,7 @@
 10. Backing up or restoring never changes a record. A backup is replaced only when I ask for that,
     and is never changed otherwise.
 11. At every moment of a replacement, its name holds the whole old file or the whole new backup.
+12. Using a hard-linked copy never changes the original's records.
 
 ## Other rules that a user would notice
 - Identifiers count up from 1. One whose `put` was never committed is given out again.
@@ -66,6 +67,11 @@
 - If the folder or one of its files is moved or replaced while a command has it open, the command's
   next write stops it with exit code 3, and leaves what's now there alone. Until then, a batch
   answers from the files that it opened.
+- Hard links are counted once, when a command's turn comes and before it looks for damage. A batch is
+  refused even if it would only read, and one that's already open goes on. `create` and `restore` open
+  no record file, and don't count them.
+- On a disk like NFS, a restore that's killed may leave `.restored-journal` as a second name for the
+  journal. That one doesn't count as another hard link.
 - Every command treats a folder spelled `db/.` as `db`.
 - `create` and `restore` refuse a folder that has a journal, or pages that aren't empty, unless a
   restore that was stopped left those pages.

@@ -54,7 +54,7 @@ to read its replies. Put a file between them instead of a pipe.
 |-|-|
 | 1 | A request was refused: there's no such record, a value or a line is too long, a line made no sense, or a backup's file exists |
 | 2 | The command line is wrong |
-| 3 | A file or a stream failed. A change that wasn't acknowledged may or may not have been made |
+| 3 | A file or a stream failed, or a file has another hard link. A change that wasn't acknowledged may or may not have been made |
 | 4 | The files are damaged, or the backup is |
 
 **Limits.** A value is at most a page long, and a page has 16 to 32,768 bytes. A tuning chooses up to
@@ -64,6 +64,19 @@ below `next`, however few records the backup has.
 
 **Speed.** With 3 million values of about 40 bytes, a batch stored them all in 4.5 s and read a
 million at random in 1.5 s. Migrating them all took 5 s. A single command took 0.15 s and 130 MB.
+
+## Copies
+
+**A hard-linked copy isn't a snapshot.** After `cp -al db snap` the two folders share their files, so
+a change in one would spoil the other. While `journal` or `pages` has another hard link, a command that
+can change the record file changes nothing, says `has another hard link` and exits with 3. That goes
+for both folders. `get`, `check`, `report` and `backup` still work.
+
+To part them, end any batch on either. Then remove the copy, or give it files of its own:
+```sh
+cp -a snap parted && rm -r snap && mv parted snap
+```
+A batch that was open when the links were made goes on, and may leave the copy damaged.
 
 ## Backups
 

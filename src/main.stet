@@ -10,6 +10,7 @@ import ./catalog { Refusal }
 import ./damage { Damage }
 import ./directory { Id }
 import ./backup_file { BackupFailure, OldFile }
+import ./record_folder { HardLinked }
 import ./report { report }
 import ./restore { Restore, restore }
 import ./sizes { AllowedSizes, PageSize, max_page_size }
@@ -137,6 +138,7 @@ fn main() -> u8 {
     return match e {
       Refusal(refusal) => io.report(1, "scrf: {refusal}")
       io.Error(error) => io.report(3, "scrf: {error}")
+      HardLinked(linked) => io.report(3, "scrf: {linked}")
       BackupFailure(failure) =>
         io.report(if failure is :name_taken { 1 } else { 3 }, "scrf: {failure}")
       Damage(damage) => io.report(4, "scrf: {damage}")

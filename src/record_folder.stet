@@ -1,4 +1,5 @@
 // The names in a record file's folder, and how a new record file gets them.
+import file_details
 import io
 import ./backup_text
 import ./journal
@@ -22,6 +23,33 @@ pub fn holds_records(path: Path, folder: Path) -> Bool {
   if not is_journal and name.bytes != "pages".bytes { return false }
   head = io.open(path).read_exact(0, min_page_size) else return false
   if is_journal { journal.has_magic(head) } else { not head.starts_with(backup_text.first_line) }
+}
+
+pub data HardLinked { path: Text }
+
+pub HardLinked is Shown {
+  fn text(self) -> LogLine { "{@path} has another hard link" }
+}
+
+// Another name may be another record file's, whose lock and journal know nothing of our changes.
+pub fn refuse_if_linked(folder: Path) {
+  // Some disks rename by a link and a removal, so a stopped restore can leave both names.
+  draft = io.stat_no_follow(draft_journal_path(folder))
+  has_both =
+    draft?.kind == :file and io.is_same_file(draft_journal_path(folder), journal_path(folder))
+  refuse_extra_links(journal_path(folder), if has_both { 2 } else { 1 })
+  refuse_extra_links(pages_path(folder), 1)
+}
+
+fn refuse_extra_links(path: Path, own_names: Int) {
+  found = file_details.metadata(path, follow: true) else return
+  if found.kind is :file and found.links > own_names { fail HardLinked { path: path.display() } }
+}
+
+// Whether the path still leads to the folder that was locked.
+pub fn is_locked_folder(folder: Path, lock: io.Lock) -> Bool {
+  file_details.metadata(folder, follow: true) is some(found)
+    and found.is_same_file(file_details.metadata_of(lock.file))
 }
 
 // The slash keeps a missing folder from being made as a file. A path that ends in "/." can only be

@@ -8,7 +8,9 @@ import ./damage { Damage }
 import ./directory { Directory, Id, end_of, start_of }
 import ./journal { Journal }
 import ./page_file { PageFile, others_end_by, was_written }
-import ./record_folder { journal_path, lock_folder, lock_unused, pages_path }
+import ./record_folder {
+  is_locked_folder, journal_path, lock_folder, lock_unused, pages_path, refuse_if_linked,
+}
 import ./saved
 import ./sizes { AllowedSizes, CellSize, PageSize, holds, is_tightest }
 import ./survey
@@ -131,6 +133,9 @@ pub fn Records.spare_bytes(self) -> Int {
 
 pub fn Store.open(folder: Path) -> Store {
   lock = lock_in_turn(folder, shared: false)
+
+  // This comes before the journal's own lock, which a batch in the other folder may be holding.
+  refuse_if_linked(folder)
   log = journal.open_log(journal_path(folder))
   file = log.file.read_all()
   contents = journal.parse(file)
@@ -145,6 +150,9 @@ fn Store.check_in_place(self) {
   folder = @records.folder
   if not @journal.is_in_place() { fail io.error(journal_path(folder), :changed) }
   if not @records.pages.is_at(pages_path(folder)) { fail io.error(pages_path(folder), :changed) }
+
+  // A hard-linked copy in its place would have the same files.
+  if not is_locked_folder(folder, @records.lock) { fail io.error(folder, :changed) }
 }
 
 // The record has this value, in a cell of the size that the current tuning gives it, and no other
