@@ -6,6 +6,7 @@ import server/scenarios {
   CommandResult, check_all_or_nothing, check_concurrent, read_file, read_file_bytes, run_command,
   write_file,
 }
+import ./backup_text { escaped }
 
 // Runs a command on the record file, expects it to succeed, and returns what it printed.
 fn scrf(arguments: Str, input: [u8] = []) -> Text {
@@ -1216,5 +1217,52 @@ test "a batch doesn't go on in a hard-linked copy that has taken its folder's pl
     batch.close_input()
     exit_code = batch.wait_for_exit(5s)
     expect run_command("original get 1").stdout == "one" and exit_code == 3
+  })
+}
+
+const kept_name = "that name is kept for a record file"
+
+test "a backup doesn't replace another record file's pages, though they begin as a backup"
+    with scenarios {
+  with_old_backup(() => {
+    write_backup("seed", "page-size 256\nsizes 1\nnext 3\n1 {escaped(old_backup)}\n2 second\n")
+    write_file("safe/pages", old_backup)
+    expect run_command("v restore seed") == CommandResult { stdout: "2\n" }
+    expect scrf("restore safe/pages") == "4\n"
+    outcome = run_command("db backup v/pages --replace")
+    expect run_command("v get 2") == CommandResult { stdout: "second" }
+    expect outcome == refusal(1, kept_name)
+  })
+}
+
+test "a backup doesn't take the names that a restore would clear away" with scenarios {
+  with_old_backup(() => {
+    write_file("safe/pages", old_backup)
+    expect scrf("restore safe/pages") == "4\n"
+    expect run_command("db backup safe/.restored-journal") == refusal(1, kept_name)
+    exchanges = [
+      ("put new", "ok 8"),
+      ("backup pages", "error {kept_name}"),
+      ("backup pages replace", "error {kept_name}"),
+      ("backup journal", "error {kept_name}"),
+      ("backup journal replace", "error {kept_name}"),
+      ("backup .restored-pages", "error that isn't a request"),
+      ("backup pages.1", "ok 5"),
+      ("backup my-journal replace", "ok 5"),
+      ("get 8", "ok new"),
+    ]
+    input = exchanges.map(((request, _)) => "{request}\n").join("")
+    expect run_command("db batch --backups safe", input: input) == CommandResult {
+      exit_code: 1,
+      stdout: exchanges.map(((_, reply)) => "{reply}\n").join(""),
+      stderr: "scrf: 5 requests failed\n",
+    }
+
+    expect run_command("copy restore safe/pages") == CommandResult { stdout: "4\n" }
+    expect run_command("copy batch", input: "backup pages\nget 8\nget 1\n") == CommandResult {
+      exit_code: 1,
+      stdout: "error this batch has no folder for backups\nerror there's no record 8\nok abc\n",
+      stderr: "scrf: 2 requests failed\n",
+    }
   })
 }
