@@ -1,5 +1,6 @@
 // Saves every record in a new file of text.
 import crc
+import system { Disk }
 import ./backup_text { Header, end_line, header_lines, record_line }
 import ./directory { Id }
 import ./backup_file { BackupFile, OldFile }
@@ -19,6 +20,15 @@ pub fn save(records: Records, path: Path, old_file: OldFile = :keep) -> Int {
     BackupFile.finish,
     BackupFile.discard,
   ]
+
+  // A draft can only be published under the name that it was made for.
+  claim before Disk.draft_in_turn(_, name, _, _) {
+    name != "journal".bytes
+      and name != "pages".bytes
+      and name != ".restored-journal".bytes
+      and name != ".restored-pages".bytes
+  }
+
   claim before BackupFile.start(_, chosen, _) { chosen == old_file }
   claim before BackupFile.finish(_) { write_lines returned _ }
   claim if succeeds {

@@ -1266,3 +1266,27 @@ test "a backup doesn't take the names that a restore would clear away" with scen
     }
   })
 }
+
+test "a backup never takes a record file's name, wherever that is and whatever has it"
+    with scenarios {
+  name = each("journal", "pages", ".restored-journal", ".restored-pages")
+  had: Text? = each(none, "", old_backup)
+  with_records_to_back_up(() => {
+    if had is some(text) { write_file("safe/{name}", text) }
+    before = (files_in("db"), files_in("safe"))
+    for path in ["safe/{name}", "safe/{name}/", "safe/../db/{name}", "nowhere/{name}", name] {
+      for option in ["", "--replace"] {
+        expect run_command("db backup {path} {option}") == refusal(1, kept_name)
+      }
+    }
+
+    expect (files_in("db"), files_in("safe")) == before and read_file(name) is none
+    for path in ["safe/{name}.1", "safe/my{name}", "safe/{name.upper_ascii()}"] {
+      expect scrf("backup {path}") == "4\n"
+    }
+
+    if had == old_backup {
+      expect run_command("copy restore safe/{name}") == CommandResult { stdout: "4\n" }
+    }
+  })
+}
