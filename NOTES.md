@@ -1,13 +1,7 @@
 # Notes
 
 ## Open questions about the spec
-- **May a backup replace a record file's journal or pages?** The ticket lets any file give way, but
-  that would lose records, against rules 1 and 10. So we refuse, with `the backup's file exists`:
-  - the two files of the record file that's being backed up, under any name;
-  - a file named `journal` that begins as a journal does;
-  - a file named `pages`, of 16 bytes or more, that doesn't begin as a backup does. That's a guess,
-    since pages have no header, and the program may not look at the files beside FILE. It would miss
-    another record file's pages if their first value began with a backup's first line.
+None.
 
 ## Rules that must always hold
 1. An identifier returns the last value that I committed under it, whatever was killed, and when.
@@ -26,6 +20,7 @@
     and is never changed otherwise.
 11. At every moment of a replacement, its name holds the whole old file or the whole new backup.
 12. Using a hard-linked copy never changes the original's records.
+13. A backup never takes the name `journal`, `pages`, `.restored-journal` or `.restored-pages`.
 
 ## Other rules that a user would notice
 - Identifiers count up from 1. One whose `put` was never committed is given out again.
@@ -84,6 +79,7 @@
   damaged, even if its checksum is right.
 - A backup makes no folder for its file. If another backup to that name is under way, it waits for
   that one to end. It names the lowest damaged record, but a name that's taken is reported first.
+- A kept name is refused even if its folder is missing, or a slash follows it.
 - A replacement keeps the old file's permissions, or warns that it has fewer. A read-only file gives
   way too, but a pipe, a socket or a device is refused, as a folder is. Another hard link to the old
   file keeps the old bytes.

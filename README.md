@@ -52,7 +52,7 @@ to read its replies. Put a file between them instead of a pipe.
 
 | Exit code | Meaning |
 |-|-|
-| 1 | A request was refused: there's no such record, a value or a line is too long, a line made no sense, or a backup's file exists |
+| 1 | A request was refused: there's no such record, a value or a line is too long, a line made no sense, or a backup's name is taken or kept |
 | 2 | The command line is wrong |
 | 3 | A file or a stream failed, or a file has another hard link. A change that wasn't acknowledged may or may not have been made |
 | 4 | The files are damaged, or the backup is |
@@ -103,7 +103,17 @@ for both. A kill, or a failure at the very last step, leaves the old file or the
 you can run it again. A restore that's already reading the old one finishes with that.
 
 A folder or a symbolic link with that name is still refused with `the backup's file exists` (exit
-code 1). So are a record file's `journal` and `pages`, and NOTES.md says how those are told.
+code 1). So are this record file's own journal and pages, under any other name.
+
+**Four names are kept for record files:** `journal`, `pages`, `.restored-journal` and `.restored-pages`.
+A backup never takes one, in any folder, whether or not a file has it or you ask to replace. It says
+`that name is kept for a record file` (exit code 1), ahead of `the backup's file exists`. In a batch, a
+bad NAME or a missing `--backups` comes first. A backup that already has such a name still restores.
+
+That goes by the exact name alone. `--replace` can still destroy another record file's journal or pages
+that you reach by another name: one that was renamed, the target of its symbolic link, or `PAGES` on a
+disk that ignores case. And if a backup already has a kept name, or you give it one, a `create` or a
+`restore` in its folder may delete it. So rename it.
 
 **The batch pauses for the whole backup.** Earlier lines get their replies first, and later ones wait.
 That took 2 to 3.5 s for 3 million values of about 40 bytes, or 1.5 s for 1 GB of the largest values,

@@ -3,16 +3,17 @@
 import io
 import system { Disk, FsError, OpenFile, Overwrite }
 import tasks
-import ./record_folder { holds_records }
+import ./record_folder { has_kept_name, holds_records }
 
 // What becomes of a file that already has the backup's name.
 pub type OldFile = keep | replace
 
-pub type BackupFailure = name_taken | unwritable(io.Error)
+pub type BackupFailure = name_kept | name_taken | unwritable(io.Error)
 
 pub BackupFailure is Shown {
   fn text(self) -> LogLine {
     match self {
+      :name_kept => "that name is kept for a record file"
       :name_taken => "the backup's file exists"
       :unwritable(error) => "{error}"
     }
@@ -50,6 +51,7 @@ pub fn BackupFile.start(path: Path, old_file: OldFile, source: Path) -> BackupFi
       and identical(result.source, source)
   }
 
+  if has_kept_name(path) { fail BackupFailure.name_kept }
   start_draft(path, old_file, source) catch e { fail failure(path, e.reason) }
 }
 
@@ -108,7 +110,7 @@ pub fn BackupFile.finish(edit self) fails BackupFailure {
       and after Disk.publish(_, _, _) returned _ { io.sync_parent returned _ }
   }
 
-  // A replacement looks at the name again, and only takes it from a plain file with no records.
+  // A replacement looks at the name again, and only takes it from a plain file that's not ours.
   claim before Disk.publish(_, _, _) {
     old @old_file is :keep
       or last io.exists(old @path) returned false

@@ -12,8 +12,6 @@
 import ./directory { Id, NextId }
 import ./sizes { AllowedSizes, PageSize, max_page_size }
 
-pub const first_line = "scrf backup 1\n"
-
 // The bytes that aren't escaped.
 const printable = ascii_set_where(c => c is ' '..='~' and c != '%')
 
@@ -27,7 +25,7 @@ pub data Record { id: Id, value: List<u8> }
 pub fn escaped(value: [u8]) -> Text { value.percent_encode(printable) }
 
 pub fn header_lines(header: Header) -> Text {
-  "{first_line}page-size {header.page_size}\nsizes {header.allowed}\nnext {header.next}\n"
+  "scrf backup 1\npage-size {header.page_size}\nsizes {header.allowed}\nnext {header.next}\n"
 }
 
 pub fn record_line(id: Id, value: [u8]) -> Text { "{id} {escaped(value)}\n" }

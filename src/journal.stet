@@ -34,8 +34,6 @@ pub type Journal {
   pub readonly snapshot_size: Size,
 }
 
-pub fn has_magic(file: [u8]) -> Bool { file.starts_with(magic) or file.starts_with(unmarked_magic) }
-
 fn mark_offset(turn: Turn) -> Size { magic.size + turn * mark_size }
 
 fn mark(salt: [u8], turn: Turn, end: Size) -> List<u8> {

@@ -140,7 +140,7 @@ fn main() -> u8 {
       io.Error(error) => io.report(3, "scrf: {error}")
       HardLinked(linked) => io.report(3, "scrf: {linked}")
       BackupFailure(failure) =>
-        io.report(if failure is :name_taken { 1 } else { 3 }, "scrf: {failure}")
+        io.report(if failure is :unwritable(_) { 3 } else { 1 }, "scrf: {failure}")
       Damage(damage) => io.report(4, "scrf: {damage}")
       batch.Errors(errors) => {
         count = (errors.refused + errors.damaged).with_noun("request", "requests")

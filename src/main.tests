@@ -616,6 +616,8 @@ test "a value that a killed run left behind isn't lost once it has been read" wi
 // The ticket's example.
 const old_backup = "scrf backup 1\npage-size 16\nsizes 2\nnext 8\n1 abc\n3 a%0Ab%25\n4 \n6 0123456789\nend 0823d417\n"
 
+const kept_name = "that name is kept for a record file"
+
 // These are the records of `old_backup`. Some are in their cells, and some only in the journal.
 fn with_records_to_back_up(scene: fn()) {
   with_empty_file(() => {
@@ -664,8 +666,12 @@ test "a backup is the same wherever the records lie" with scenarios {
 test "a backup never takes a name that something has" with scenarios {
   with_records_to_back_up(() => {
     before = (files_in("db"), files_in("safe"))
-    for name in ["safe/other", "safe", "safe/.", "db/journal", "db/pages"] {
+    for name in ["safe/other", "safe", "safe/."] {
       expect run_command("db backup {name}") == refusal(1, "the backup's file exists")
+    }
+
+    for name in ["db/journal", "db/pages"] {
+      expect run_command("db backup {name}") == refusal(1, kept_name)
     }
 
     expect (files_in("db"), files_in("safe")) == before
@@ -722,12 +728,19 @@ test "a backup replaces any old file, or none, but only when it's asked to" with
 test "a backup replaces no folder, and no file of a record file" with scenarios {
   with_records_to_back_up(() => {
     for command in ["create", "put x", "checkpoint"] { _ = run_command("second {command}") }
+    scenarios.main_host().run_function(() => {
+      for name in ["journal", "pages"] {
+        file_details.make_hard_link("db/{name}", "./alias-{name}")
+      }
+    })
+
     before = ["db", "second", "safe"].map(folder => files_in(folder))
-    for name in [
-      "safe", "safe/", "safe/.", "db/journal", "db/pages", "safe/../db/pages", "second/journal",
-      "second/pages",
-    ] {
+    for name in ["safe", "safe/", "safe/.", "alias-journal", "alias-pages"] {
       expect run_command("db backup {name} --replace") == refusal(1, "the backup's file exists")
+    }
+
+    for name in ["db/journal", "db/pages", "safe/../db/pages", "second/journal", "second/pages"] {
+      expect run_command("db backup {name} --replace") == refusal(1, kept_name)
     }
 
     expect ["db", "second", "safe"].map(folder => files_in(folder)) == before
@@ -787,12 +800,12 @@ test "a batch goes on after a backup that fails" with scenarios {
     ("", "../up", "that isn't a request", 1),
     ("--backups safe", "../up", "that isn't a request", 1),
     ("--backups safe", "other", "the backup's file exists", 1),
-    ("--backups db", "journal", "the backup's file exists", 1),
+    ("--backups db", "journal", kept_name, 1),
     ("--backups nowhere", "new", "\"nowhere/new\": no such file or folder", 1),
     ("--backups safe", "new", "the value of record 1 is damaged", 4),
     ("", "other replace", "this batch has no folder for backups", 1),
-    ("--backups db", "journal replace", "the backup's file exists", 1),
-    ("--backups db", "pages replace", "the backup's file exists", 1),
+    ("--backups db", "journal replace", kept_name, 1),
+    ("--backups db", "pages replace", kept_name, 1),
     ("--backups nowhere", "new replace", "\"nowhere/new\": no such file or folder", 1),
     ("--backups safe", "other replace", "the value of record 1 is damaged", 4),
   )
@@ -1219,8 +1232,6 @@ test "a batch doesn't go on in a hard-linked copy that has taken its folder's pl
     expect run_command("original get 1").stdout == "one" and exit_code == 3
   })
 }
-
-const kept_name = "that name is kept for a record file"
 
 test "a backup doesn't replace another record file's pages, though they begin as a backup"
     with scenarios {

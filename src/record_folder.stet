@@ -1,28 +1,26 @@
 // The names in a record file's folder, and how a new record file gets them.
 import file_details
 import io
-import ./backup_text
 import ./journal
 import ./page_file { PageFile }
-import ./sizes { min_page_size }
 
 pub fn journal_path(folder: Path) -> Path { "{folder}/journal" }
 pub fn pages_path(folder: Path) -> Path { "{folder}/pages" }
 fn draft_journal_path(folder: Path) -> Path { "{folder}/.restored-journal" }
 fn draft_pages_path(folder: Path) -> Path { "{folder}/.restored-pages" }
 
-// Whether the plain file at `path` is the journal or the pages of `folder`, or seems to be another
-// record file's. Pages have no header, so any file with their name counts unless it's a backup.
-pub fn holds_records(path: Path, folder: Path) -> Bool {
-  if io.is_same_file(path, journal_path(folder)) or io.is_same_file(path, pages_path(folder)) {
-    return true
-  }
-
+// Whether it ends in one of those four names. Any folder may be a record file's, now or later.
+pub fn has_kept_name(path: Path) -> Bool {
   name = path.name() else return false
-  is_journal = name.bytes == "journal".bytes
-  if not is_journal and name.bytes != "pages".bytes { return false }
-  head = io.open(path).read_exact(0, min_page_size) else return false
-  if is_journal { journal.has_magic(head) } else { not head.starts_with(backup_text.first_line) }
+  name.bytes == "journal".bytes
+    or name.bytes == "pages".bytes
+    or name.bytes == ".restored-journal".bytes
+    or name.bytes == ".restored-pages".bytes
+}
+
+// Whether `path` leads to the journal or the pages of `folder`, under whatever name.
+pub fn holds_records(path: Path, folder: Path) -> Bool {
+  io.is_same_file(path, journal_path(folder)) or io.is_same_file(path, pages_path(folder))
 }
 
 pub data HardLinked { path: Text }

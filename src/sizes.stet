@@ -8,8 +8,6 @@ pub type PageSize = Int where 16 <= it <= max_page_size, "must be from 16 to 327
 pub type AllowedSizes = Int where 1 <= it <= max_allowed_sizes, "must be from 1 to 256"
 pub type CellSize = Int where 1 <= it <= max_page_size
 
-pub const min_page_size: PageSize = 16
-
 // Whether `size` is the smallest of `sizes` that holds a value of this length.
 pub spec fn is_tightest(sizes: [CellSize], length: Int, size: Int) -> Bool {
   length <= size
