@@ -1196,12 +1196,18 @@ test "whichever file two folders share, no command changes it, and both can stil
   })
 }
 
+// It has the folder open, and has answered a `get 1`.
+fn start_batch(options: Str = "") -> scenarios.HostProcess {
+  batch = scenarios.start_command("db batch {options}")
+  batch.type_text("get 1\n")
+  expect batch.wait_for_exit(1s) is none
+  batch
+}
+
 test "a copy that's linked under an open batch is refused at once, and so is a change that waited"
     with scenarios {
   with_three_records(() => {
-    batch = scenarios.start_command("db batch")
-    batch.type_text("get 1\n")
-    expect batch.wait_for_exit(1s) is none
+    batch = start_batch()
     link_into_snap(["journal", "pages"])
     expect scenarios.start_command("snap put x").wait_for_exit(5s) == 3
 
@@ -1217,9 +1223,7 @@ test "a copy that's linked under an open batch is refused at once, and so is a c
 test "a batch doesn't go on in a hard-linked copy that has taken its folder's place"
     with scenarios {
   with_three_records(() => {
-    batch = scenarios.start_command("db batch")
-    batch.type_text("get 1\n")
-    expect batch.wait_for_exit(1s) is none
+    batch = start_batch()
     link_into_snap(["journal", "pages"])
     scenarios.main_host().run_function(() => {
       io.rename("db", "original")
@@ -1299,5 +1303,18 @@ test "a backup never takes a record file's name, wherever that is and whatever h
     if had == old_backup {
       expect run_command("copy restore safe/{name}") == CommandResult { stdout: "4\n" }
     }
+  })
+}
+
+test "a batch whose folder was moved away doesn't replace a newer backup" with scenarios {
+  with_records_to_back_up(() => {
+    batch = start_batch("--backups safe")
+    scenarios.main_host().run_function(() => io.rename("db", "moved"))
+    for command in ["create", "put newer", "backup safe/night"] { _ = scrf(command) }
+    batch.type_text("backup night replace\n")
+    batch.close_input()
+    exit_code = batch.wait_for_exit(5s)
+    expect records_in("safe/night") == ["1 newer"]
+    expect exit_code == 3 and batch.stdout() == "ok abc\n"
   })
 }
