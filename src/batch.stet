@@ -1,6 +1,7 @@
 // Answers a stream of requests, one on each line, while the record file stays open. The requests
 // that arrive together share one commit, and none is answered before it.
 import io
+import system { Disk }
 import ./backup
 import ./backup_file { BackupFailure, OldFile }
 import ./backup_text { escaped }
@@ -71,6 +72,13 @@ fn perform(edit store: Store, backups: Path?, take request: Request) -> Text {
   proved require request is not :backup(_, _) or store.is_committed()
   claim if fails Refusal(_) or old request is :backup(_, _) { identical(store, old store) }
   claim before backup.save(_, _, chosen) { old request is :backup(_, asked) and chosen == asked }
+
+  // A backup only gets its name if the record file was still in place once it was written.
+  claim before Disk.publish(_, _, _) {
+    old request is not :backup(_, _)
+      or (io.File.sync returned _
+        and after io.File.sync(_) returned _ { Store.check_in_place returned _ })
+  }
 
   match take request {
     :put(value) => return "{store.put(value)}"

@@ -1318,3 +1318,58 @@ test "a batch whose folder was moved away doesn't replace a newer backup" with s
     expect exit_code == 3 and batch.stdout() == "ok abc\n"
   })
 }
+
+type Upset = move(Text) | replace_by_copy(Text) | overwrite_journal | replace_by_linked_copy
+
+// It syncs nothing, so it takes no time even on a slow disk.
+fn upset_db(upset: Upset) {
+  scenarios.main_host().run_function(() => match upset {
+    :move("") => io.rename("db", "moved", durable: false)
+    :move(name) => io.rename("db/{name}", "moved", durable: false)
+    :replace_by_copy(name) => io.copy_file("snap/{name}", "db/{name}", durable: false)
+    :overwrite_journal => io.open_to_write("db/journal", create: false).resize(0)
+    :replace_by_linked_copy => {
+      io.rename("db", "moved", durable: false)
+      io.rename("snap", "db", durable: false)
+    }
+  })
+}
+
+fn any_upset() -> Upset {
+  name = each("journal", "pages")
+  each(
+    Upset.move(""),
+    :move(name),
+    :replace_by_copy(name),
+    :overwrite_journal,
+    :replace_by_linked_copy,
+  )
+}
+
+test "any backup stops a batch whose files aren't in place, even if they go in the middle of it"
+    with scenarios {
+  upset = any_upset()
+  (request, is_under_way) = each(
+    ("new", false),
+    ("other", false),
+    ("pages", false),
+    ("other replace", false),
+    ("new", true),
+    ("other replace", true),
+  )
+  with_records_to_back_up(() => {
+    batch = start_batch("--backups safe")
+    link_into_snap(["journal", "pages"])
+    scenarios.main_host().set_disk_fault(:slow(10s))
+    if not is_under_way { upset_db(upset) }
+    batch.type_text("get 4\nbackup {request}\nget 1\n")
+    if is_under_way {
+      expect batch.wait_for_exit(1s) is none and files_in("safe").size == 2
+      upset_db(upset)
+    }
+
+    batch.close_input()
+    expect batch.wait_for_exit(60s) == 3 and batch.stdout() == "ok abc\nok\n"
+    expect files_in("safe").keys() == ["other"] and read_file("safe/other") == "precious"
+  })
+}
