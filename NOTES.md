@@ -61,7 +61,10 @@ None.
   way, and later ones wait for it.
 - If the folder or one of its files is moved or replaced while a command has it open, the command's
   next write stops it with exit code 3, and leaves what's now there alone. Until then, a batch
-  answers from the files that it opened.
+  answers from the files that it opened. Writing over `pages` in place, as `cp` does, isn't noticed.
+- A batch's backup counts as such a write. It looks before it judges whether the name is kept or
+  taken, and again just before it takes the name. A bad NAME or a missing `--backups` is still only
+  refused. The `backup` command doesn't look: it saves the records that it found when its turn came.
 - Hard links are counted once, when a command's turn comes and before it looks for damage. A batch is
   refused even if it would only read, and one that's already open goes on. `create` and `restore` open
   no record file, and don't count them.

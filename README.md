@@ -90,7 +90,8 @@ That command waits for an open batch, so **a running service asks its batch.** S
 replies `ok` and the number of records. It holds what earlier lines did, committed first, and nothing
 of later lines. NAME has only ASCII letters, digits, `-`, `_` and `.`, and doesn't start with `.`. A
 backup that fails gets `error` and the reason, and the batch goes on. A file that can't be written
-counts as a refusal there.
+counts as a refusal there. But if the batch's folder or either of its files has been moved or replaced,
+a backup stops it with exit code 3, as a write does, and makes or changes no backup.
 
 **A nightly job can keep one name,** by asking for tonight's backup to replace last night's:
 ```sh

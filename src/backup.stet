@@ -1,9 +1,10 @@
 // Saves every record in a new file of text.
 import crc
+import io
 import system { Disk }
 import ./backup_text { Header, end_line, header_lines, record_line }
 import ./directory { Id }
-import ./backup_file { BackupFile, OldFile }
+import ./backup_file { BackupFile, OldFile, no_check }
 import ./store { Records }
 
 // Lines are written once there are this many bytes of them.
@@ -11,8 +12,13 @@ const run_size = 1 << 16
 
 // Returns the number of records. A failure leaves no new file, unless that has already replaced the
 // old one. An `io.Error` is always about the record file, since the backup's own are
-// `BackupFailure`s.
-pub fn save(records: Records, path: Path, old_file: OldFile = :keep) -> Int {
+// `BackupFailure`s. `last_check` can still call it off once the draft is on the disk.
+pub fn save(
+  records: Records,
+  path: Path,
+  old_file: OldFile = :keep,
+  last_check: fn() fails io.Error = no_check,
+) -> Int {
   claim never uses files except [
     files.read,
     BackupFile.start,
@@ -30,7 +36,7 @@ pub fn save(records: Records, path: Path, old_file: OldFile = :keep) -> Int {
   }
 
   claim before BackupFile.start(_, chosen, _) { chosen == old_file }
-  claim before BackupFile.finish(_) { write_lines returned _ }
+  claim before BackupFile.finish(_, _) { write_lines returned _ }
   claim if succeeds {
     BackupFile.finish returned _ and BackupFile.discard never called
   }
@@ -42,7 +48,7 @@ pub fn save(records: Records, path: Path, old_file: OldFile = :keep) -> Int {
   var file = BackupFile.start(path, old_file, records.folder)
   {
     count = write_lines(records, edit file)
-    file.finish()
+    file.finish(last_check)
     count
   } catch e {
     file.discard()

@@ -102,7 +102,10 @@ pub fn BackupFile.add(edit self, bytes: [u8]) fails BackupFailure {
   @added = proof_only(@added + bytes)
 }
 
-pub fn BackupFile.finish(edit self) fails BackupFailure {
+pub fn no_check() {}
+
+pub fn BackupFile.finish(edit self, last_check: fn() fails io.Error = no_check)
+    fails BackupFailure | io.Error {
   // Its bytes are on the disk before it has its name, and its name is before this returns.
   claim before Disk.publish(_, _, _) { io.File.sync returned _ }
   claim if succeeds {
@@ -121,12 +124,12 @@ pub fn BackupFile.finish(edit self) fails BackupFailure {
 
   claim if Disk.publish called and io.exists(old @path) returned true { @is_replacing }
 
+  @draft.sync() catch e { fail failure(@path, e.reason) }
+  last_check()
   @publish() catch e { fail failure(@path, e.reason) }
 }
 
 fn BackupFile.publish(edit self) fails io.Error {
-  @draft.sync()
-
   // Something else may have taken the name since the start, and this rename wouldn't notice.
   if @old_file is :replace and io.exists(@path) {
     if not gives_way(@path, @old_file, @source) { fail io.error(@path, :exists) }

@@ -89,7 +89,11 @@ fn perform(edit store: Store, backups: Path?, take request: Request) -> Text {
     :migrate(pages) => return "{store.migrate(pages)}"
     :backup(name, old_file) => {
       folder = backups else fail Refusal.no_backup_folder
-      return "{backup.save(store.records, "{folder}/{name}", old_file)}"
+
+      // A backup can take seconds, or wait for another, so it checks again at its end.
+      store.check_in_place()
+      count = backup.save(store.records, "{folder}/{name}", old_file, () => store.check_in_place())
+      return "{count}"
     }
   }
 

@@ -1360,8 +1360,7 @@ test "any backup stops a batch whose files aren't in place, even if they go in t
   with_records_to_back_up(() => {
     batch = start_batch("--backups safe")
     link_into_snap(["journal", "pages"])
-    scenarios.main_host().set_disk_fault(:slow(10s))
-    if not is_under_way { upset_db(upset) }
+    if is_under_way { scenarios.main_host().set_disk_fault(:slow(10s)) } else { upset_db(upset) }
     batch.type_text("get 4\nbackup {request}\nget 1\n")
     if is_under_way {
       expect batch.wait_for_exit(1s) is none and files_in("safe").size == 2

@@ -146,7 +146,7 @@ pub fn Store.open(folder: Path) -> Store {
 
 // The lock doesn't stop someone from moving the folder or restoring a backup. Going on would then
 // lose our changes, or mix our files with theirs.
-fn Store.check_in_place(self) {
+pub fn Store.check_in_place(self) {
   folder = @records.folder
   if not @journal.is_in_place() { fail io.error(journal_path(folder), :changed) }
   if not @records.pages.is_at(pages_path(folder)) { fail io.error(pages_path(folder), :changed) }
