@@ -21,6 +21,7 @@ None.
 11. At every moment of a replacement, its name holds the whole old file or the whole new backup.
 12. Using a hard-linked copy never changes the original's records.
 13. A backup never takes the name `journal`, `pages`, `.restored-journal` or `.restored-pages`.
+14. Private records stay private through a backup and a restore.
 
 ## Other rules that a user would notice
 - Identifiers count up from 1. One whose `put` was never committed is given out again.
@@ -82,6 +83,9 @@ None.
   damaged, even if its checksum is right.
 - A backup makes no folder for its file. If another backup to that name is under way, it waits for
   that one to end. It names the lowest damaged record, but a name that's taken is reported first.
+- A new backup and a restore's files are never executable, and their owner can read and write them
+  unless the umask says otherwise. A folder that the group or others can't enter denies them everything.
+- If a restore's folder has empty pages already, the new ones share no more than those did.
 - A kept name is refused even if its folder is missing, or a slash follows it.
 - A replacement keeps the old file's permissions, or warns that it has fewer. A read-only file gives
   way too, but a pipe, a socket or a device is refused, as a folder is. Another hard link to the old

@@ -116,6 +116,13 @@ that you reach by another name: one that was renamed, the target of its symbolic
 disk that ignores case. And if a backup already has a kept name, or you give it one, a `create` or a
 `restore` in its folder may delete it. So rename it.
 
+**Private records stay private.** A backup to a free name gives the group and others no permission that
+the record file's folder, journal or pages denies them. A restore's files give them none that the backup
+denies. That goes for drafts too, and the umask still applies. A replacement keeps the old file's
+permissions, so `chmod` the old backup too when you make a record file private. Only these modes count:
+not the folders further up, the folder that a backup is in, access lists, or which user and group own
+a file. A new file belongs to whoever ran the command, and a restore's new folder follows the umask.
+
 **The batch pauses for the whole backup.** Earlier lines get their replies first, and later ones wait.
 That took 2 to 3.5 s for 3 million values of about 40 bytes, or 1.5 s for 1 GB of the largest values,
 with the pages in the system's cache. It's longer if they have to come from a slow disk. Restoring

@@ -35,17 +35,17 @@ pub fn save(
       and name != ".restored-pages".bytes
   }
 
-  claim before BackupFile.start(_, chosen, _) { chosen == old_file }
+  claim before BackupFile.start(_, chosen, _, _) { chosen == old_file }
   claim before BackupFile.finish(_, _) { write_lines returned _ }
   claim if succeeds {
     BackupFile.finish returned _ and BackupFile.discard never called
   }
 
   claim if fails {
-    after BackupFile.start(_, _, _) returned _ { BackupFile.discard called }
+    after BackupFile.start(_, _, _, _) returned _ { BackupFile.discard called }
   }
 
-  var file = BackupFile.start(path, old_file, records.folder)
+  var file = BackupFile.start(path, old_file, records.folder, records.mode_for_copy())
   {
     count = write_lines(records, edit file)
     file.finish(last_check)

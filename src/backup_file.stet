@@ -3,6 +3,7 @@
 import io
 import system { Disk, FsError, OpenFile, Overwrite }
 import tasks
+import ./modes { Mode }
 import ./record_folder { has_kept_name, holds_records }
 
 // What becomes of a file that already has the backup's name.
@@ -42,7 +43,8 @@ fn gives_way(path: Path, old_file: OldFile, source: Path) -> Bool {
     and not holds_records(path, source)
 }
 
-pub fn BackupFile.start(path: Path, old_file: OldFile, source: Path) -> BackupFile
+// `mode` is only for a name that's free.
+pub fn BackupFile.start(path: Path, old_file: OldFile, source: Path, mode: Mode) -> BackupFile
     fails BackupFailure {
   claim before Disk.draft_in_turn(_, _, allowed, _) { allowed is :nothing or old_file is :replace }
   claim if succeeds {
@@ -52,10 +54,11 @@ pub fn BackupFile.start(path: Path, old_file: OldFile, source: Path) -> BackupFi
   }
 
   if has_kept_name(path) { fail BackupFailure.name_kept }
-  start_draft(path, old_file, source) catch e { fail failure(path, e.reason) }
+  start_draft(path, old_file, source, mode) catch e { fail failure(path, e.reason) }
 }
 
-fn start_draft(path: Path, old_file: OldFile, source: Path) -> BackupFile fails io.Error {
+fn start_draft(path: Path, old_file: OldFile, source: Path, mode: Mode) -> BackupFile
+    fails io.Error {
   // Its last name would be taken for the file's.
   names_folder = path.display().ends_with("/")
   if io.exists(path) and (names_folder or not gives_way(path, old_file, source)) {
@@ -75,7 +78,7 @@ fn start_draft(path: Path, old_file: OldFile, source: Path) -> BackupFile fails 
   // With :read_only, a file gives way even if it can't be written, and passes on its permissions.
   overwrite: Overwrite = if old_file is :replace { :read_only } else { :nothing }
   loop {
-    match Disk.draft_in_turn(folder, name.bytes, overwrite, none) {
+    match Disk.draft_in_turn(folder, name.bytes, overwrite, mode) {
       :ok(draft) => return BackupFile {
         path,
         old_file,

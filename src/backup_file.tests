@@ -16,20 +16,20 @@ fn Obstacle.make(self, path: Path) {
 }
 
 test "only a plain file gives way, even to a replacement that's already under way" {
-  var file = BackupFile.start("night", :replace, "db")
+  var file = BackupFile.start("night", :replace, "db", 0o666)
   file.add("new")
   each(Obstacle.all).make("night")
   before = io.stat_no_follow("night")
   expect file.finish() fails :name_taken
   file.discard()
-  expect BackupFile.start("night", :replace, "db") fails :name_taken
+  expect BackupFile.start("night", :replace, "db", 0o666) fails :name_taken
   expect io.stat_no_follow("night") == before and io.read_text("target") == "precious"
   expect io.list_names(".") == ["night", "target"]
 }
 
 test "a file that takes the name during a backup only gives way to a replacement" {
   old_file = each(OldFile.all)
-  var file = BackupFile.start("night", old_file, "db")
+  var file = BackupFile.start("night", old_file, "db", 0o666)
   file.add("new")
   Fs.write_file("night", "old")
   file.finish() catch :name_taken { file.discard() }
@@ -40,10 +40,10 @@ test "a replacement keeps a private or read-only file's mode, even after one tha
   mode = each(0o600, 0o400)
   io.save("night", "old")
   file_details.chmod("night", mode)
-  _ = BackupFile.start("night", :replace, "db")
+  _ = BackupFile.start("night", :replace, "db", 0o666)
   expect io.list_names(".").size == 2
 
-  var file = BackupFile.start("night", :replace, "db")
+  var file = BackupFile.start("night", :replace, "db", 0o666)
   file.add("new")
   file.finish()
   expect io.list_names(".") == ["night"] and io.read_text("night") == "new"

@@ -3,6 +3,7 @@
 import io
 import ./damage { Damage }
 import ./directory { Directory, Id, cells_never_overlap, end_of, start_of }
+import ./modes
 
 // Neighboring cells are written together, up to about this many bytes.
 const run_size = 1 << 18
@@ -25,6 +26,8 @@ pub fn PageFile.new(take file: io.File, size: Size) -> PageFile {
 pub fn PageFile.is_at(self, path: Path) -> Bool {
   io.stat(path) is some(found) and found.is_same_file(@file.stat())
 }
+
+pub fn PageFile.mode(self) -> Int { modes.of(@file) }
 
 pub fn PageFile.read(self, offset: Int, length: Size) -> List<u8> {
   @file.read_exact(offset, length) else fail Damage.pages_cut_short

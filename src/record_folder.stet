@@ -2,6 +2,7 @@
 import file_details
 import io
 import ./journal
+import ./modes { Mode }
 import ./page_file { PageFile }
 
 pub fn journal_path(folder: Path) -> Path { "{folder}/journal" }
@@ -57,13 +58,12 @@ pub fn lock_folder(folder: Path, shared: Bool) -> io.Lock {
   io.lock(path, shared: shared)
 }
 
-// Makes the folder if it's missing. It's left with no journal, and an empty file of pages.
+// Makes the folder if it's missing. It's left with no journal, and with no pages or empty ones.
 pub fn lock_unused(folder: Path) -> io.Lock {
   io.make_folders(folder)
   lock = lock_folder(folder, shared: false)
   refuse_if_used(folder)
   remove_drafts(folder)
-  _ = io.open_to_write(pages_path(folder))
   lock
 }
 
@@ -75,7 +75,8 @@ fn refuse_if_used(folder: Path) {
 
   // An empty one is left from a run that was stopped, but any other is somebody's data.
   if not is_half_published(folder)
-      and io.open_to_write(pages_path(folder), durable: false).size() > 0 {
+      and io.stat(pages_path(folder)) is not none
+      and io.open_to_write(pages_path(folder), create: false).size() > 0 {
     fail io.error(pages_path(folder), :exists)
   }
 }
@@ -89,12 +90,14 @@ fn is_half_published(folder: Path) -> Bool {
 }
 
 // Call this and the rest only with the lock from `lock_unused`.
-pub fn start_draft_pages(folder: Path) -> PageFile {
-  PageFile.new(io.create_new(draft_pages_path(folder), replacing: pages_path(folder)), 0)
+pub fn start_draft_pages(folder: Path, mode: Mode) -> PageFile {
+  // They're no more open than any empty pages whose place they'll take.
+  allowed = modes.copy_of(modes.at(pages_path(folder)) else mode)
+  PageFile.new(modes.create_new(draft_pages_path(folder), mode & allowed), 0)
 }
 
 // Makes a record file of these pages, which have been synced. It exists from the last rename.
-pub fn publish_drafts(folder: Path, pages: PageFile, snapshot: [u8]) {
+pub fn publish_drafts(folder: Path, pages: PageFile, snapshot: [u8], mode: Mode) {
   claim before io.rename(_, _, _) {
     journal.start returned _
       and after journal.start(_, _, _) returned _ { refuse_if_used returned _ }
@@ -104,6 +107,9 @@ pub fn publish_drafts(folder: Path, pages: PageFile, snapshot: [u8]) {
   claim if succeeds { io.rename_new returned _ }
 
   check_in_place(folder, pages)
+
+  // A save keeps the mode of the file that it replaces, even in its own draft.
+  _ = modes.create_new(draft_journal_path(folder), mode)
   _ = journal.start(draft_journal_path(folder), snapshot)
 
   // The lock doesn't stop someone from moving the folder, or copying a record file into it.

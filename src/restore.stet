@@ -7,6 +7,7 @@ import ./backup_text { Header, Record }
 import ./catalog { Catalog, Refusal, Tuning, checksum, is_settled, is_snug }
 import ./damage { Damage }
 import ./directory { Directory, Id, NextId, start_of }
+import ./modes
 import ./page_file { PageFile, others_end_by, was_written }
 import ./record_folder { lock_unused, publish_drafts, remove_drafts, start_draft_pages }
 import ./saved
@@ -83,13 +84,14 @@ fn make_plan(file: io.File, options: Restore) -> Plan {
 }
 
 fn build(folder: Path, file: io.File, plan: Plan, max_held: Size) {
-  claim before publish_drafts(_, _, snapshot) {
+  claim before publish_drafts(_, _, snapshot, _) {
     any load returned catalog { snapshot == saved.encode_snapshot(catalog) }
   }
 
-  var pages = start_draft_pages(folder)
+  mode = modes.copy_of(modes.of(file))
+  var pages = start_draft_pages(folder, mode)
   catalog = load(file, plan, edit pages, max_held)
-  publish_drafts(folder, pages, saved.encode_snapshot(catalog))
+  publish_drafts(folder, pages, saved.encode_snapshot(catalog), mode)
 }
 
 // Each value goes to the lowest page that has room for it, which leaves the pages packed.

@@ -69,15 +69,15 @@ test "a restore leaves alone a record file that has arrived in its folder" {
 
   file = open_backup(["one"])
   _lock = lock_unused("db")
-  var pages = start_draft_pages("db")
+  var pages = start_draft_pages("db", 0o666)
   snapshot = saved.encode_snapshot(load(file, make_plan(file, Restore {}), edit pages, 0))
   if each(false, true) {
     io.rename("db", "moved")
     io.rename("other", "db")
-    expect publish_drafts("db", pages, snapshot) fails io.Error { reason: :changed, .. }
+    expect publish_drafts("db", pages, snapshot, 0o666) fails io.Error { reason: :changed, .. }
   } else {
     for (name, contents) in arrived { io.save("db/{name}", contents) }
-    expect publish_drafts("db", pages, snapshot) fails io.Error { reason: :exists, .. }
+    expect publish_drafts("db", pages, snapshot, 0o666) fails io.Error { reason: :exists, .. }
     remove_drafts("db")
   }
 
@@ -93,7 +93,7 @@ test "a restore that fails at any step leaves the whole record file, or gives ba
       if io.exists("db/journal") {
         expect Records.open("db").get(2) == "three".bytes
       } else if io.exists("db") {
-        expect files_in("db").all(file => file == ("pages", []))
+        expect files_in("db").is_empty()
       }
 
       continue

@@ -7,6 +7,7 @@ import ./catalog { Catalog, Change, Refusal, Tuning, checksum, has_made, is_snug
 import ./damage { Damage }
 import ./directory { Directory, Id, end_of, start_of }
 import ./journal { Journal }
+import ./modes { Mode }
 import ./page_file { PageFile, others_end_by, was_written }
 import ./record_folder {
   is_locked_folder, journal_path, lock_folder, lock_unused, pages_path, refuse_if_linked,
@@ -54,6 +55,7 @@ pub Progress is Shown {
 
 pub fn create(folder: Path, page_size: PageSize, allowed: AllowedSizes) {
   _lock = lock_unused(folder)
+  _ = io.open_to_write(pages_path(folder))
   empty = Catalog.new(Directory.new(page_size, 0), Tuning { allowed, sizes: [] })
   _ = journal.start(journal_path(folder), saved.encode_snapshot(empty))
 }
@@ -129,6 +131,12 @@ pub fn Records.find_damaged(self) -> List<Id> {
 // page is only in the journal so far.
 pub fn Records.spare_bytes(self) -> Int {
   @pages.size() - @catalog.space.page_count() * @catalog.directory.page_size
+}
+
+// The mode for a copy of the records, as things stand now. It's private if the journal has gone.
+pub fn Records.mode_for_copy(self) -> Mode {
+  journal_mode = modes.at(journal_path(@folder)) else 0
+  modes.copy_from_folder(modes.of(@lock.file)) & modes.copy_of(journal_mode & @pages.mode())
 }
 
 pub fn Store.open(folder: Path) -> Store {
