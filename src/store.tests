@@ -2,7 +2,7 @@
 import crc
 import file_details
 import random
-import system { FakeDisk }
+import system { FakeDisk, FsError }
 import tasks
 import ./backup
 import ./backup_file { BackupFailure, OldFile }
@@ -459,6 +459,21 @@ test "a commit isn't built on one that a killed run left, and a failed sync then
   take_steps(edit model, [:put(7, 1)])
   Disk.restart(each(0..4))
   expect_same(Records.open("db"), model)
+}
+
+test "of all that a sync can answer, only a read-only disk's answers let reading go on" {
+  var model = Model {}
+  commit_each(edit model, [:put(5, 2), :checkpoint, :put(7, 1)])
+  reason = each(FsError.all)
+  Disk.sync_yielding.answer_next(:failed(reason))
+  if reason is :read_only | :invalid {
+    expect_same(Records.open("db"), model)
+  } else {
+    expect Records.open("db") fails io.Error { .. }
+  }
+
+  Disk.sync_yielding.answer_next(:failed(reason))
+  expect Store.open("db") fails io.Error { .. }
 }
 
 // Opens the records again and again, and holds them for a second each time. Returns its longest

@@ -28,3 +28,21 @@ for error in EROFS EINVAL; do
   test "$(failing $error 1 backup $error)" = "$(printf '1\nexit 0')"
   cmp $error expected
 done
+
+# Any other error still stops them.
+for error in EIO ENOSPC EDQUOT EACCES EOPNOTSUPP ENOSYS; do
+  for command in "get 1" check report "backup never"; do
+    test "$(failing $error 1 $command | tail -n 1)" = "exit 3"
+  done
+done
+
+# And those two still stop a backup's own sync, and a command that can change the file.
+for error in EROFS EINVAL; do
+  test "$(failing $error 2 backup never | tail -n 1)" = "exit 3"
+  test ! -e never
+  for command in "put b" "replace 1 b" "delete 1" batch tune migrate checkpoint; do
+    test "$(failing $error 1 $command | tail -n 1)" = "exit 3"
+  done
+
+  test "$(failing $error 2 put b | tail -n 1)" = "exit 3"
+done
