@@ -1,7 +1,10 @@
 # Notes
 
 ## Open questions about the spec
-None.
+- **Is `EINVAL` from a folder's sync a failed sync?** The ticket says that any other failed sync is
+  "still" exit code 3, but this one never was. It's how a disk says that it can't sync folders, and
+  refusing would rule such disks out. So every command goes on, and a new name lasts only as that disk
+  makes it.
 
 ## Rules that must always hold
 1. An identifier returns the last value that I committed under it, whatever was killed, and when.

@@ -78,6 +78,14 @@ cp -a snap parted && rm -r snap && mv parted snap
 ```
 A batch that was open when the links were made goes on, and may leave the copy damaged.
 
+## Read-only disks
+
+`get`, `check`, `report` and `backup` sync the journal before they show what's in it. If that answers
+`EROFS` or `EINVAL`, as a read-only disk may, they go on as usual, so you can back up to another disk.
+A last commit that was never acknowledged may then be shown, and yet be gone after a power cut. Any other
+failed sync is exit code 3, including the backup's own, and any by a command that can change the file.
+NOTES.md has the one exception, which is a disk that can't sync folders.
+
 ## Backups
 
 `scrf db backup FILE` saves every record and prints their number. It only reads the record file, like

@@ -75,7 +75,7 @@ pub fn Records.open(folder: Path) -> Records {
   file = io.read(journal_path(folder))
 
   // A run that was killed may not have synced its last commit, which we're about to show.
-  io.sync(journal_path(folder))
+  journal.sync_unless_read_only(journal_path(folder))
   Records.recover(folder, journal.parse(file), io.open(pages_path(folder)), lock)
 }
 

@@ -44,5 +44,6 @@ for error in EROFS EINVAL; do
     test "$(failing $error 1 $command | tail -n 1)" = "exit 3"
   done
 
-  test "$(failing $error 2 put b | tail -n 1)" = "exit 3"
+  # The second is the folder's, and the third is the commit's.
+  test "$(failing $error 3 put b | tail -n 1)" = "exit 3"
 done
