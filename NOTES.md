@@ -61,8 +61,8 @@
   which older builds refuse.
 - A damaged journal stops every command, and nothing salvages it. Damage to just the newer mark is
   taken for a crash, if a whole commit follows the other.
-- Commands that only read can run together. One that changes the file waits for those that are under
-  way, and later ones wait for it.
+- Commands that only read can run together, and one that can change the file runs alone. Commands that
+  wait together may take their turns in any order, but readers can't keep a change waiting forever.
 - If the folder or one of its files is moved or replaced while a command has it open, the command's
   next write stops it with exit code 3, and leaves what's now there alone. Until then, a batch
   answers from the files that it opened. Writing over `pages` in place, as `cp` does, isn't noticed.

@@ -37,6 +37,10 @@ The report counts every page up to the last that has a record, or to the end of 
 further, and part of a page counts as a whole one. It doesn't count the journal. A checkpoint gives
 back the free pages at the end, which lowers the `free` row and the totals, and no other row.
 
+**Put `--` before a value** that you don't control, as in `scrf db replace 1 -- "$value"`. Otherwise one
+that starts with `-` may be taken for an option: `-h` prints the help and stores nothing, with exit
+code 0, and a value of `--` makes the command read standard input.
+
 **A service should keep `batch` open,** since every other command loads the whole directory first.
 It reads a request from each line: `put VALUE`, `get ID`, `replace ID VALUE`, `delete ID`,
 `tune [SIZES]`, `migrate [PAGES]` or `backup NAME [replace]`. It answers each with a line, `ok [ANSWER]`
@@ -56,6 +60,7 @@ to read its replies. Put a file between them instead of a pipe.
 | 2 | The command line is wrong |
 | 3 | A file or a stream failed, or a file has another hard link. A change that wasn't acknowledged may or may not have been made |
 | 4 | The files are damaged, or the backup is |
+| 102 | Memory ran out. What that leaves is what a kill would leave |
 
 **Limits.** A value is at most a page long, and a page has 16 to 32,768 bytes. A tuning chooses up to
 256 sizes (16 by default). There are 2^32 - 1 identifiers. Each one that was ever issued keeps a
@@ -66,6 +71,9 @@ below `next`, however few records the backup has.
 million at random in 1.5 s. Migrating them all took 5 s. A single command took 0.15 s and 130 MB.
 
 ## Copies
+
+**Don't copy over a record file that's open.** End its batch first. A batch doesn't notice a `cp` over
+`db/pages`, and goes on to write into those pages or cut them short, which loses records.
 
 **A hard-linked copy isn't a snapshot.** After `cp -al db snap` the two folders share their files, so
 a change in one would spoil the other. While `journal` or `pages` has another hard link, a command that

@@ -95,3 +95,31 @@ for n in $(seq 10); do "$PROGRAM" restored backup raced --replace > "count$n" & 
 wait
 for n in $(seq 10); do test "$(cat "count$n")" = 24; done
 cmp raced links/b
+
+# A hard-linked copy stops changes in both folders, until they're parted as README.md says.
+"$PROGRAM" original create
+"$PROGRAM" original put a > /dev/null
+cp -al original snap
+for folder in original snap; do
+  test "$(exit_code "$PROGRAM" $folder checkpoint)" = 3
+  test "$("$PROGRAM" $folder get 1)" = a
+done
+cp -a snap parted && rm -r snap && mv parted snap
+"$PROGRAM" snap replace 1 b
+"$PROGRAM" snap checkpoint
+"$PROGRAM" original checkpoint
+test "$("$PROGRAM" original get 1)" = a
+
+# A private folder gives a private backup, and that gives private files.
+umask 022
+chmod 700 original
+"$PROGRAM" original backup private > /dev/null
+"$PROGRAM" again restore private > /dev/null
+test "$(ls -l private again/journal again/pages | cut -c 1-10 | uniq)" = "-rw-------"
+
+# After a --, a value isn't taken for an option.
+for value in -h --help --; do
+  "$PROGRAM" again replace 1 -- "$value" < /dev/null
+  test "$("$PROGRAM" again get "$("$PROGRAM" again put -- "$value" < /dev/null)")" = "$value"
+  test "$("$PROGRAM" again get 1)" = "$value"
+done
