@@ -238,6 +238,8 @@ succeeds: that sound files can be read, migrated, backed up and restored is only
   `backup NAME replace`. Just before it does, it has checked that the name is still free or a plain
   file's. It's only tested that this is the name that you gave, and that a backup which fails removes
   no file but its own.
+- **A backup never takes one of the four kept names,** whatever path you give it. What it says
+  instead is only tested.
 - **A record's line in a backup reads back** as the same identifier and value, whatever bytes that
   has. No other line is taken for that record.
 - **A restore stores each record that it reads, and no others,** under its identifier and in its own
@@ -250,8 +252,10 @@ succeeds: that sound files can be read, migrated, backed up and restored is only
 
 - Checksums, on the journal when it's opened and on each value that's read from a page. It's proved
   that `get` returns nothing that fails this check, but damage that keeps the same CRC-32C passes it.
-- That the folder still has the files that were opened, before each commit and before a checkpoint
-  writes either file. It's proved that a checkpoint makes this check. What it notices is only tested.
+- That the folder and its files are still those that were opened, before each commit, before a
+  checkpoint writes either file, and before and after a batch writes a backup. It's proved that a
+  checkpoint makes this check, and that a batch makes it between syncing a backup and naming it. What
+  it notices is only tested.
 - That a backup has the same header and the same lengths when a restore reads it again, as well as a
   right checksum. The proof that the sizes are optimal relies on this.
 - That the cell which is picked for a value is free. A wrong pick would stop the program before that
@@ -271,8 +275,15 @@ succeeds: that sound files can be read, migrated, backed up and restored is only
   looks after every file operation, with a fault at each step. Simulations try kills and power cuts, and
   run it beside a restore or another backup. A script kills one among three million records, and makes
   one while a restore is reading the old file.
-- Telling a record file's journal and pages from other files. It's proved that a replacement makes
-  this check before it writes over a file.
+- **Using a hard-linked copy never changes the original's records.** Every command is tried from both
+  folders, with either file or both linked, and links are made under an open batch. A restore is killed
+  at each step, on a disk that renames by linking, and what it leaves is never refused.
+- **Private records stay private through a backup and a restore.** Every file's mode is looked at before
+  each step, drafts included, for generated modes and umasks.
+- Which failed syncs let reading go on. A script injects the errors into the real program, if `strace`
+  is there. No read-only disk was mounted.
+- Knowing the record file's own journal and pages under another name. It's proved that a replacement
+  makes this check before it writes over a file.
 - That a restored file is packed, and reports what `tune` and `migrate` would have left, over generated
   histories. Its options and the record that it names for not fitting are tried on examples.
 - That commits replay to the state that made them, and that a migration ends, with as few pages of
