@@ -965,6 +965,17 @@ test "whatever fails, a restore leaves the whole record file or none, and can be
   })
 }
 
+test "a record file that a killed run made isn't lost once it has been read" with scenarios {
+  maker = each("restore safe/old", "create")
+  reader = each("get 1", "check", "report", "backup safe/new")
+  with_old_backup(() => {
+    simulate(only: [:crash], () => _ = run_command("db {maker}"))
+    is_seen = run_command("db {reader}").exit_code == 0
+    scenarios.power_loss()
+    if is_seen { expect scrf("check") == "" }
+  })
+}
+
 test "create takes a folder where a restore was killed, and leaves no excuse to take it again"
     with scenarios {
   with_old_backup(() => {
