@@ -143,14 +143,18 @@ pub fn start(path: Path, snapshot: [u8], commits: [[u8]] = []) -> Journal {
   }
 }
 
-// For a run that only reads. A read-only disk may answer any sync with EROFS or EINVAL.
-pub fn sync_unless_read_only(path: Path) {
+// For a run that only reads. A read-only disk may answer any sync with EROFS or EINVAL, and then
+// this returns false.
+pub fn sync_unless_read_only(path: Path) -> Bool {
   file = io.open(path)
   file.sync() catch e {
     // If it were just dropped, the runtime would warn of lost writes, though we've made none.
     file.close() catch _ {}
-    if e.reason is not :read_only | :invalid { fail e }
+    if e.reason is :read_only | :invalid { return false }
+    fail e
   }
+
+  true
 }
 
 // Opens a journal for `resume`. Read it through this and not by its name, which another file may

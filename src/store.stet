@@ -75,8 +75,12 @@ pub fn Records.open(folder: Path) -> Records {
   file = io.read(journal_path(folder))
 
   // A run that was killed may not have synced its last commit, which we're about to show.
-  journal.sync_unless_read_only(journal_path(folder))
-  Records.recover(folder, journal.parse(file), io.open(pages_path(folder)), lock)
+  can_sync = journal.sync_unless_read_only(journal_path(folder))
+  contents = journal.parse(file)
+
+  // Or the name of a new journal. Any run that has added a commit synced that first.
+  if can_sync and contents.commits.is_empty() { io.sync_parent(journal_path(folder)) }
+  Records.recover(folder, contents, io.open(pages_path(folder)), lock)
 }
 
 fn Records.recover(

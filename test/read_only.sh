@@ -29,6 +29,11 @@ for error in EROFS EINVAL; do
   cmp $error expected
 done
 
+# A journal with no commits has its name synced too, but not on such a disk.
+"$PROGRAM" db checkpoint
+for error in EROFS EINVAL; do test "$(failing $error 1+ get 1)" = "aexit 0"; done
+"$PROGRAM" db put b > /dev/null
+
 # Any other error still stops them.
 for error in EIO ENOSPC EDQUOT EACCES EOPNOTSUPP ENOSYS; do
   for command in "get 1" check report "backup never"; do
