@@ -1409,3 +1409,42 @@ test "private records stay private through a backup and a restore" with scenario
     }
   })
 }
+
+test "a restored file is changed, tuned again and migrated" with scenarios {
+  scenarios.run(main, autostart: false, () => {
+    write_file(
+      "old",
+      "scrf backup 1\npage-size 16\nsizes 2\nnext 7\n1 a\n2 abc\n3 xyz\n5 abcde\nend 96cd413e\n",
+    )
+    expect scrf("restore old --sizes 1") == "4\n" and scrf("put -- -h") == "7\n"
+    expect scrf("replace 1", "0123456789") == "" and scrf("tune --sizes 2") == "3 10\n"
+    input = "get 7\nget 1\nput seventeen-bytes-x\nput 100%\nreplace 2\nget 2\ndelete 4\ntune\nmigrate 0\nput cut"
+    expect run_command("db batch", input: input) == CommandResult {
+      exit_code: 1,
+      stdout: """
+        ok -h
+        ok 0123456789
+        error the value is longer than a page, which has 16 bytes
+        error that isn't a request
+        ok
+        ok
+        error there's no record 4
+        ok 3 10
+        ok moved 0 records from 0 pages, more to do
+        error the last line has no end
+
+        """,
+      stderr: "scrf: 4 requests failed\n",
+    }
+
+    expect scrf("migrate") == "moved 7 records from 4 pages, done\n"
+    expect run_command("db create") == refusal(3, "\"db/journal\": it already exists")
+    expect scrf("report") == """
+      size   state  pages  records  values  padding  vacant  ends  wasted
+         3  chosen      1        3       5        4       6     1      11
+        10  chosen      2        2      15        5       0    12      17
+       all       -      3        5      20        9       6    13      28
+
+      """
+  })
+}
