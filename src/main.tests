@@ -8,9 +8,9 @@ import server/scenarios {
 }
 import ./backup_text { escaped }
 
-// Runs a command on the record file, expects it to succeed, and returns what it printed.
-fn scrf(arguments: Str, input: [u8] = []) -> Text {
-  outcome = run_command("db {arguments}", input: input)
+// Runs a command, expects it to succeed, and returns what it printed.
+fn scrf(command: Str, input: [u8] = []) -> Text {
+  outcome = run_command(command, input: input)
   expect outcome.stderr == "" and outcome.exit_code == 0
   outcome.stdout
 }
@@ -26,7 +26,7 @@ fn journal_bytes() -> List<u8> {
 // The pages are tiny, so that a few values fill several.
 fn with_empty_file(scene: fn()) {
   scenarios.run(main, autostart: false, () => {
-    _ = scrf("create --page-size 16 --sizes 2")
+    _ = scrf("db create --page-size 16 --sizes 2")
     scene()
   })
 }
@@ -34,19 +34,21 @@ fn with_empty_file(scene: fn()) {
 // Two are in their cells, and the third is only in the journal.
 fn with_three_records(scene: fn()) {
   with_empty_file(() => {
-    for command in ["put one", "put three", "checkpoint", "put two"] { _ = scrf(command) }
+    for command in ["put one", "put three", "checkpoint", "put two"] { _ = scrf("db {command}") }
     scene()
   })
 }
 
 test "values are stored, replaced and deleted" with scenarios {
   with_empty_file(() => {
-    expect scrf("put hello") == "1\n"
-      and scrf("put", "two\nlines") == "2\n"
-      and scrf("put") == "3\n"
-    expect scrf("get 1") == "hello" and scrf("get 2") == "two\nlines" and scrf("get 3") == ""
-    expect scrf("replace 1 sixteen-bytes-ok") == "" and scrf("get 1") == "sixteen-bytes-ok"
-    expect scrf("delete 3") == "" and scrf("put again") == "4\n"
+    expect scrf("db put hello") == "1\n"
+      and scrf("db put", "two\nlines") == "2\n"
+      and scrf("db put") == "3\n"
+    expect scrf("db get 1") == "hello"
+      and scrf("db get 2") == "two\nlines"
+      and scrf("db get 3") == ""
+    expect scrf("db replace 1 sixteen-bytes-ok") == "" and scrf("db get 1") == "sixteen-bytes-ok"
+    expect scrf("db delete 3") == "" and scrf("db put again") == "4\n"
     for command in ["get 3", "replace 3 x", "delete 3"] {
       expect run_command("db {command}") == refusal(1, "there's no record 3")
     }
@@ -65,14 +67,14 @@ test "a refused command changes nothing" with scenarios {
       expect run_command("db {wrong}").exit_code == 2
     }
 
-    expect scrf("get 1") == "one" and scrf("put four") == "4\n"
+    expect scrf("db get 1") == "one" and scrf("db put four") == "4\n"
   })
 }
 
 test "a folder can be spelled db/." with scenarios {
   with_free_pages_at_the_end(() => {
-    expect run_command("db/. get 3") == CommandResult { exit_code: 0, stdout: "0123456789" }
-    expect run_command("db/. checkpoint") == CommandResult { exit_code: 0 }
+    expect scrf("db/. get 3") == "0123456789"
+    expect scrf("db/. checkpoint") == ""
     expect read_file("db/pages")?.size == 3 * 16
   })
 }
@@ -118,28 +120,28 @@ test "every command does the same, however its folder is spelled" with scenarios
 
 test "a checkpoint puts values in their cells, and gives back the pages at the end" with scenarios {
   with_three_records(() => {
-    _ = scrf("checkpoint")
+    _ = scrf("db checkpoint")
     expect read_file("db/pages")?.replace("\0", ".") == "one.two.........three..........."
-    expect scrf("delete 2") == "" and scrf("checkpoint") == ""
-    expect read_file("db/pages")?.size == 16 and scrf("get 3") == "two"
+    expect scrf("db delete 2") == "" and scrf("db checkpoint") == ""
+    expect read_file("db/pages")?.size == 16 and scrf("db get 3") == "two"
   })
 }
 
 test "tuning follows the records that exist, and remembers how many sizes are allowed"
     with scenarios {
   with_empty_file(() => {
-    expect scrf("tune") == "\n"
-    for value in ["a", "abc", "abc", "abcde", "abcdefghi"] { _ = scrf("put {value}") }
-    expect scrf("tune") == "3 9\n" and scrf("tune --sizes 3") == "3 5 9\n"
-    expect scrf("delete 5") == "" and scrf("tune") == "1 3 5\n"
+    expect scrf("db tune") == "\n"
+    for value in ["a", "abc", "abc", "abcde", "abcdefghi"] { _ = scrf("db put {value}") }
+    expect scrf("db tune") == "3 9\n" and scrf("db tune --sizes 3") == "3 5 9\n"
+    expect scrf("db delete 5") == "" and scrf("db tune") == "1 3 5\n"
   })
 }
 
 test "the report has each kind of waste" with scenarios {
   with_three_records(() => {
-    expect scrf("tune") == "3 5\n"
-    for command in ["put four", "delete 2"] { _ = scrf(command) }
-    expect scrf("report") == """
+    expect scrf("db tune") == "3 5\n"
+    for command in ["put four", "delete 2"] { _ = scrf("db {command}") }
+    expect scrf("db report") == """
       size   state  pages  records  values  padding  vacant  ends  wasted
          -    free      1        0       0        0      16     0      16
          3  chosen      0        0       0        0       0     0       0
@@ -156,8 +158,9 @@ fn with_free_pages_at_the_end(scene: fn()) {
   with_empty_file(() => {
     puts =
       "put abc\nput second, a page..\nput 0123456789\nput fourth, a page..\nput fifth, a page...\n"
-    expect scrf("batch", puts) == "ok 1\nok 2\nok 3\nok 4\nok 5\n" and scrf("checkpoint") == ""
-    expect scrf("batch", "delete 2\ndelete 4\ndelete 5\n") == "ok\nok\nok\n"
+    expect scrf("db batch", puts) == "ok 1\nok 2\nok 3\nok 4\nok 5\n"
+      and scrf("db checkpoint") == ""
+    expect scrf("db batch", "delete 2\ndelete 4\ndelete 5\n") == "ok\nok\nok\n"
     scene()
   })
 }
@@ -166,7 +169,7 @@ test "the report counts the free pages at the end, until a checkpoint gives them
     with scenarios {
   with_free_pages_at_the_end(() => {
     files = (journal_bytes(), read_file_bytes("db/pages"))
-    expect scrf("report") == """
+    expect scrf("db report") == """
       size  state  pages  records  values  padding  vacant  ends  wasted
          -   free      3        0       0        0      48     0      48
          4  other      1        1       3        1      12     0      13
@@ -175,8 +178,8 @@ test "the report counts the free pages at the end, until a checkpoint gives them
 
       """
     expect (journal_bytes(), read_file_bytes("db/pages")) == files
-    expect scrf("checkpoint") == ""
-    expect scrf("report") == """
+    expect scrf("db checkpoint") == ""
+    expect scrf("db report") == """
       size  state  pages  records  values  padding  vacant  ends  wasted
          -   free      1        0       0        0      16     0      16
          4  other      1        1       3        1      12     0      13
@@ -189,43 +192,44 @@ test "the report counts the free pages at the end, until a checkpoint gives them
 
 test "migration empties old pages into new ones, as gradually as it's asked to" with scenarios {
   with_empty_file(() => {
-    for n in 1..=6 { _ = scrf("put five{n}") }
-    expect scrf("checkpoint") == "" and scrf("tune") == "5\n"
-    expect scrf("migrate --pages 0") == "moved 0 records from 0 pages, more to do\n"
-    expect scrf("migrate --pages 1") == "moved 2 records from 1 page, more to do\n"
-    expect scrf("migrate") == "moved 6 records from 3 pages, done\n"
-    expect scrf("migrate") == "moved 0 records from 0 pages, done\n"
+    for n in 1..=6 { _ = scrf("db put five{n}") }
+    expect scrf("db checkpoint") == "" and scrf("db tune") == "5\n"
+    expect scrf("db migrate --pages 0") == "moved 0 records from 0 pages, more to do\n"
+    expect scrf("db migrate --pages 1") == "moved 2 records from 1 page, more to do\n"
+    expect scrf("db migrate") == "moved 6 records from 3 pages, done\n"
+    expect scrf("db migrate") == "moved 0 records from 0 pages, done\n"
     expect read_file("db/pages")?.replace("\0", ".") == "five3five4five5.five6five1five2."
-    for n in 1..=6 { expect scrf("get {n}") == "five{n}" }
+    for n in 1..=6 { expect scrf("db get {n}") == "five{n}" }
   })
 }
 
 test "a migration with a limit shrinks the file once there's enough to gain" with scenarios {
   with_empty_file(() => {
-    _ = scrf("batch", "put sixteen-bytes-ok\n".repeat(20))
-    for command in ["checkpoint", "delete 1", "migrate --pages 1"] { _ = scrf(command) }
+    _ = scrf("db batch", "put sixteen-bytes-ok\n".repeat(20))
+    for command in ["checkpoint", "delete 1", "migrate --pages 1"] { _ = scrf("db {command}") }
     expect read_file("db/pages")?.size == 20 * 16
-    expect scrf("migrate").ends_with(", done\n") and read_file("db/pages")?.size == 19 * 16
-    for id in 2..=15 { _ = scrf("delete {id}") }
-    expect scrf("migrate --pages 9").ends_with(", done\n") and read_file("db/pages")?.size == 5 * 16
+    expect scrf("db migrate").ends_with(", done\n") and read_file("db/pages")?.size == 19 * 16
+    for id in 2..=15 { _ = scrf("db delete {id}") }
+    expect scrf("db migrate --pages 9").ends_with(", done\n")
+      and read_file("db/pages")?.size == 5 * 16
   })
 }
 
 test "the journal doesn't grow forever" with scenarios {
   with_three_records(() => {
     for n in 0..60 {
-      _ = scrf("replace 1 value-{n}")
+      _ = scrf("db replace 1 value-{n}")
       expect read_file_bytes("db/journal") is some(file) and file.size < 1400
     }
 
-    expect scrf("get 1") == "value-59"
+    expect scrf("db get 1") == "value-59"
   })
 }
 
 test "damage is reported, and the other records can still be read" with scenarios {
   with_three_records(() => {
     write_file("db/pages", (read_file("db/pages") else "").replace("three", "throw"))
-    expect scrf("tune") == "3 5\n"
+    expect scrf("db tune") == "3 5\n"
     for command in ["get 2", "check", "migrate"] {
       expect run_command("db {command}") == refusal(4, "the value of record 2 is damaged")
     }
@@ -233,7 +237,9 @@ test "damage is reported, and the other records can still be read" with scenario
     batch = run_command("db batch", input: "get 2\nget 1\n")
     expect batch.stdout == "error the value of record 2 is damaged\nok one\n"
       and batch.exit_code == 4
-    expect scrf("get 1") == "one" and scrf("replace 2 mended") == "" and scrf("check") == ""
+    expect scrf("db get 1") == "one"
+      and scrf("db replace 2 mended") == ""
+      and scrf("db check") == ""
     write_file("db/pages", "one")
     expect run_command("db put x") == refusal(4, "the file of pages is too short")
     write_file("db/journal", "something else")
@@ -245,7 +251,7 @@ test "damage that covers several commits doesn't undo them" with scenarios {
   with_empty_file(() => {
     var ends = List<Size>()
     for command in ["put old", "replace 1 new", "put second", "put third"] {
-      _ = scrf(command)
+      _ = scrf("db {command}")
       ends.push(journal_bytes().size)
     }
 
@@ -268,7 +274,7 @@ test "damage that covers several commits doesn't undo them" with scenarios {
 test "damage to the last commit doesn't undo it, once it has been acknowledged" with scenarios {
   with_three_records(() => {
     start = journal_bytes().size
-    expect scrf("batch", "replace 1 new\ndelete 2\nput four\n") == "ok\nok\nok 4\n"
+    expect scrf("db batch", "replace 1 new\ndelete 2\nput four\n") == "ok\nok\nok 4\n"
     file = journal_bytes()
     write_file("db/journal", file[..file.size - 1])
     for command in ["check", "get 1", "get 2", "put other"] {
@@ -296,8 +302,8 @@ fn with_first_format(scene: fn()) {
 
 test "a file in the first format is read, and gets its marks at the first change" with scenarios {
   with_first_format(() => {
-    expect scrf("get 1") == "uno" and journal_bytes().starts_with("scrf v1")
-    expect scrf("put four") == "4\n" and journal_bytes().starts_with("scrf v2")
+    expect scrf("db get 1") == "uno" and journal_bytes().starts_with("scrf v1")
+    expect scrf("db put four") == "4\n" and journal_bytes().starts_with("scrf v2")
     expect replies_to_gets(4) == ["ok uno", "ok three", "ok two", "ok four"]
     file = journal_bytes()
     write_file("db/journal", file[..file.size - 60])
@@ -338,7 +344,7 @@ test "a batch answers each line, and goes on after an error" with scenarios {
       stderr: "scrf: 3 requests failed\n",
     }
 
-    expect scrf("get 4") == "a b\n%" and run_command("db get 5").exit_code == 1
+    expect scrf("db get 4") == "a b\n%" and run_command("db get 5").exit_code == 1
   })
 }
 
@@ -426,7 +432,7 @@ test "each line gets its one reply, however long it is and however it arrives" (
   with_three_records(() => {
     exit_code = if replies.contains("error") { 1 } else { 0 }
     expect send_in_pieces(lines, has_end) == CommandResult { exit_code, stdout: replies }
-    expect scrf("get 1") == "one" and scrf("put next") == "{records + 1}\n"
+    expect scrf("db get 1") == "one" and scrf("db put next") == "{records + 1}\n"
   })
 }
 
@@ -438,7 +444,7 @@ test "a batch answers as requests arrive, and what it has answered is durable" w
     process.type_text("ond\n")
     expect scenarios.becomes_true(1s, () => process.stdout() == "ok 1\nok 2\n")
     scenarios.power_loss()
-    expect scrf("get 1") == "first" and scrf("get 2") == "second"
+    expect scrf("db get 1") == "first" and scrf("db get 2") == "second"
   })
 }
 
@@ -450,7 +456,7 @@ test "what another command prints can be piped into a batch that has started" wi
     expect get.wait_for_exit(5s) == 0
     batch.type_text("put {get.stdout()}\n")
     batch.close_input()
-    expect batch.wait_for_exit(5s) == 0 and batch.stdout() == "ok 4\n" and scrf("get 4") == "one"
+    expect batch.wait_for_exit(5s) == 0 and batch.stdout() == "ok 4\n" and scrf("db get 4") == "one"
   })
 }
 
@@ -469,7 +475,7 @@ table Action | arguments: Str {
 test "two commands at once act as if one ran after the other" (first: Action, second: Action)
     with scenarios {
   with_three_records(() => {
-    _ = scrf("tune")
+    _ = scrf("db tune")
     check_concurrent(first.arguments, second.arguments, reads: reads)
   })
 }
@@ -522,7 +528,7 @@ test "whatever fails, a command happens fully or not at all" with scenarios {
   set_time_limit(120s)
   action = each(Action.all)
   with_three_records(() => {
-    _ = scrf("tune")
+    _ = scrf("db tune")
     check_all_or_nothing(action.arguments, reads: reads)
   })
 }
@@ -531,9 +537,9 @@ test "whatever fails, a record file is made fully or not at all" with scenarios 
   scenarios.run(main, autostart: false, () => {
     simulate(() => _ = run_command("db create"))
     _ = run_command("db create")
-    expect scrf("put first") == "1\n"
+    expect scrf("db put first") == "1\n"
     scenarios.power_loss()
-    expect scrf("get 1") == "first"
+    expect scrf("db get 1") == "first"
   })
 }
 
@@ -544,9 +550,12 @@ fn value_of(id: Int, page_size: Int) -> Text {
 
 fn with_tuned_records(page_size: Int, count: Int, scene: fn()) {
   scenarios.run(main, autostart: false, () => {
-    _ = scrf("create --page-size {page_size} --sizes 2")
-    _ = scrf("batch", List.filled_by(count, at => "put {value_of(at + 1, page_size)}\n").join(""))
-    for command in ["checkpoint", "tune"] { _ = scrf(command) }
+    _ = scrf("db create --page-size {page_size} --sizes 2")
+    _ = scrf(
+      "db batch",
+      List.filled_by(count, at => "put {value_of(at + 1, page_size)}\n").join(""),
+    )
+    for command in ["checkpoint", "tune"] { _ = scrf("db {command}") }
     scene()
   })
 }
@@ -572,7 +581,7 @@ test "whatever fails in mid-move, every value is kept, and the move can be finis
     })
 
     expect replies_to_gets(count) == expected
-    expect scrf("migrate").ends_with(", done\n") and scrf("checkpoint") == ""
+    expect scrf("db migrate").ends_with(", done\n") and scrf("db checkpoint") == ""
     scenarios.power_loss()
     expect replies_to_gets(count) == expected
     expect read_file_bytes("db/pages")?.size == pages * page_size
@@ -609,7 +618,7 @@ test "a value that a killed run left behind isn't lost once it has been read" wi
     })
 
     scenarios.power_loss()
-    if seen.exit_code == 0 { expect scrf("get 1") == seen.stdout }
+    if seen.exit_code == 0 { expect scrf("db get 1") == seen.stdout }
   })
 }
 
@@ -621,10 +630,10 @@ const kept_name = "that name is kept for a record file"
 // These are the records of `old_backup`. Some are in their cells, and some only in the journal.
 fn with_records_to_back_up(scene: fn()) {
   with_empty_file(() => {
-    _ = scrf("batch", "put abc\nput gone\nput a%0Ab%25\nput old\n")
-    _ = scrf("checkpoint")
+    _ = scrf("db batch", "put abc\nput gone\nput a%0Ab%25\nput old\n")
+    _ = scrf("db checkpoint")
     _ = scrf(
-      "batch",
+      "db batch",
       "delete 2\nreplace 4\nput gone\nput 0123456789\nput gone\ndelete 5\ndelete 7\n",
     )
     write_file("safe/other", "precious")
@@ -647,7 +656,7 @@ fn files_in(folder: Str) -> Map<Text, List<u8>> {
 test "a backup has every record, and only reads the record file" with scenarios {
   with_records_to_back_up(() => {
     before = files_in("db")
-    expect scrf("backup safe/new") == "4\n" and files_in("db") == before
+    expect scrf("db backup safe/new") == "4\n" and files_in("db") == before
     scenarios.power_loss()
     expect read_file("safe/new") == old_backup
       and files_in("safe").keys().sorted() == ["new", "other"]
@@ -657,8 +666,8 @@ test "a backup has every record, and only reads the record file" with scenarios 
 test "a backup is the same wherever the records lie" with scenarios {
   with_records_to_back_up(() => {
     for number, command in ["tune", "migrate --pages 1", "checkpoint", "migrate"] {
-      _ = scrf(command)
-      expect scrf("backup at-{number}") == "4\n" and read_file("at-{number}") == old_backup
+      _ = scrf("db {command}")
+      expect scrf("db backup at-{number}") == "4\n" and read_file("at-{number}") == old_backup
     }
   })
 }
@@ -703,7 +712,7 @@ test "whatever fails, a backup appears whole or not at all, and can be run again
 test "a backup acts as if it ran before or after another command" with scenarios {
   other = each(Action.all.map(action => Text(action.arguments)) + ["db backup safe/new"])
   with_records_to_back_up(() => {
-    _ = scrf("tune")
+    _ = scrf("db tune")
     check_concurrent("db backup safe/new", other, reads: reads + ["db backup safe/new"])
   })
 }
@@ -718,7 +727,7 @@ test "a backup replaces any old file, or none, but only when it's asked to" with
       expect read_file("safe/night") == text
     }
 
-    expect scrf("backup safe/night --replace") == "4\n" and files_in("db") == before
+    expect scrf("db backup safe/night --replace") == "4\n" and files_in("db") == before
     scenarios.power_loss()
     expect read_file("safe/night") == old_backup
       and files_in("safe").keys().sorted() == ["night", "other"]
@@ -727,7 +736,7 @@ test "a backup replaces any old file, or none, but only when it's asked to" with
 
 test "a backup replaces no folder, and no file of a record file" with scenarios {
   with_records_to_back_up(() => {
-    for command in ["create", "put x", "checkpoint"] { _ = run_command("second {command}") }
+    for command in ["create", "put x", "checkpoint"] { _ = scrf("second {command}") }
     scenarios.main_host().run_function(() => {
       for name in ["journal", "pages"] {
         file_details.make_hard_link("db/{name}", "./alias-{name}")
@@ -773,7 +782,7 @@ test "whatever fails, a replacement leaves the old file or the new one, and can 
     if each(false, true) { scenarios.power_loss() }
     found = read_file("safe/other")
     expect found == old_backup or (found == "precious" and first.stdout == "")
-    expect scrf("backup safe/other --replace") == "4\n"
+    expect scrf("db backup safe/other --replace") == "4\n"
     scenarios.power_loss()
     expect files_in("safe").keys() == ["other"] and read_file("safe/other") == old_backup
   })
@@ -788,7 +797,7 @@ fn records_in(path: Str) -> List<Text> {
 test "a batch's backup has what earlier lines did, and nothing of later ones" with scenarios {
   with_records_to_back_up(() => {
     input = "backup first\nput x\ndelete 1\nbackup second\nreplace 6 later\nput y\n"
-    expect scrf("batch --backups safe", input) == "ok 4\nok 8\nok\nok 4\nok\nok 9\n"
+    expect scrf("db batch --backups safe", input) == "ok 4\nok 8\nok\nok 4\nok\nok 9\n"
     expect read_file("safe/first") == old_backup
     expect records_in("safe/second") == ["3 a%0Ab%25", "4 ", "6 0123456789", "8 x"]
   })
@@ -850,14 +859,14 @@ test "whatever fails, a batch's backup has only changes that were committed" wit
       expect not outcome.stdout.lines().has("ok 5")
     } else {
       expect records_in("safe/new") == ["1 abc", "3 a%0Ab%25", "4 ", "6 0123456789", "8 x"]
-      expect scrf("get 8") == "x"
+      expect scrf("db get 8") == "x"
     }
   })
 }
 
 test "of two batches that back up to one name, only one does" with scenarios {
   with_records_to_back_up(() => {
-    for command in ["second create", "second put x"] { _ = run_command(command) }
+    for command in ["create", "put x"] { _ = scrf("second {command}") }
     check_concurrent(
       "db batch --backups safe",
       "second batch --backups safe",
@@ -873,7 +882,7 @@ test "a replacement and another backup to its name act as if one ran after the o
   (first, second) = each(("--replace", " replace"), ("--replace", ""), ("", " replace"))
   name = each("new", "other")
   with_records_to_back_up(() => {
-    for command in ["second create", "second put x"] { _ = run_command(command) }
+    for command in ["create", "put x"] { _ = scrf("second {command}") }
     check_concurrent(
       "db backup safe/{name} {first}",
       "second batch --backups safe",
@@ -907,19 +916,18 @@ fn expect_old_records() {
 test "a restore gives each record its identifier, in a file that's tuned and packed"
     with scenarios {
   with_old_backup(() => {
-    expect run_command("{each("db", "db/", "db/.")} restore safe/old")
-      == CommandResult { stdout: "4\n" }
+    expect scrf("{each("db", "db/", "db/.")} restore safe/old") == "4\n"
     scenarios.power_loss()
     expect_old_records()
-    expect scrf("report") == """
+    expect scrf("db report") == """
       size   state  pages  records  values  padding  vacant  ends  wasted
          4  chosen      1        3       7        5       4     0       9
         10  chosen      1        1      10        0       0     6       6
        all       -      2        4      17        5       4     6      15
 
       """
-    expect scrf("migrate") == "moved 0 records from 0 pages, done\n"
-    expect scrf("put x") == "8\n" and read_file("safe/old") == old_backup
+    expect scrf("db migrate") == "moved 0 records from 0 pages, done\n"
+    expect scrf("db put x") == "8\n" and read_file("safe/old") == old_backup
     expect files_in("db").size == 2
   })
 }
@@ -972,7 +980,7 @@ test "a record file that a killed run made isn't lost once it has been read" wit
     simulate(only: [:crash], () => _ = run_command("db {maker}"))
     is_seen = run_command("db {reader}").exit_code == 0
     scenarios.power_loss()
-    if is_seen { expect scrf("check") == "" }
+    if is_seen { expect scrf("db check") == "" }
   })
 }
 
@@ -981,7 +989,7 @@ test "create takes a folder where a restore was killed, and leaves no excuse to 
   with_old_backup(() => {
     simulate(only: [:crash], () => _ = run_command("db restore safe/old"))
     if read_file_bytes("db/journal") is none {
-      expect scrf("create") == "" and scrf("put x") == "1\n" and scrf("checkpoint") == ""
+      expect scrf("db create") == "" and scrf("db put x") == "1\n" and scrf("db checkpoint") == ""
     }
 
     scenarios.remove_file("db/journal")
@@ -1002,14 +1010,14 @@ test "a restore acts as if it ran before or after another command" with scenario
 test "a restore whose backup is replaced has all of the old one or all of the new" with scenarios {
   set_time_limit(120s)
   with_old_backup(() => {
-    for command in ["second create", "second put x"] { _ = run_command(command) }
+    for command in ["create", "put x"] { _ = scrf("second {command}") }
     check_concurrent("db restore safe/old", "second backup safe/old --replace", reads: reads)
   })
 }
 
 test "a service is restored, backed up as it runs, and restored with wider pages" with scenarios {
   with_old_backup(() => {
-    expect scrf("restore safe/old") == "4\n"
+    expect scrf("db restore safe/old") == "4\n"
     input = "get 3\nget 7\nput x\ndelete 1\nbackup night-1\nreplace 6 later\nput y\nbackup old\nbackup ../up\nget 4\n"
     expect run_command("db batch --backups safe", input: input) == CommandResult {
       exit_code: 1,
@@ -1029,8 +1037,7 @@ test "a service is restored, backed up as it runs, and restored with wider pages
       stderr: "scrf: 3 requests failed\n",
     }
 
-    expect run_command("copy restore safe/night-1 --page-size 64 --skip 100")
-      == CommandResult { stdout: "4\n" }
+    expect scrf("copy restore safe/night-1 --page-size 64 --skip 100") == "4\n"
     requests = "get 1\nget 6\nget 8\nget 9\nput more than sixteen bytes\nbackup night-2\n"
     expect run_command("copy batch", input: requests) == CommandResult {
       exit_code: 1,
@@ -1046,7 +1053,7 @@ test "a service is restored, backed up as it runs, and restored with wider pages
       stderr: "scrf: 3 requests failed\n",
     }
 
-    expect run_command("copy backup safe/wide") == CommandResult { stdout: "5\n" }
+    expect scrf("copy backup safe/wide") == "5\n"
     expect run_command("narrow restore safe/wide --page-size 16")
       == refusal(1, "the value of record 109 is longer than a page")
   })
@@ -1057,7 +1064,7 @@ test "a service replaces last night's backup, and a command replaces one that wa
   with_old_backup(() => {
     for path in ["safe/night", "safe/week/monday"] { write_file(path, old_backup) }
     write_file("safe/cut", "scrf backup 1\npage-size 16\nsizes 2\nnext 8\n1 abc\n3 ")
-    expect scrf("restore safe/night") == "4\n"
+    expect scrf("db restore safe/night") == "4\n"
     exchanges = [
       ("put new", "ok 8"),
       ("delete 1", "ok"),
@@ -1079,7 +1086,7 @@ test "a service replaces last night's backup, and a command replaces one that wa
       stderr: "scrf: 5 requests failed\n",
     }
 
-    expect run_command("copy restore safe/night") == CommandResult { stdout: "3\n" }
+    expect scrf("copy restore safe/night") == "3\n"
     expect run_command("copy batch", input: "get 1\nget 3\nget 8\nbackup night replace\n")
       == CommandResult {
         exit_code: 1,
@@ -1088,9 +1095,9 @@ test "a service replaces last night's backup, and a command replaces one that wa
       }
 
     expect run_command("db backup safe/cut") == refusal(1, "the backup's file exists")
-    expect scrf("backup safe/cut --replace") == "3\n"
-    expect run_command("again restore safe/cut") == CommandResult { stdout: "3\n" }
-    expect run_command("again get 8") == CommandResult { stdout: "later" }
+    expect scrf("db backup safe/cut --replace") == "3\n"
+    expect scrf("again restore safe/cut") == "3\n"
+    expect scrf("again get 8") == "later"
   })
 }
 
@@ -1121,7 +1128,7 @@ test "a restore names the lowest record that doesn't fit, unless the backup is d
       expect run_command("db restore {arguments}") == refusal(4, "the backup is damaged")
     }
 
-    expect files_in("db").is_empty() and scrf("restore wide") == "3\n"
+    expect files_in("db").is_empty() and scrf("db restore wide") == "3\n"
   })
 }
 
@@ -1134,8 +1141,8 @@ test "a restore's options are kept, and can't go beyond the limits" with scenari
     write_backup("late", "page-size 16\nsizes 2\nnext 4294967295\n")
     expect run_command("db restore late --skip 2")
       == refusal(1, "there aren't that many identifiers left to skip")
-    expect scrf("restore safe/old --page-size 17 --sizes 3 --skip 5") == "4\n"
-    expect scrf("tune") == "1 4 10\n" and scrf("backup again") == "4\n"
+    expect scrf("db restore safe/old --page-size 17 --sizes 3 --skip 5") == "4\n"
+    expect scrf("db tune") == "1 4 10\n" and scrf("db backup again") == "4\n"
     expect read_file("again")?.starts_with("scrf backup 1\npage-size 17\nsizes 3\nnext 13\n")
       == true
   })
@@ -1157,13 +1164,13 @@ fn link_into_snap(linked: [Text]) {
 
 test "a checkpoint in a hard-linked copy leaves the original's records" with scenarios {
   with_empty_file(() => {
-    _ = scrf("put a")
+    _ = scrf("db put a")
     link_into_snap(["journal", "pages"])
     outcomes = ["db checkpoint", "db put bb", "db checkpoint", "snap checkpoint"].map(
       command => run_command(command)
     )
 
-    expect scrf("get 1") == "a"
+    expect scrf("db get 1") == "a"
     expect outcomes == ["db", "db", "db", "snap"].map(
       folder => refusal(3, "\"{folder}/journal\" has another hard link")
     )
@@ -1203,7 +1210,7 @@ test "whichever file two folders share, no command changes it, and both can stil
       scenarios.main_host().run_function(() => io.remove("snap/{name}"))
     }
 
-    expect scrf("put new") == "4\n"
+    expect scrf("db put new") == "4\n"
   })
 }
 
@@ -1244,7 +1251,7 @@ test "a batch doesn't go on in a hard-linked copy that has taken its folder's pl
     batch.type_text("replace 1 changed\n")
     batch.close_input()
     exit_code = batch.wait_for_exit(5s)
-    expect run_command("original get 1").stdout == "one" and exit_code == 3
+    expect scrf("original get 1") == "one" and exit_code == 3
   })
 }
 
@@ -1253,10 +1260,10 @@ test "a backup doesn't replace another record file's pages, though they begin as
   with_old_backup(() => {
     write_backup("seed", "page-size 256\nsizes 1\nnext 3\n1 {escaped(old_backup)}\n2 second\n")
     write_file("safe/pages", old_backup)
-    expect run_command("v restore seed") == CommandResult { stdout: "2\n" }
-    expect scrf("restore safe/pages") == "4\n"
+    expect scrf("v restore seed") == "2\n"
+    expect scrf("db restore safe/pages") == "4\n"
     outcome = run_command("db backup v/pages --replace")
-    expect run_command("v get 2") == CommandResult { stdout: "second" }
+    expect scrf("v get 2") == "second"
     expect outcome == refusal(1, kept_name)
   })
 }
@@ -1264,7 +1271,7 @@ test "a backup doesn't replace another record file's pages, though they begin as
 test "a backup doesn't take the names that a restore would clear away" with scenarios {
   with_old_backup(() => {
     write_file("safe/pages", old_backup)
-    expect scrf("restore safe/pages") == "4\n"
+    expect scrf("db restore safe/pages") == "4\n"
     expect run_command("db backup safe/.restored-journal") == refusal(1, kept_name)
     exchanges = [
       ("put new", "ok 8"),
@@ -1284,7 +1291,7 @@ test "a backup doesn't take the names that a restore would clear away" with scen
       stderr: "scrf: 5 requests failed\n",
     }
 
-    expect run_command("copy restore safe/pages") == CommandResult { stdout: "4\n" }
+    expect scrf("copy restore safe/pages") == "4\n"
     expect run_command("copy batch", input: "backup pages\nget 8\nget 1\n") == CommandResult {
       exit_code: 1,
       stdout: "error this batch has no folder for backups\nerror there's no record 8\nok abc\n",
@@ -1308,12 +1315,10 @@ test "a backup never takes a record file's name, wherever that is and whatever h
 
     expect (files_in("db"), files_in("safe")) == before and read_file(name) is none
     for path in ["safe/{name}.1", "safe/my{name}", "safe/{name.upper_ascii()}"] {
-      expect scrf("backup {path}") == "4\n"
+      expect scrf("db backup {path}") == "4\n"
     }
 
-    if had == old_backup {
-      expect run_command("copy restore safe/{name}") == CommandResult { stdout: "4\n" }
-    }
+    if had == old_backup { expect scrf("copy restore safe/{name}") == "4\n" }
   })
 }
 
@@ -1321,7 +1326,7 @@ test "a batch whose folder was moved away doesn't replace a newer backup" with s
   with_records_to_back_up(() => {
     batch = start_batch("--backups safe")
     scenarios.main_host().run_function(() => io.rename("db", "moved"))
-    for command in ["create", "put newer", "backup safe/night"] { _ = scrf(command) }
+    for command in ["create", "put newer", "backup safe/night"] { _ = scrf("db {command}") }
     batch.type_text("backup night replace\n")
     batch.close_input()
     exit_code = batch.wait_for_exit(5s)
@@ -1401,10 +1406,10 @@ test "private records stay private through a backup and a restore" with scenario
     batch.type_text("backup batch\n")
     batch.close_input()
     expect batch.wait_for_exit(5s) == 0 and mode_of("safe/batch") == 0o600
-    expect scrf("backup safe/night") == "4\n" and mode_of("safe/night") == 0o600
+    expect scrf("db backup safe/night") == "4\n" and mode_of("safe/night") == 0o600
 
     for command in ["restore safe/night", "put x", "checkpoint"] {
-      expect run_command("copy {command}").exit_code == 0
+      _ = scrf("copy {command}")
       expect mode_of("copy/journal") == 0o600 and mode_of("copy/pages") == 0o600
     }
   })
@@ -1416,8 +1421,8 @@ test "a restored file is changed, tuned again and migrated" with scenarios {
       "old",
       "scrf backup 1\npage-size 16\nsizes 2\nnext 7\n1 a\n2 abc\n3 xyz\n5 abcde\nend 96cd413e\n",
     )
-    expect scrf("restore old --sizes 1") == "4\n" and scrf("put -- -h") == "7\n"
-    expect scrf("replace 1", "0123456789") == "" and scrf("tune --sizes 2") == "3 10\n"
+    expect scrf("db restore old --sizes 1") == "4\n" and scrf("db put -- -h") == "7\n"
+    expect scrf("db replace 1", "0123456789") == "" and scrf("db tune --sizes 2") == "3 10\n"
     input = "get 7\nget 1\nput seventeen-bytes-x\nput 100%\nreplace 2\nget 2\ndelete 4\ntune\nmigrate 0\nput cut"
     expect run_command("db batch", input: input) == CommandResult {
       exit_code: 1,
@@ -1437,9 +1442,9 @@ test "a restored file is changed, tuned again and migrated" with scenarios {
       stderr: "scrf: 4 requests failed\n",
     }
 
-    expect scrf("migrate") == "moved 7 records from 4 pages, done\n"
+    expect scrf("db migrate") == "moved 7 records from 4 pages, done\n"
     expect run_command("db create") == refusal(3, "\"db/journal\": it already exists")
-    expect scrf("report") == """
+    expect scrf("db report") == """
       size   state  pages  records  values  padding  vacant  ends  wasted
          3  chosen      1        3       5        4       6     1      11
         10  chosen      2        2      15        5       0    12      17
