@@ -7,37 +7,14 @@ import server/scenarios {
   write_file,
 }
 import ./backup_text { escaped }
-
-// Runs a command, expects it to succeed, and returns what it printed.
-fn scrf(command: Str, input: [u8] = []) -> Text {
-  outcome = run_command(command, input: input)
-  expect outcome.stderr == "" and outcome.exit_code == 0
-  outcome.stdout
+import ./scenes/helpers {
+  Action, action_commands, expect_exchanges, expect_safe_untouched, files_in, journal_bytes,
+  link_into_snap, make_second, old_backup, reads, records_in, refusal, replies_to_gets, scrf,
+  spoil_value, start_batch, with_empty_file, with_free_pages_at_the_end, with_full_disk,
+  with_old_backup, with_records_to_back_up, with_three_records,
 }
 
-fn refusal(exit_code: Int, message: Str) -> CommandResult {
-  CommandResult { exit_code, stderr: "scrf: {message}\n" }
-}
-
-fn journal_bytes() -> List<u8> {
-  read_file_bytes("db/journal") else panic("there's a journal")
-}
-
-// The pages are tiny, so that a few values fill several.
-fn with_empty_file(scene: fn()) {
-  scenarios.run(main, autostart: false, () => {
-    _ = scrf("db create --page-size 16 --sizes 2")
-    scene()
-  })
-}
-
-// Two are in their cells, and the third is only in the journal.
-fn with_three_records(scene: fn()) {
-  with_empty_file(() => {
-    for command in ["put one", "put three", "checkpoint", "put two"] { _ = scrf("db {command}") }
-    scene()
-  })
-}
+pub fn with_empty_disk(scene: fn()) { scenarios.run(main, autostart: false, scene) }
 
 test "values are stored, replaced and deleted" with scenarios {
   with_empty_file(() => {
@@ -110,7 +87,7 @@ test "every command does the same, however its folder is spelled" with scenarios
   start = each("", "./", ".//./")
   endings = ["", "/", "/."]
   ending = each(endings) + each(endings) + each(endings)
-  scenarios.run(main, autostart: false, () => {
+  with_empty_disk(() => {
     plain = outcomes_at("db")
     expect plain.last() == (0, "three")
     scenarios.main_host().edit_disk(disk => disk.files.clear())
@@ -150,18 +127,6 @@ test "the report has each kind of waste" with scenarios {
        all       -      3        3      10        3      34     1      38
 
       """
-  })
-}
-
-// Records 1 and 3 are left, and the file of pages has two free ones after the last of them.
-fn with_free_pages_at_the_end(scene: fn()) {
-  with_empty_file(() => {
-    puts =
-      "put abc\nput second, a page..\nput 0123456789\nput fourth, a page..\nput fifth, a page...\n"
-    expect scrf("db batch", puts) == "ok 1\nok 2\nok 3\nok 4\nok 5\n"
-      and scrf("db checkpoint") == ""
-    expect scrf("db batch", "delete 2\ndelete 4\ndelete 5\n") == "ok\nok\nok\n"
-    scene()
   })
 }
 
@@ -228,7 +193,7 @@ test "the journal doesn't grow forever" with scenarios {
 
 test "damage is reported, and the other records can still be read" with scenarios {
   with_three_records(() => {
-    write_file("db/pages", (read_file("db/pages") else "").replace("three", "throw"))
+    spoil_value("three")
     expect scrf("db tune") == "3 5\n"
     for command in ["get 2", "check", "migrate"] {
       expect run_command("db {command}") == refusal(4, "the value of record 2 is damaged")
@@ -292,7 +257,7 @@ const first_format_journal = """
   """
 
 fn with_first_format(scene: fn()) {
-  scenarios.run(main, autostart: false, () => {
+  with_empty_disk(() => {
     file = codec.from_hex(first_format_journal.replace("\n", "")) else panic("it's hex")
     write_file("db/journal", file)
     write_file("db/pages", "one".pad_end(16, '\0') + "three".pad_end(16, '\0'))
@@ -317,7 +282,8 @@ test "whatever fails, a file in the first format keeps its records" with scenari
 }
 
 test "pages that have lost their journal aren't written over" with scenarios {
-  scenarios.run(main, autostart: false, files: [("db/pages", "precious")], () => {
+  with_empty_disk(() => {
+    write_file("db/pages", "precious")
     expect run_command("db create") == refusal(3, "\"db/pages\": it already exists")
   })
 }
@@ -460,18 +426,6 @@ test "what another command prints can be piped into a batch that has started" wi
   })
 }
 
-const reads: List<Text> = ["db get 1", "db get 2", "db get 3", "db get 4", "db get 5", "db report"]
-
-table Action | arguments: Str {
-  get        | "db get 1"
-  put        | "db put new"
-  replace    | "db replace 1 changed"
-  delete     | "db delete 1"
-  tune       | "db tune --sizes 1"
-  migrate    | "db migrate --pages 1"
-  checkpoint | "db checkpoint"
-}
-
 test "two commands at once act as if one ran after the other" (first: Action, second: Action)
     with scenarios {
   with_three_records(() => {
@@ -482,7 +436,7 @@ test "two commands at once act as if one ran after the other" (first: Action, se
 
 test "a command that has had no input yet keeps no other waiting" with scenarios {
   idle = each("db batch", "db put", "db replace 2")
-  other = each(Action.all.map(action => Text(action.arguments)) + ["db report", "db check"])
+  other = each(action_commands() + ["db report", "db check"])
   with_three_records(() => {
     waiting = scenarios.start_command(idle)
     expect waiting.wait_for_exit(1s) is none
@@ -534,7 +488,7 @@ test "whatever fails, a command happens fully or not at all" with scenarios {
 }
 
 test "whatever fails, a record file is made fully or not at all" with scenarios {
-  scenarios.run(main, autostart: false, () => {
+  with_empty_disk(() => {
     simulate(() => _ = run_command("db create"))
     _ = run_command("db create")
     expect scrf("db put first") == "1\n"
@@ -549,7 +503,7 @@ fn value_of(id: Int, page_size: Int) -> Text {
 }
 
 fn with_tuned_records(page_size: Int, count: Int, scene: fn()) {
-  scenarios.run(main, autostart: false, () => {
+  with_empty_disk(() => {
     _ = scrf("db create --page-size {page_size} --sizes 2")
     _ = scrf(
       "db batch",
@@ -558,12 +512,6 @@ fn with_tuned_records(page_size: Int, count: Int, scene: fn()) {
     for command in ["checkpoint", "tune"] { _ = scrf("db {command}") }
     scene()
   })
-}
-
-fn replies_to_gets(count: Int) -> List<Text> {
-  input = List.filled_by(count, at => "get {at + 1}\n").join("")
-  outcome = run_command("db batch", input: input)
-  outcome.stdout.lines().map(line => Text(line))
 }
 
 // The first file has enough pages for several commits and checkpoints in one migration, and the
@@ -622,36 +570,7 @@ test "a value that a killed run left behind isn't lost once it has been read" wi
   })
 }
 
-// The ticket's example.
-const old_backup = "scrf backup 1\npage-size 16\nsizes 2\nnext 8\n1 abc\n3 a%0Ab%25\n4 \n6 0123456789\nend 0823d417\n"
-
 const kept_name = "that name is kept for a record file"
-
-// These are the records of `old_backup`. Some are in their cells, and some only in the journal.
-fn with_records_to_back_up(scene: fn()) {
-  with_empty_file(() => {
-    _ = scrf("db batch", "put abc\nput gone\nput a%0Ab%25\nput old\n")
-    _ = scrf("db checkpoint")
-    _ = scrf(
-      "db batch",
-      "delete 2\nreplace 4\nput gone\nput 0123456789\nput gone\ndelete 5\ndelete 7\n",
-    )
-    write_file("safe/other", "precious")
-    scene()
-  })
-}
-
-// Every file in the folder, hidden ones too, with its bytes.
-fn files_in(folder: Str) -> Map<Text, List<u8>> {
-  scenarios.main_host().edit_disk(disk => {
-    var files = Map<Text, List<u8>>()
-    for path, contents in disk.files {
-      if path.strip_prefix("{folder}/") is some(name) { files[name] = contents }
-    }
-
-    files
-  })
-}
 
 test "a backup has every record, and only reads the record file" with scenarios {
   with_records_to_back_up(() => {
@@ -692,7 +611,7 @@ test "a backup that meets a damaged value, or can't be written, leaves no file" 
     expect run_command("db backup nowhere/new")
       == refusal(3, "\"nowhere/new\": no such file or folder")
     expect run_command("db backup safe/new/").exit_code == 3
-    write_file("db/pages", (read_file("db/pages") else "").replace("abc", "abd"))
+    spoil_value("abc")
     expect run_command("db backup safe/new") == refusal(4, "the value of record 1 is damaged")
     expect files_in("safe").keys() == ["other"]
   })
@@ -710,7 +629,7 @@ test "whatever fails, a backup appears whole or not at all, and can be run again
 }
 
 test "a backup acts as if it ran before or after another command" with scenarios {
-  other = each(Action.all.map(action => Text(action.arguments)) + ["db backup safe/new"])
+  other = each(action_commands() + ["db backup safe/new"])
   with_records_to_back_up(() => {
     _ = scrf("db tune")
     check_concurrent("db backup safe/new", other, reads: reads + ["db backup safe/new"])
@@ -736,7 +655,8 @@ test "a backup replaces any old file, or none, but only when it's asked to" with
 
 test "a backup replaces no folder, and no file of a record file" with scenarios {
   with_records_to_back_up(() => {
-    for command in ["create", "put x", "checkpoint"] { _ = scrf("second {command}") }
+    make_second()
+    _ = scrf("second checkpoint")
     scenarios.main_host().run_function(() => {
       for name in ["journal", "pages"] {
         file_details.make_hard_link("db/{name}", "./alias-{name}")
@@ -763,14 +683,15 @@ test "a replacement that fails has a backup's error, and leaves the old file" wi
       expect outcome.exit_code == exit_code and outcome == run_command("db backup {name}")
     }
 
-    free_bytes = scenarios.main_host().edit_disk(disk => replace(edit disk.free_bytes, 10))
-    expect run_command("db backup safe/other --replace")
-      == refusal(3, "\"safe/other\": the disk is full")
-    scenarios.main_host().edit_disk(disk => disk.free_bytes = free_bytes)
-    write_file("db/pages", (read_file("db/pages") else "").replace("abc", "abd"))
+    with_full_disk(() => {
+      expect run_command("db backup safe/other --replace")
+        == refusal(3, "\"safe/other\": the disk is full")
+    })
+
+    spoil_value("abc")
     expect run_command("db backup safe/other --replace")
       == refusal(4, "the value of record 1 is damaged")
-    expect files_in("safe").keys() == ["other"] and read_file("safe/other") == "precious"
+    expect_safe_untouched()
   })
 }
 
@@ -786,12 +707,6 @@ test "whatever fails, a replacement leaves the old file or the new one, and can 
     scenarios.power_loss()
     expect files_in("safe").keys() == ["other"] and read_file("safe/other") == old_backup
   })
-}
-
-// Each line of a backup that's a record's.
-fn records_in(path: Str) -> List<Text> {
-  lines = (read_file(path) else panic("there's a backup")).lines()
-  lines[4..lines.size - 1].map(line => Text(line))
 }
 
 test "a batch's backup has what earlier lines did, and nothing of later ones" with scenarios {
@@ -819,27 +734,21 @@ test "a batch goes on after a backup that fails" with scenarios {
     ("--backups safe", "other replace", "the value of record 1 is damaged", 4),
   )
   with_records_to_back_up(() => {
-    write_file("db/pages", (read_file("db/pages") else "").replace("abc", "abd"))
-    expect run_command("db batch {options}", input: "put x\nbackup {name}\nget 8\n")
-      == CommandResult {
-        exit_code,
-        stdout: "ok 8\nerror {reason}\nok x\n",
-        stderr: "scrf: 1 request failed\n",
-      }
-
-    expect files_in("safe").keys() == ["other"] and read_file("safe/other") == "precious"
+    spoil_value("abc")
+    exchanges = [("put x", "ok 8"), ("backup {name}", "error {reason}"), ("get 8", "ok x")]
+    expect_exchanges("db batch {options}", exchanges, exit_code)
+    expect_safe_untouched()
   })
 }
 
 test "a batch whose backup found the disk full can make it later" with scenarios {
   with_records_to_back_up(() => {
-    batch = scenarios.start_command("db batch --backups safe")
-    batch.type_text("get 1\n")
-    expect batch.wait_for_exit(1s) is none
-    free_bytes = scenarios.main_host().edit_disk(disk => replace(edit disk.free_bytes, 10))
-    batch.type_text("backup new\n")
-    expect batch.wait_for_exit(1s) is none and files_in("safe").keys() == ["other"]
-    scenarios.main_host().edit_disk(disk => disk.free_bytes = free_bytes)
+    batch = start_batch("--backups safe")
+    with_full_disk(() => {
+      batch.type_text("backup new\n")
+      expect batch.wait_for_exit(1s) is none and files_in("safe").keys() == ["other"]
+    })
+
     batch.type_text("backup new\n")
     batch.close_input()
     expect batch.wait_for_exit(5s) == 1 and read_file("safe/new") == old_backup
@@ -866,7 +775,7 @@ test "whatever fails, a batch's backup has only changes that were committed" wit
 
 test "of two batches that back up to one name, only one does" with scenarios {
   with_records_to_back_up(() => {
-    for command in ["create", "put x"] { _ = scrf("second {command}") }
+    make_second()
     check_concurrent(
       "db batch --backups safe",
       "second batch --backups safe",
@@ -882,19 +791,12 @@ test "a replacement and another backup to its name act as if one ran after the o
   (first, second) = each(("--replace", " replace"), ("--replace", ""), ("", " replace"))
   name = each("new", "other")
   with_records_to_back_up(() => {
-    for command in ["create", "put x"] { _ = scrf("second {command}") }
+    make_second()
     check_concurrent(
       "db backup safe/{name} {first}",
       "second batch --backups safe",
       second_input: "backup {name}{second}\n",
     )
-  })
-}
-
-fn with_old_backup(scene: fn()) {
-  scenarios.run(main, autostart: false, () => {
-    write_file("safe/old", old_backup)
-    scene()
   })
 }
 
@@ -1010,7 +912,7 @@ test "a restore acts as if it ran before or after another command" with scenario
 test "a restore whose backup is replaced has all of the old one or all of the new" with scenarios {
   set_time_limit(120s)
   with_old_backup(() => {
-    for command in ["create", "put x"] { _ = scrf("second {command}") }
+    make_second()
     check_concurrent("db restore safe/old", "second backup safe/old --replace", reads: reads)
   })
 }
@@ -1018,40 +920,28 @@ test "a restore whose backup is replaced has all of the old one or all of the ne
 test "a service is restored, backed up as it runs, and restored with wider pages" with scenarios {
   with_old_backup(() => {
     expect scrf("db restore safe/old") == "4\n"
-    input = "get 3\nget 7\nput x\ndelete 1\nbackup night-1\nreplace 6 later\nput y\nbackup old\nbackup ../up\nget 4\n"
-    expect run_command("db batch --backups safe", input: input) == CommandResult {
-      exit_code: 1,
-      stdout: """
-        ok a%0Ab%25
-        error there's no record 7
-        ok 8
-        ok
-        ok 4
-        ok
-        ok 9
-        error the backup's file exists
-        error that isn't a request
-        ok
-
-        """,
-      stderr: "scrf: 3 requests failed\n",
-    }
+    expect_exchanges("db batch --backups safe", [
+      ("get 3", "ok a%0Ab%25"),
+      ("get 7", "error there's no record 7"),
+      ("put x", "ok 8"),
+      ("delete 1", "ok"),
+      ("backup night-1", "ok 4"),
+      ("replace 6 later", "ok"),
+      ("put y", "ok 9"),
+      ("backup old", "error the backup's file exists"),
+      ("backup ../up", "error that isn't a request"),
+      ("get 4", "ok"),
+    ])
 
     expect scrf("copy restore safe/night-1 --page-size 64 --skip 100") == "4\n"
-    requests = "get 1\nget 6\nget 8\nget 9\nput more than sixteen bytes\nbackup night-2\n"
-    expect run_command("copy batch", input: requests) == CommandResult {
-      exit_code: 1,
-      stdout: """
-        error there's no record 1
-        ok 0123456789
-        ok x
-        error there's no record 9
-        ok 109
-        error this batch has no folder for backups
-
-        """,
-      stderr: "scrf: 3 requests failed\n",
-    }
+    expect_exchanges("copy batch", [
+      ("get 1", "error there's no record 1"),
+      ("get 6", "ok 0123456789"),
+      ("get 8", "ok x"),
+      ("get 9", "error there's no record 9"),
+      ("put more than sixteen bytes", "ok 109"),
+      ("backup night-2", "error this batch has no folder for backups"),
+    ])
 
     expect scrf("copy backup safe/wide") == "5\n"
     expect run_command("narrow restore safe/wide --page-size 16")
@@ -1065,7 +955,7 @@ test "a service replaces last night's backup, and a command replaces one that wa
     for path in ["safe/night", "safe/week/monday"] { write_file(path, old_backup) }
     write_file("safe/cut", "scrf backup 1\npage-size 16\nsizes 2\nnext 8\n1 abc\n3 ")
     expect scrf("db restore safe/night") == "4\n"
-    exchanges = [
+    expect_exchanges("db batch --backups safe", [
       ("put new", "ok 8"),
       ("delete 1", "ok"),
       ("delete 4", "ok"),
@@ -1078,21 +968,15 @@ test "a service replaces last night's backup, and a command replaces one that wa
       ("backup replace", "error the backup's file exists"),
       ("backup fresh replace", "ok 3"),
       ("backup week replace", "error the backup's file exists"),
-    ]
-    input = exchanges.map(((request, _)) => "{request}\n").join("")
-    expect run_command("db batch --backups safe", input: input) == CommandResult {
-      exit_code: 1,
-      stdout: exchanges.map(((_, reply)) => "{reply}\n").join(""),
-      stderr: "scrf: 5 requests failed\n",
-    }
+    ])
 
     expect scrf("copy restore safe/night") == "3\n"
-    expect run_command("copy batch", input: "get 1\nget 3\nget 8\nbackup night replace\n")
-      == CommandResult {
-        exit_code: 1,
-        stdout: "error there's no record 1\nok a%0Ab%25\nok new\nerror this batch has no folder for backups\n",
-        stderr: "scrf: 2 requests failed\n",
-      }
+    expect_exchanges("copy batch", [
+      ("get 1", "error there's no record 1"),
+      ("get 3", "ok a%0Ab%25"),
+      ("get 8", "ok new"),
+      ("backup night replace", "error this batch has no folder for backups"),
+    ])
 
     expect run_command("db backup safe/cut") == refusal(1, "the backup's file exists")
     expect scrf("db backup safe/cut --replace") == "3\n"
@@ -1148,20 +1032,6 @@ test "a restore's options are kept, and can't go beyond the limits" with scenari
   })
 }
 
-// Makes "snap" a copy of "db", in which these files are hard links.
-fn link_into_snap(linked: [Text]) {
-  scenarios.main_host().run_function(() => {
-    io.make_folders("snap")
-    for name in io.list_names("db") {
-      if linked.has(name) {
-        file_details.make_hard_link("db/{name}", "snap/{name}")
-      } else {
-        io.copy_file("db/{name}", "snap/{name}")
-      }
-    }
-  })
-}
-
 test "a checkpoint in a hard-linked copy leaves the original's records" with scenarios {
   with_empty_file(() => {
     _ = scrf("db put a")
@@ -1212,14 +1082,6 @@ test "whichever file two folders share, no command changes it, and both can stil
 
     expect scrf("db put new") == "4\n"
   })
-}
-
-// It has the folder open, and has answered a `get 1`.
-fn start_batch(options: Str = "") -> scenarios.HostProcess {
-  batch = scenarios.start_command("db batch {options}")
-  batch.type_text("get 1\n")
-  expect batch.wait_for_exit(1s) is none
-  batch
 }
 
 test "a copy that's linked under an open batch is refused at once, and so is a change that waited"
@@ -1273,7 +1135,7 @@ test "a backup doesn't take the names that a restore would clear away" with scen
     write_file("safe/pages", old_backup)
     expect scrf("db restore safe/pages") == "4\n"
     expect run_command("db backup safe/.restored-journal") == refusal(1, kept_name)
-    exchanges = [
+    expect_exchanges("db batch --backups safe", [
       ("put new", "ok 8"),
       ("backup pages", "error {kept_name}"),
       ("backup pages replace", "error {kept_name}"),
@@ -1283,20 +1145,14 @@ test "a backup doesn't take the names that a restore would clear away" with scen
       ("backup pages.1", "ok 5"),
       ("backup my-journal replace", "ok 5"),
       ("get 8", "ok new"),
-    ]
-    input = exchanges.map(((request, _)) => "{request}\n").join("")
-    expect run_command("db batch --backups safe", input: input) == CommandResult {
-      exit_code: 1,
-      stdout: exchanges.map(((_, reply)) => "{reply}\n").join(""),
-      stderr: "scrf: 5 requests failed\n",
-    }
+    ])
 
     expect scrf("copy restore safe/pages") == "4\n"
-    expect run_command("copy batch", input: "backup pages\nget 8\nget 1\n") == CommandResult {
-      exit_code: 1,
-      stdout: "error this batch has no folder for backups\nerror there's no record 8\nok abc\n",
-      stderr: "scrf: 2 requests failed\n",
-    }
+    expect_exchanges("copy batch", [
+      ("backup pages", "error this batch has no folder for backups"),
+      ("get 8", "error there's no record 8"),
+      ("get 1", "ok abc"),
+    ])
   })
 }
 
@@ -1385,7 +1241,7 @@ test "any backup stops a batch whose files aren't in place, even if they go in t
 
     batch.close_input()
     expect batch.wait_for_exit(60s) == 3 and batch.stdout() == "ok abc\nok\n"
-    expect files_in("safe").keys() == ["other"] and read_file("safe/other") == "precious"
+    expect_safe_untouched()
   })
 }
 
@@ -1416,7 +1272,7 @@ test "private records stay private through a backup and a restore" with scenario
 }
 
 test "a restored file is changed, tuned again and migrated" with scenarios {
-  scenarios.run(main, autostart: false, () => {
+  with_empty_disk(() => {
     write_file(
       "old",
       "scrf backup 1\npage-size 16\nsizes 2\nnext 7\n1 a\n2 abc\n3 xyz\n5 abcde\nend 96cd413e\n",
