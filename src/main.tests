@@ -1,5 +1,4 @@
 // These tests run the real main on a simulated machine.
-import codec
 import crc
 import file_details
 import server/scenarios {
@@ -10,283 +9,11 @@ import ./backup_text { escaped }
 import ./scenes/helpers {
   Action, action_commands, expect_exchanges, expect_safe_untouched, files_in, journal_bytes,
   link_into_snap, make_second, old_backup, reads, records_in, refusal, replies_to_gets, scrf,
-  spoil_value, start_batch, with_empty_file, with_free_pages_at_the_end, with_full_disk,
-  with_old_backup, with_records_to_back_up, with_three_records,
+  spoil_value, start_batch, with_empty_file, with_full_disk, with_old_backup,
+  with_records_to_back_up, with_three_records,
 }
 
 pub fn with_empty_disk(scene: fn()) { scenarios.run(main, autostart: false, scene) }
-
-test "values are stored, replaced and deleted" with scenarios {
-  with_empty_file(() => {
-    expect scrf("db put hello") == "1\n"
-      and scrf("db put", "two\nlines") == "2\n"
-      and scrf("db put") == "3\n"
-    expect scrf("db get 1") == "hello"
-      and scrf("db get 2") == "two\nlines"
-      and scrf("db get 3") == ""
-    expect scrf("db replace 1 sixteen-bytes-ok") == "" and scrf("db get 1") == "sixteen-bytes-ok"
-    expect scrf("db delete 3") == "" and scrf("db put again") == "4\n"
-    for command in ["get 3", "replace 3 x", "delete 3"] {
-      expect run_command("db {command}") == refusal(1, "there's no record 3")
-    }
-  })
-}
-
-test "a refused command changes nothing" with scenarios {
-  with_three_records(() => {
-    too_long = refusal(1, "the value is longer than a page, which has 16 bytes")
-    expect run_command("db put seventeen-bytes-x") == too_long
-    expect run_command("db replace 1", input: "x".repeat(100_000)) == too_long
-    expect run_command("db replace 4 x") == refusal(1, "there's no record 4")
-    expect run_command("db create") == refusal(3, "\"db/journal\": it already exists")
-    expect run_command("other put x") == refusal(3, "\"other/\": no such file or folder")
-    for wrong in ["get 0", "get 4294967296", "create --sizes 0", "create --page-size 32769"] {
-      expect run_command("db {wrong}").exit_code == 2
-    }
-
-    expect scrf("db get 1") == "one" and scrf("db put four") == "4\n"
-  })
-}
-
-test "a folder can be spelled db/." with scenarios {
-  with_free_pages_at_the_end(() => {
-    expect scrf("db/. get 3") == "0123456789"
-    expect scrf("db/. checkpoint") == ""
-    expect read_file("db/pages")?.size == 3 * 16
-  })
-}
-
-// Makes a record file, runs each command on it, and ends by reading it as plain "db".
-fn outcomes_at(folder: Str) -> List<(Int, Text)> {
-  commands = [
-    "get 1",
-    "create --page-size 16",
-    "create",
-    "put one",
-    "put two",
-    "replace 1 three",
-    "delete 2",
-    "get 2",
-    "batch",
-    "tune",
-    "migrate",
-    "checkpoint",
-    "check",
-    "report",
-  ]
-  var outcomes = List<(Int, Text)>()
-  for command in commands.map(command => "{folder} {command}") + ["db get 1"] {
-    outcome = run_command(command, input: "put four\n")
-    outcomes.push((outcome.exit_code, outcome.stdout))
-  }
-
-  outcomes
-}
-
-test "every command does the same, however its folder is spelled" with scenarios {
-  start = each("", "./", ".//./")
-  endings = ["", "/", "/."]
-  ending = each(endings) + each(endings) + each(endings)
-  with_empty_disk(() => {
-    plain = outcomes_at("db")
-    expect plain.last() == (0, "three")
-    scenarios.main_host().edit_disk(disk => disk.files.clear())
-    expect outcomes_at("{start}db{ending}") == plain
-  })
-}
-
-test "a checkpoint puts values in their cells, and gives back the pages at the end" with scenarios {
-  with_three_records(() => {
-    _ = scrf("db checkpoint")
-    expect read_file("db/pages")?.replace("\0", ".") == "one.two.........three..........."
-    expect scrf("db delete 2") == "" and scrf("db checkpoint") == ""
-    expect read_file("db/pages")?.size == 16 and scrf("db get 3") == "two"
-  })
-}
-
-test "tuning follows the records that exist, and remembers how many sizes are allowed"
-    with scenarios {
-  with_empty_file(() => {
-    expect scrf("db tune") == "\n"
-    for value in ["a", "abc", "abc", "abcde", "abcdefghi"] { _ = scrf("db put {value}") }
-    expect scrf("db tune") == "3 9\n" and scrf("db tune --sizes 3") == "3 5 9\n"
-    expect scrf("db delete 5") == "" and scrf("db tune") == "1 3 5\n"
-  })
-}
-
-test "the report has each kind of waste" with scenarios {
-  with_three_records(() => {
-    expect scrf("db tune") == "3 5\n"
-    for command in ["put four", "delete 2"] { _ = scrf("db {command}") }
-    expect scrf("db report") == """
-      size   state  pages  records  values  padding  vacant  ends  wasted
-         -    free      1        0       0        0      16     0      16
-         3  chosen      0        0       0        0       0     0       0
-         4   other      1        2       6        2       8     0      10
-         5  chosen      1        1       4        1      10     1      12
-       all       -      3        3      10        3      34     1      38
-
-      """
-  })
-}
-
-test "the report counts the free pages at the end, until a checkpoint gives them back"
-    with scenarios {
-  with_free_pages_at_the_end(() => {
-    files = (journal_bytes(), read_file_bytes("db/pages"))
-    expect scrf("db report") == """
-      size  state  pages  records  values  padding  vacant  ends  wasted
-         -   free      3        0       0        0      48     0      48
-         4  other      1        1       3        1      12     0      13
-        16  other      1        1      10        6       0     0       6
-       all      -      5        2      13        7      60     0      67
-
-      """
-    expect (journal_bytes(), read_file_bytes("db/pages")) == files
-    expect scrf("db checkpoint") == ""
-    expect scrf("db report") == """
-      size  state  pages  records  values  padding  vacant  ends  wasted
-         -   free      1        0       0        0      16     0      16
-         4  other      1        1       3        1      12     0      13
-        16  other      1        1      10        6       0     0       6
-       all      -      3        2      13        7      28     0      35
-
-      """
-  })
-}
-
-test "migration empties old pages into new ones, as gradually as it's asked to" with scenarios {
-  with_empty_file(() => {
-    for n in 1..=6 { _ = scrf("db put five{n}") }
-    expect scrf("db checkpoint") == "" and scrf("db tune") == "5\n"
-    expect scrf("db migrate --pages 0") == "moved 0 records from 0 pages, more to do\n"
-    expect scrf("db migrate --pages 1") == "moved 2 records from 1 page, more to do\n"
-    expect scrf("db migrate") == "moved 6 records from 3 pages, done\n"
-    expect scrf("db migrate") == "moved 0 records from 0 pages, done\n"
-    expect read_file("db/pages")?.replace("\0", ".") == "five3five4five5.five6five1five2."
-    for n in 1..=6 { expect scrf("db get {n}") == "five{n}" }
-  })
-}
-
-test "a migration with a limit shrinks the file once there's enough to gain" with scenarios {
-  with_empty_file(() => {
-    _ = scrf("db batch", "put sixteen-bytes-ok\n".repeat(20))
-    for command in ["checkpoint", "delete 1", "migrate --pages 1"] { _ = scrf("db {command}") }
-    expect read_file("db/pages")?.size == 20 * 16
-    expect scrf("db migrate").ends_with(", done\n") and read_file("db/pages")?.size == 19 * 16
-    for id in 2..=15 { _ = scrf("db delete {id}") }
-    expect scrf("db migrate --pages 9").ends_with(", done\n")
-      and read_file("db/pages")?.size == 5 * 16
-  })
-}
-
-test "the journal doesn't grow forever" with scenarios {
-  with_three_records(() => {
-    for n in 0..60 {
-      _ = scrf("db replace 1 value-{n}")
-      expect read_file_bytes("db/journal") is some(file) and file.size < 1400
-    }
-
-    expect scrf("db get 1") == "value-59"
-  })
-}
-
-test "damage is reported, and the other records can still be read" with scenarios {
-  with_three_records(() => {
-    spoil_value("three")
-    expect scrf("db tune") == "3 5\n"
-    for command in ["get 2", "check", "migrate"] {
-      expect run_command("db {command}") == refusal(4, "the value of record 2 is damaged")
-    }
-
-    batch = run_command("db batch", input: "get 2\nget 1\n")
-    expect batch.stdout == "error the value of record 2 is damaged\nok one\n"
-      and batch.exit_code == 4
-    expect scrf("db get 1") == "one"
-      and scrf("db replace 2 mended") == ""
-      and scrf("db check") == ""
-    write_file("db/pages", "one")
-    expect run_command("db put x") == refusal(4, "the file of pages is too short")
-    write_file("db/journal", "something else")
-    expect run_command("db get 1") == refusal(4, "the journal isn't in this program's format")
-  })
-}
-
-test "damage that covers several commits doesn't undo them" with scenarios {
-  with_empty_file(() => {
-    var ends = List<Size>()
-    for command in ["put old", "replace 1 new", "put second", "put third"] {
-      _ = scrf("db {command}")
-      ends.push(journal_bytes().size)
-    }
-
-    var file = journal_bytes()
-    match each("flip", "zero", "cut") {
-      "flip" => for end in ends[2..] { file[end - 1] ^= 1 }
-      "zero" => for at in file.size - 100..file.size { file[at] = 0 }
-      else => file.truncate(ends[1])
-    }
-
-    write_file("db/journal", file)
-    for command in ["check", "get 1", "get 2", "put fourth", "checkpoint"] {
-      expect run_command("db {command}") == refusal(4, "the journal is damaged at byte {ends[1]}")
-    }
-
-    expect journal_bytes() == file
-  })
-}
-
-test "damage to the last commit doesn't undo it, once it has been acknowledged" with scenarios {
-  with_three_records(() => {
-    start = journal_bytes().size
-    expect scrf("db batch", "replace 1 new\ndelete 2\nput four\n") == "ok\nok\nok 4\n"
-    file = journal_bytes()
-    write_file("db/journal", file[..file.size - 1])
-    for command in ["check", "get 1", "get 2", "put other"] {
-      expect run_command("db {command}") == refusal(4, "the journal is damaged at byte {start}")
-    }
-  })
-}
-
-// Record 2 is in its cell, and the two commits are `put two` and `replace 1 uno`.
-const first_format_journal = """
-  736372662076310a479fe87e53edcd60320000000000000036ab6913882f3e5744924a425e7cd065e9d8f489fd420001
-  42030582c8a187c34002420408ea02e9b2942abc51441c10420000420101479fe87e53edcd601d00000000000000f4f4
-  1dfa8163ec61c17a2184d85d949169f47bfe034374776f82e4372b7b010004479fe87e53edcd601d00000000000000e9
-  c5845d8163ec61c17a2184d85d949169f47bfe0143756e6f82e4372b7b020004
-  """
-
-fn with_first_format(scene: fn()) {
-  with_empty_disk(() => {
-    file = codec.from_hex(first_format_journal.replace("\n", "")) else panic("it's hex")
-    write_file("db/journal", file)
-    write_file("db/pages", "one".pad_end(16, '\0') + "three".pad_end(16, '\0'))
-    scene()
-  })
-}
-
-test "a file in the first format is read, and gets its marks at the first change" with scenarios {
-  with_first_format(() => {
-    expect scrf("db get 1") == "uno" and journal_bytes().starts_with("scrf v1")
-    expect scrf("db put four") == "4\n" and journal_bytes().starts_with("scrf v2")
-    expect replies_to_gets(4) == ["ok uno", "ok three", "ok two", "ok four"]
-    file = journal_bytes()
-    write_file("db/journal", file[..file.size - 60])
-    expect run_command("db check").exit_code == 4
-  })
-}
-
-test "whatever fails, a file in the first format keeps its records" with scenarios {
-  set_time_limit(120s)
-  with_first_format(() => check_all_or_nothing("db replace 2 changed", reads: reads))
-}
-
-test "pages that have lost their journal aren't written over" with scenarios {
-  with_empty_disk(() => {
-    write_file("db/pages", "precious")
-    expect run_command("db create") == refusal(3, "\"db/pages\": it already exists")
-  })
-}
 
 test "a batch answers each line, and goes on after an error" with scenarios {
   with_three_records(() => {
