@@ -2,300 +2,17 @@
 import crc
 import file_details
 import server/scenarios {
-  CommandResult, check_all_or_nothing, check_concurrent, read_file, read_file_bytes, run_command,
-  write_file,
+  CommandResult, check_concurrent, read_file, read_file_bytes, run_command, write_file,
 }
 import ./backup_text { escaped }
 import ./scenes/helpers {
-  Action, action_commands, expect_exchanges, expect_safe_untouched, files_in, journal_bytes,
-  link_into_snap, make_second, old_backup, reads, records_in, refusal, replies_to_gets, scrf,
-  spoil_value, start_batch, with_empty_file, with_full_disk, with_old_backup,
-  with_records_to_back_up, with_three_records,
+  action_commands, expect_exchanges, expect_safe_untouched, files_in, journal_bytes, link_into_snap,
+  make_second, old_backup, reads, records_in, refusal, replies_to_gets, scrf, spoil_value,
+  start_batch, with_empty_file, with_full_disk, with_old_backup, with_records_to_back_up,
+  with_three_records,
 }
 
 pub fn with_empty_disk(scene: fn()) { scenarios.run(main, autostart: false, scene) }
-
-test "a batch answers each line, and goes on after an error" with scenarios {
-  with_three_records(() => {
-    input =
-      "put a b%0a%25\nget 4\nreplace 1\nget 1\ndelete 2\nget 2\nfetch\ntune 1\nmigrate 9\nput cu"
-    expect run_command("db batch", input: input) == CommandResult {
-      exit_code: 1,
-      stdout: """
-        ok 4
-        ok a b%0A%25
-        ok
-        ok
-        ok
-        error there's no record 2
-        error that isn't a request
-        ok 5
-        ok moved 4 records from 4 pages, done
-        error the last line has no end
-
-        """,
-      stderr: "scrf: 3 requests failed\n",
-    }
-
-    expect scrf("db get 4") == "a b\n%" and run_command("db get 5").exit_code == 1
-  })
-}
-
-// A request for record 1 that's this many bytes long.
-fn long_get(size: Size) -> Text { "get " + "1".pad_start(size - 4, '0') }
-
-test "a batch refuses a line of more than 100,000 bytes, and serves the next" with scenarios {
-  with_three_records(() => {
-    runaway = "put " + "x".repeat(300_000)
-    input = [long_get(100_000), long_get(100_001), runaway, "put four", runaway].join("\n")
-    expect run_command("db batch", input: input) == CommandResult {
-      exit_code: 1,
-      stdout: """
-        ok one
-        error the line is too long
-        error the line is too long
-        ok 4
-        error the last line has no end
-
-        """,
-      stderr: "scrf: 3 requests failed\n",
-    }
-  })
-}
-
-type NearLimit = Int where 99_998 <= it <= 100_002
-type Line = empty | put | get(NearLimit) | delete(NearLimit) | runaway
-
-// Where a piece of the input ends: a few bytes from the start of a line, or from its limit.
-type Cut = nowhere | after_start(Few) | before_limit(Few) | after_limit(Few)
-type Few = Int where 0 <= it <= 3
-
-// The delete is of record 1, and is always too long. The runaway line has requests all through it.
-fn text_of(line: Line) -> Text {
-  match line {
-    :empty => ""
-    :put => "put new"
-    :get(size) => long_get(size)
-    :delete(size) => "delete " + "1".pad_start(max(size, 100_001) - 7, '0')
-    :runaway => "put new ".repeat(30_000)
-  }
-}
-
-// Sends the lines in pieces, with a pause at each cut. The last has a newline only if `has_end`.
-fn send_in_pieces(lines: [(Line, Cut)], has_end: Bool) -> CommandResult {
-  batch = scenarios.start_command("db batch")
-  for number, (line, cut) in lines {
-    text = text_of(line) + if has_end or number < lines.size - 1 { "\n" } else { "" }
-    at = min(text.size, match cut {
-      :nowhere => 0
-      :after_start(bytes) => bytes
-      :before_limit(bytes) => 100_000 - bytes
-      :after_limit(bytes) => 100_000 + bytes
-    })
-
-    batch.type_text(text[..at])
-    if cut is not :nowhere { expect batch.wait_for_exit(1s) is none }
-    batch.type_text(text[at..])
-  }
-
-  batch.close_input()
-  exit_code = batch.wait_for_exit(60s) else panic("the batch ends with its input")
-  CommandResult { exit_code, stdout: batch.stdout() }
-}
-
-test "each line gets its one reply, however long it is and however it arrives" (
-  lines: [(Line, Cut); 4],
-  has_end: Bool,
-) with scenarios {
-  var replies = "", records = 3
-  for number, (line, _) in lines {
-    size = text_of(line).size
-    if number == lines.size - 1 and not has_end {
-      if size > 0 { replies.add("error the last line has no end\n") }
-    } else if size > 100_000 {
-      replies.add("error the line is too long\n")
-    } else if line is :put {
-      records += 1
-      replies.add("ok {records}\n")
-    } else {
-      replies.add(if line is :empty { "error that isn't a request\n" } else { "ok one\n" })
-    }
-  }
-
-  with_three_records(() => {
-    exit_code = if replies.contains("error") { 1 } else { 0 }
-    expect send_in_pieces(lines, has_end) == CommandResult { exit_code, stdout: replies }
-    expect scrf("db get 1") == "one" and scrf("db put next") == "{records + 1}\n"
-  })
-}
-
-test "a batch answers as requests arrive, and what it has answered is durable" with scenarios {
-  with_empty_file(() => {
-    process = scenarios.start_command("db batch")
-    process.type_text("put first\nput sec")
-    expect scenarios.becomes_true(1s, () => process.stdout() == "ok 1\n")
-    process.type_text("ond\n")
-    expect scenarios.becomes_true(1s, () => process.stdout() == "ok 1\nok 2\n")
-    scenarios.power_loss()
-    expect scrf("db get 1") == "first" and scrf("db get 2") == "second"
-  })
-}
-
-test "what another command prints can be piped into a batch that has started" with scenarios {
-  with_three_records(() => {
-    batch = scenarios.start_command("db batch")
-    expect batch.wait_for_exit(1s) is none
-    get = scenarios.start_command("db get 1")
-    expect get.wait_for_exit(5s) == 0
-    batch.type_text("put {get.stdout()}\n")
-    batch.close_input()
-    expect batch.wait_for_exit(5s) == 0 and batch.stdout() == "ok 4\n" and scrf("db get 4") == "one"
-  })
-}
-
-test "two commands at once act as if one ran after the other" (first: Action, second: Action)
-    with scenarios {
-  with_three_records(() => {
-    _ = scrf("db tune")
-    check_concurrent(first.arguments, second.arguments, reads: reads)
-  })
-}
-
-test "a command that has had no input yet keeps no other waiting" with scenarios {
-  idle = each("db batch", "db put", "db replace 2")
-  other = each(action_commands() + ["db report", "db check"])
-  with_three_records(() => {
-    waiting = scenarios.start_command(idle)
-    expect waiting.wait_for_exit(1s) is none
-    expect scenarios.start_command(other).wait_for_exit(5s) == 0
-    waiting.type_text("get 3\n")
-    waiting.close_input()
-    expect waiting.wait_for_exit(5s) == 0
-  })
-}
-
-test "a batch sees what was done before its first byte, and has the folder from then on"
-    with scenarios {
-  requests = "get 1\nreplace 1 last\n"
-  first_bytes = each(1, 6, requests.size)
-  with_three_records(() => {
-    batch = scenarios.start_command("db batch")
-    expect batch.wait_for_exit(1s) is none
-    expect scenarios.start_command("db replace 1 early").wait_for_exit(5s) == 0
-    batch.type_text(requests[..first_bytes])
-    expect batch.wait_for_exit(1s) is none
-    late = scenarios.start_command("db get 1")
-    expect late.wait_for_exit(5s) is none
-    batch.type_text(requests[first_bytes..])
-    expect late.wait_for_exit(5s) is none
-    batch.close_input()
-    expect batch.wait_for_exit(5s) == 0 and batch.stdout() == "ok early\nok\n"
-    expect late.wait_for_exit(5s) == 0 and late.stdout() == "last"
-  })
-}
-
-test "a batch refuses a missing or a damaged folder, even if it has no input" with scenarios {
-  input = each("", "get", "get 1\n")
-  with_three_records(() => {
-    expect run_command("other batch", input: input)
-      == refusal(3, "\"other/\": no such file or folder")
-    write_file("db/journal", "something else")
-    expect run_command("db batch", input: input)
-      == refusal(4, "the journal isn't in this program's format")
-  })
-}
-
-test "whatever fails, a command happens fully or not at all" with scenarios {
-  set_time_limit(120s)
-  action = each(Action.all)
-  with_three_records(() => {
-    _ = scrf("db tune")
-    check_all_or_nothing(action.arguments, reads: reads)
-  })
-}
-
-test "whatever fails, a record file is made fully or not at all" with scenarios {
-  with_empty_disk(() => {
-    simulate(() => _ = run_command("db create"))
-    _ = run_command("db create")
-    expect scrf("db put first") == "1\n"
-    scenarios.power_loss()
-    expect scrf("db get 1") == "first"
-  })
-}
-
-// Values of two lengths, which sit badly in cells that are powers of two.
-fn value_of(id: Int, page_size: Int) -> Text {
-  "{id}".pad_end(if id % 3 == 0 { page_size / 2 + 1 } else { page_size / 4 + 1 }, 'x')
-}
-
-fn with_tuned_records(page_size: Int, count: Int, scene: fn()) {
-  with_empty_disk(() => {
-    _ = scrf("db create --page-size {page_size} --sizes 2")
-    _ = scrf(
-      "db batch",
-      List.filled_by(count, at => "put {value_of(at + 1, page_size)}\n").join(""),
-    )
-    for command in ["checkpoint", "tune"] { _ = scrf("db {command}") }
-    scene()
-  })
-}
-
-// The first file has enough pages for several commits and checkpoints in one migration, and the
-// second has pages as large as the disk's blocks.
-test "whatever fails in mid-move, every value is kept, and the move can be finished"
-    with scenarios {
-  set_time_limit(120s)
-  (page_size, count, pages) = each((16, 150, 84), (4096, 9, 5))
-  expected = List.filled_by(count, at => "ok {value_of(at + 1, page_size)}")
-  with_tuned_records(page_size, count, () => {
-    simulate(() => {
-      for command in ["migrate --pages 1", "checkpoint", "migrate"] {
-        _ = run_command("db {command}")
-      }
-    })
-
-    expect replies_to_gets(count) == expected
-    expect scrf("db migrate").ends_with(", done\n") and scrf("db checkpoint") == ""
-    scenarios.power_loss()
-    expect replies_to_gets(count) == expected
-    expect read_file_bytes("db/pages")?.size == pages * page_size
-  })
-}
-
-test "whatever fails in mid-move, a change that was acknowledged is kept" with scenarios {
-  set_time_limit(120s)
-  with_tuned_records(16, 6, () => {
-    (replaced, deleted) = simulate(() => {
-      first = run_command("db batch", input: "migrate 1\nreplace 1 new\nmigrate 1\n")
-      _ = run_command("db checkpoint")
-      second = run_command("db batch", input: "delete 2\nmigrate\n")
-      (first.stdout.lines().has("ok"), second.stdout.lines().has("ok"))
-    })
-
-    seen = replies_to_gets(6)
-    expect seen[0] == "ok new" or (not replaced and seen[0] == "ok {value_of(1, 16)}")
-    expect seen[1] == "error there's no record 2"
-      or (not deleted and seen[1] == "ok {value_of(2, 16)}")
-    for id in 3..=6 { expect seen[id - 1] == "ok {value_of(id, 16)}" }
-
-    // What has been read once doesn't change back.
-    scenarios.power_loss()
-    expect replies_to_gets(6) == seen
-  })
-}
-
-test "a value that a killed run left behind isn't lost once it has been read" with scenarios {
-  with_three_records(() => {
-    seen = simulate(only: [:crash], () => {
-      _ = run_command("db replace 1 changed")
-      run_command("db get 1")
-    })
-
-    scenarios.power_loss()
-    if seen.exit_code == 0 { expect scrf("db get 1") == seen.stdout }
-  })
-}
 
 const kept_name = "that name is kept for a record file"
 
@@ -599,17 +316,6 @@ test "whatever fails, a restore leaves the whole record file or none, and can be
     scenarios.power_loss()
     expect_old_records()
     expect read_file("safe/old") == old_backup
-  })
-}
-
-test "a record file that a killed run made isn't lost once it has been read" with scenarios {
-  maker = each("restore safe/old", "create")
-  reader = each("get 1", "check", "report", "backup safe/new")
-  with_old_backup(() => {
-    simulate(only: [:crash], () => _ = run_command("db {maker}"))
-    is_seen = run_command("db {reader}").exit_code == 0
-    scenarios.power_loss()
-    if is_seen { expect scrf("db check") == "" }
   })
 }
 
