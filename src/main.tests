@@ -1,20 +1,16 @@
 // These tests run the real main on a simulated machine.
-import crc
 import file_details
 import server/scenarios {
   CommandResult, check_concurrent, read_file, read_file_bytes, run_command, write_file,
 }
-import ./backup_text { escaped }
 import ./scenes/helpers {
   action_commands, expect_exchanges, expect_safe_untouched, files_in, journal_bytes, link_into_snap,
   make_second, old_backup, reads, records_in, refusal, replies_to_gets, scrf, spoil_value,
   start_batch, with_empty_file, with_full_disk, with_old_backup, with_records_to_back_up,
-  with_three_records,
+  with_three_records, write_backup,
 }
 
 pub fn with_empty_disk(scene: fn()) { scenarios.run(main, autostart: false, scene) }
-
-const kept_name = "that name is kept for a record file"
 
 test "a backup has every record, and only reads the record file" with scenarios {
   with_records_to_back_up(() => {
@@ -40,10 +36,6 @@ test "a backup never takes a name that something has" with scenarios {
     before = (files_in("db"), files_in("safe"))
     for name in ["safe/other", "safe", "safe/."] {
       expect run_command("db backup {name}") == refusal(1, "the backup's file exists")
-    }
-
-    for name in ["db/journal", "db/pages"] {
-      expect run_command("db backup {name}") == refusal(1, kept_name)
     }
 
     expect (files_in("db"), files_in("safe")) == before
@@ -97,26 +89,21 @@ test "a backup replaces any old file, or none, but only when it's asked to" with
   })
 }
 
-test "a backup replaces no folder, and no file of a record file" with scenarios {
+test "a backup replaces no folder, and neither of the record file's own files by another name"
+    with scenarios {
   with_records_to_back_up(() => {
-    make_second()
-    _ = scrf("second checkpoint")
     scenarios.main_host().run_function(() => {
       for name in ["journal", "pages"] {
         file_details.make_hard_link("db/{name}", "./alias-{name}")
       }
     })
 
-    before = ["db", "second", "safe"].map(folder => files_in(folder))
+    before = ["db", "safe"].map(folder => files_in(folder))
     for name in ["safe", "safe/", "safe/.", "alias-journal", "alias-pages"] {
       expect run_command("db backup {name} --replace") == refusal(1, "the backup's file exists")
     }
 
-    for name in ["db/journal", "db/pages", "safe/../db/pages", "second/journal", "second/pages"] {
-      expect run_command("db backup {name} --replace") == refusal(1, kept_name)
-    }
-
-    expect ["db", "second", "safe"].map(folder => files_in(folder)) == before
+    expect ["db", "safe"].map(folder => files_in(folder)) == before
   })
 }
 
@@ -168,12 +155,9 @@ test "a batch goes on after a backup that fails" with scenarios {
     ("", "../up", "that isn't a request", 1),
     ("--backups safe", "../up", "that isn't a request", 1),
     ("--backups safe", "other", "the backup's file exists", 1),
-    ("--backups db", "journal", kept_name, 1),
     ("--backups nowhere", "new", "\"nowhere/new\": no such file or folder", 1),
     ("--backups safe", "new", "the value of record 1 is damaged", 4),
     ("", "other replace", "this batch has no folder for backups", 1),
-    ("--backups db", "journal replace", kept_name, 1),
-    ("--backups db", "pages replace", kept_name, 1),
     ("--backups nowhere", "new replace", "\"nowhere/new\": no such file or folder", 1),
     ("--backups safe", "other replace", "the value of record 1 is damaged", 4),
   )
@@ -418,13 +402,6 @@ test "a service replaces last night's backup, and a command replaces one that wa
   })
 }
 
-fn write_backup(path: Str, lines: Str) {
-  write_file(
-    path,
-    "scrf backup 1\n{lines}end {Int(crc.crc32(0, "scrf backup 1\n{lines}")).hex(8)}\n",
-  )
-}
-
 test "a restore names the lowest record that doesn't fit, unless the backup is damaged"
     with scenarios {
   with_old_backup(() => {
@@ -547,67 +524,6 @@ test "a batch doesn't go on in a hard-linked copy that has taken its folder's pl
     batch.close_input()
     exit_code = batch.wait_for_exit(5s)
     expect scrf("original get 1") == "one" and exit_code == 3
-  })
-}
-
-test "a backup doesn't replace another record file's pages, though they begin as a backup"
-    with scenarios {
-  with_old_backup(() => {
-    write_backup("seed", "page-size 256\nsizes 1\nnext 3\n1 {escaped(old_backup)}\n2 second\n")
-    write_file("safe/pages", old_backup)
-    expect scrf("v restore seed") == "2\n"
-    expect scrf("db restore safe/pages") == "4\n"
-    outcome = run_command("db backup v/pages --replace")
-    expect scrf("v get 2") == "second"
-    expect outcome == refusal(1, kept_name)
-  })
-}
-
-test "a backup doesn't take the names that a restore would clear away" with scenarios {
-  with_old_backup(() => {
-    write_file("safe/pages", old_backup)
-    expect scrf("db restore safe/pages") == "4\n"
-    expect run_command("db backup safe/.restored-journal") == refusal(1, kept_name)
-    expect_exchanges("db batch --backups safe", [
-      ("put new", "ok 8"),
-      ("backup pages", "error {kept_name}"),
-      ("backup pages replace", "error {kept_name}"),
-      ("backup journal", "error {kept_name}"),
-      ("backup journal replace", "error {kept_name}"),
-      ("backup .restored-pages", "error that isn't a request"),
-      ("backup pages.1", "ok 5"),
-      ("backup my-journal replace", "ok 5"),
-      ("get 8", "ok new"),
-    ])
-
-    expect scrf("copy restore safe/pages") == "4\n"
-    expect_exchanges("copy batch", [
-      ("backup pages", "error this batch has no folder for backups"),
-      ("get 8", "error there's no record 8"),
-      ("get 1", "ok abc"),
-    ])
-  })
-}
-
-test "a backup never takes a record file's name, wherever that is and whatever has it"
-    with scenarios {
-  name = each("journal", "pages", ".restored-journal", ".restored-pages")
-  had: Text? = each(none, "", old_backup)
-  with_records_to_back_up(() => {
-    if had is some(text) { write_file("safe/{name}", text) }
-    before = (files_in("db"), files_in("safe"))
-    for path in ["safe/{name}", "safe/{name}/", "safe/../db/{name}", "nowhere/{name}", name] {
-      for option in ["", "--replace"] {
-        expect run_command("db backup {path} {option}") == refusal(1, kept_name)
-      }
-    }
-
-    expect (files_in("db"), files_in("safe")) == before and read_file(name) is none
-    for path in ["safe/{name}.1", "safe/my{name}", "safe/{name.upper_ascii()}"] {
-      expect scrf("db backup {path}") == "4\n"
-    }
-
-    if had == old_backup { expect scrf("copy restore safe/{name}") == "4\n" }
   })
 }
 

@@ -1,5 +1,6 @@
 // What the tests in this folder share. They run the real main on a simulated machine, where the
 // record file is "db" and its backups are in "safe".
+import crc
 import file_details
 import io
 import server/scenarios { CommandResult, read_file, read_file_bytes, run_command, write_file }
@@ -76,6 +77,14 @@ pub fn files_in(folder: Str) -> Map<Text, List<u8>> {
 
     files
   })
+}
+
+// Saves these lines as a backup, with its first line and a right checksum.
+pub fn write_backup(path: Str, lines: Str) {
+  write_file(
+    path,
+    "scrf backup 1\n{lines}end {Int(crc.crc32(0, "scrf backup 1\n{lines}")).hex(8)}\n",
+  )
 }
 
 // Each line of a backup that's a record's.
