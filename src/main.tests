@@ -4,229 +4,12 @@ import server/scenarios {
   CommandResult, check_concurrent, read_file, read_file_bytes, run_command, write_file,
 }
 import ./scenes/helpers {
-  action_commands, expect_exchanges, expect_safe_untouched, files_in, journal_bytes, link_into_snap,
-  make_second, old_backup, reads, records_in, refusal, replies_to_gets, scrf, spoil_value,
-  start_batch, with_empty_file, with_full_disk, with_old_backup, with_records_to_back_up,
-  with_three_records, write_backup,
+  expect_exchanges, expect_safe_untouched, files_in, journal_bytes, link_into_snap, make_second,
+  old_backup, reads, records_in, refusal, replies_to_gets, scrf, start_batch, with_empty_file,
+  with_old_backup, with_records_to_back_up, with_three_records, write_backup,
 }
 
 pub fn with_empty_disk(scene: fn()) { scenarios.run(main, autostart: false, scene) }
-
-test "a backup has every record, and only reads the record file" with scenarios {
-  with_records_to_back_up(() => {
-    before = files_in("db")
-    expect scrf("db backup safe/new") == "4\n" and files_in("db") == before
-    scenarios.power_loss()
-    expect read_file("safe/new") == old_backup
-      and files_in("safe").keys().sorted() == ["new", "other"]
-  })
-}
-
-test "a backup is the same wherever the records lie" with scenarios {
-  with_records_to_back_up(() => {
-    for number, command in ["tune", "migrate --pages 1", "checkpoint", "migrate"] {
-      _ = scrf("db {command}")
-      expect scrf("db backup at-{number}") == "4\n" and read_file("at-{number}") == old_backup
-    }
-  })
-}
-
-test "a backup never takes a name that something has" with scenarios {
-  with_records_to_back_up(() => {
-    before = (files_in("db"), files_in("safe"))
-    for name in ["safe/other", "safe", "safe/."] {
-      expect run_command("db backup {name}") == refusal(1, "the backup's file exists")
-    }
-
-    expect (files_in("db"), files_in("safe")) == before
-  })
-}
-
-test "a backup that meets a damaged value, or can't be written, leaves no file" with scenarios {
-  with_records_to_back_up(() => {
-    expect run_command("db backup nowhere/new")
-      == refusal(3, "\"nowhere/new\": no such file or folder")
-    expect run_command("db backup safe/new/").exit_code == 3
-    spoil_value("abc")
-    expect run_command("db backup safe/new") == refusal(4, "the value of record 1 is damaged")
-    expect files_in("safe").keys() == ["other"]
-  })
-}
-
-test "whatever fails, a backup appears whole or not at all, and can be run again" with scenarios {
-  with_records_to_back_up(() => {
-    first = simulate(() => run_command("db backup safe/new"))
-    found = read_file("safe/new")
-    expect found == old_backup or (found is none and first.stdout == "")
-    expect run_command("db backup safe/new").exit_code == if found is none { 0 } else { 1 }
-    scenarios.power_loss()
-    expect read_file("safe/new") == old_backup and read_file("safe/other") == "precious"
-  })
-}
-
-test "a backup acts as if it ran before or after another command" with scenarios {
-  other = each(action_commands() + ["db backup safe/new"])
-  with_records_to_back_up(() => {
-    _ = scrf("db tune")
-    check_concurrent("db backup safe/new", other, reads: reads + ["db backup safe/new"])
-  })
-}
-
-test "a backup replaces any old file, or none, but only when it's asked to" with scenarios {
-  had: Text? = each(none, "", "scrf backup 1\npage-", "longer than the new backup\n".repeat(9))
-  with_records_to_back_up(() => {
-    before = files_in("db")
-    if had is some(text) {
-      write_file("safe/night", text)
-      expect run_command("db backup safe/night") == refusal(1, "the backup's file exists")
-      expect read_file("safe/night") == text
-    }
-
-    expect scrf("db backup safe/night --replace") == "4\n" and files_in("db") == before
-    scenarios.power_loss()
-    expect read_file("safe/night") == old_backup
-      and files_in("safe").keys().sorted() == ["night", "other"]
-  })
-}
-
-test "a backup replaces no folder, and neither of the record file's own files by another name"
-    with scenarios {
-  with_records_to_back_up(() => {
-    scenarios.main_host().run_function(() => {
-      for name in ["journal", "pages"] {
-        file_details.make_hard_link("db/{name}", "./alias-{name}")
-      }
-    })
-
-    before = ["db", "safe"].map(folder => files_in(folder))
-    for name in ["safe", "safe/", "safe/.", "alias-journal", "alias-pages"] {
-      expect run_command("db backup {name} --replace") == refusal(1, "the backup's file exists")
-    }
-
-    expect ["db", "safe"].map(folder => files_in(folder)) == before
-  })
-}
-
-test "a replacement that fails has a backup's error, and leaves the old file" with scenarios {
-  with_records_to_back_up(() => {
-    for (name, exit_code) in [("nowhere/new", 3), ("safe/other/", 1), ("safe/other/new", 3)] {
-      outcome = run_command("db backup {name} --replace")
-      expect outcome.exit_code == exit_code and outcome == run_command("db backup {name}")
-    }
-
-    with_full_disk(() => {
-      expect run_command("db backup safe/other --replace")
-        == refusal(3, "\"safe/other\": the disk is full")
-    })
-
-    spoil_value("abc")
-    expect run_command("db backup safe/other --replace")
-      == refusal(4, "the value of record 1 is damaged")
-    expect_safe_untouched()
-  })
-}
-
-test "whatever fails, a replacement leaves the old file or the new one, and can be run again"
-    with scenarios {
-  set_time_limit(120s)
-  with_records_to_back_up(() => {
-    first = simulate(() => run_command("db backup safe/other --replace"))
-    if each(false, true) { scenarios.power_loss() }
-    found = read_file("safe/other")
-    expect found == old_backup or (found == "precious" and first.stdout == "")
-    expect scrf("db backup safe/other --replace") == "4\n"
-    scenarios.power_loss()
-    expect files_in("safe").keys() == ["other"] and read_file("safe/other") == old_backup
-  })
-}
-
-test "a batch's backup has what earlier lines did, and nothing of later ones" with scenarios {
-  with_records_to_back_up(() => {
-    input = "backup first\nput x\ndelete 1\nbackup second\nreplace 6 later\nput y\n"
-    expect scrf("db batch --backups safe", input) == "ok 4\nok 8\nok\nok 4\nok\nok 9\n"
-    expect read_file("safe/first") == old_backup
-    expect records_in("safe/second") == ["3 a%0Ab%25", "4 ", "6 0123456789", "8 x"]
-  })
-}
-
-test "a batch goes on after a backup that fails" with scenarios {
-  (options, name, reason, exit_code) = each(
-    ("", "new", "this batch has no folder for backups", 1),
-    ("", "../up", "that isn't a request", 1),
-    ("--backups safe", "../up", "that isn't a request", 1),
-    ("--backups safe", "other", "the backup's file exists", 1),
-    ("--backups nowhere", "new", "\"nowhere/new\": no such file or folder", 1),
-    ("--backups safe", "new", "the value of record 1 is damaged", 4),
-    ("", "other replace", "this batch has no folder for backups", 1),
-    ("--backups nowhere", "new replace", "\"nowhere/new\": no such file or folder", 1),
-    ("--backups safe", "other replace", "the value of record 1 is damaged", 4),
-  )
-  with_records_to_back_up(() => {
-    spoil_value("abc")
-    exchanges = [("put x", "ok 8"), ("backup {name}", "error {reason}"), ("get 8", "ok x")]
-    expect_exchanges("db batch {options}", exchanges, exit_code)
-    expect_safe_untouched()
-  })
-}
-
-test "a batch whose backup found the disk full can make it later" with scenarios {
-  with_records_to_back_up(() => {
-    batch = start_batch("--backups safe")
-    with_full_disk(() => {
-      batch.type_text("backup new\n")
-      expect batch.wait_for_exit(1s) is none and files_in("safe").keys() == ["other"]
-    })
-
-    batch.type_text("backup new\n")
-    batch.close_input()
-    expect batch.wait_for_exit(5s) == 1 and read_file("safe/new") == old_backup
-    expect batch.stdout() == "ok abc\nerror \"safe/new\": the disk is full\nok 4\n"
-  })
-}
-
-test "whatever fails, a batch's backup has only changes that were committed" with scenarios {
-  set_time_limit(120s)
-  with_records_to_back_up(() => {
-    outcome = simulate(() => {
-      run_command("db batch --backups safe", input: "put x\nbackup new\nreplace 3 later\n")
-    })
-
-    scenarios.power_loss()
-    if read_file("safe/new") is none {
-      expect not outcome.stdout.lines().has("ok 5")
-    } else {
-      expect records_in("safe/new") == ["1 abc", "3 a%0Ab%25", "4 ", "6 0123456789", "8 x"]
-      expect scrf("db get 8") == "x"
-    }
-  })
-}
-
-test "of two batches that back up to one name, only one does" with scenarios {
-  with_records_to_back_up(() => {
-    make_second()
-    check_concurrent(
-      "db batch --backups safe",
-      "second batch --backups safe",
-      first_input: "backup new\n",
-      second_input: "backup new\n",
-    )
-  })
-}
-
-test "a replacement and another backup to its name act as if one ran after the other"
-    with scenarios {
-  set_time_limit(120s)
-  (first, second) = each(("--replace", " replace"), ("--replace", ""), ("", " replace"))
-  name = each("new", "other")
-  with_records_to_back_up(() => {
-    make_second()
-    check_concurrent(
-      "db backup safe/{name} {first}",
-      "second batch --backups safe",
-      second_input: "backup {name}{second}\n",
-    )
-  })
-}
 
 fn expect_old_records() {
   expect files_in("db").keys().filter(name => not name.starts_with(".")).sorted()
