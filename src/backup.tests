@@ -2,19 +2,12 @@
 import file_details
 import system { FakeDisk }
 import ./restore { Restore, restore }
-import ./store { Store }
+import ./samples { make_record_file }
 
 with Fs, Disk, FileInfo, FileControl = FakeDisk.new()
 
 // The bits of a mode, or of a umask, that are about the group and others.
 type Shared = Int where 0 <= it <= 0o77
-
-fn make_record_file() {
-  store.create("db", 16, 2)
-  var opened = Store.open("db")
-  _ = opened.put(copy "secret".bytes)
-  opened.checkpoint()
-}
 
 fn mode_of(path: Path) -> Int {
   file_details.metadata(path, follow: false)?.mode else panic("it's there")
@@ -38,7 +31,7 @@ test "a new backup shares what the folder, the journal, the pages and the umask 
 ) {
   [folder, journal, pages, umask] =
     List.filled_by(4, at => if counts[at] { denied[at] } else { 0 }) else panic("there are four")
-  make_record_file()
+  make_record_file("db", "secret")
   io.make_folders("safe")
   file_details.chmod("db", 0o777 & ~folder)
   file_details.chmod("db/journal", 0o477 & ~journal)
@@ -54,7 +47,7 @@ test "a new backup shares what the folder, the journal, the pages and the umask 
 }
 
 test "a replacement keeps the old file's mode, even if the record file is private" {
-  make_record_file()
+  make_record_file("db", "secret")
   file_details.chmod("db", 0o700)
   io.save("night", "old")
   _ = save(Records.open("db"), "night", :replace)
@@ -65,7 +58,7 @@ test "a restore's files share what the backup and the umask both share" (
   shared: Shared,
   umask: Shared,
 ) {
-  make_record_file()
+  make_record_file("db", "secret")
   _ = save(Records.open("db"), "night")
   file_details.chmod("night", 0o400 | shared)
   io.make_folders("new")
@@ -77,7 +70,7 @@ test "a restore's files share what the backup and the umask both share" (
 
 test "a restore takes no permission from what an earlier run left, and keeps private pages so" {
   (backup_mode, pages_mode) = each((0o600, 0o666), (0o644, 0o600))
-  make_record_file()
+  make_record_file("db", "secret")
   _ = save(Records.open("db"), "night")
   file_details.chmod("night", backup_mode)
   for name in ["pages", ".restored-pages", ".restored-journal"] {

@@ -1,11 +1,11 @@
 import system { FakeDisk }
 import ./backup_text { record_line }
 import ./directory { Id }
+import ./samples { old_backup, with_right_checksum }
 
 with Fs, Disk, FileInfo, FileControl = FakeDisk.new()
 
 const header = "scrf backup 1\npage-size 16\nsizes 2\nnext 8\n"
-const example = header + "1 abc\n3 a%0Ab%25\n4 \n6 0123456789\nend 0823d417\n"
 
 fn read_all(text: [u8]) -> (Header, List<Record>) {
   io.save("backup", text)
@@ -15,10 +15,8 @@ fn read_all(text: [u8]) -> (Header, List<Record>) {
   (reader.header, records)
 }
 
-fn with_right_checksum(lines: Str) -> Text { lines + end_line(crc.crc32(0, lines)) }
-
-test "the ticket's example is read" {
-  (found, records) = read_all(example)
+test "a backup's header and records are read" {
+  (found, records) = read_all(old_backup)
   expect found == Header { page_size: 16, allowed: 2, next: 8 }
   expect records.map(record => (record.id, record.value.utf8_lossy()))
     == [(1, "abc"), (3, "a\nb%"), (4, ""), (6, "0123456789")]
@@ -38,13 +36,13 @@ test "the longest line is read, wherever it starts" {
 }
 
 test "a backup is damaged if it's cut short, or any byte is changed, dropped or added" {
-  for at in 0..example.size {
-    (before, after) = (example.bytes[..at], example.bytes[at + 1..])
+  for at in 0..old_backup.size {
+    (before, after) = (old_backup.bytes[..at], old_backup.bytes[at + 1..])
     expect read_all(before) fails Damage.bad_backup
     expect read_all(concat([before, after])) fails Damage.bad_backup
-    for byte in [example[at] ^ 1, example[at] ^ 32, '\n', '\r', ' ', '0'] {
-      expect read_all(concat([before, [example[at], byte], after])) fails Damage.bad_backup
-      if byte != example[at] {
+    for byte in [old_backup[at] ^ 1, old_backup[at] ^ 32, '\n', '\r', ' ', '0'] {
+      expect read_all(concat([before, [old_backup[at], byte], after])) fails Damage.bad_backup
+      if byte != old_backup[at] {
         expect read_all(concat([before, [byte], after])) fails Damage.bad_backup
       }
     }
@@ -52,10 +50,10 @@ test "a backup is damaged if it's cut short, or any byte is changed, dropped or 
 }
 
 test "a backup is damaged if anything comes before or after it" {
-  extra = each("\n", "\0", "\u{feff}", "7 more\n", example, "x".repeat(200_000))
-  expect read_all(example + extra) fails Damage.bad_backup
-  expect read_all(extra + example) fails Damage.bad_backup
-  expect read_all(with_right_checksum(example)) fails Damage.bad_backup
+  extra = each("\n", "\0", "\u{feff}", "7 more\n", old_backup, "x".repeat(200_000))
+  expect read_all(old_backup + extra) fails Damage.bad_backup
+  expect read_all(extra + old_backup) fails Damage.bad_backup
+  expect read_all(with_right_checksum(old_backup)) fails Damage.bad_backup
 }
 
 test "a right checksum doesn't save an impossible header" {

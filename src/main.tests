@@ -1,7 +1,8 @@
 // Stories that use several features together, with the real main on a simulated machine. The tests
 // in scenes/ run it in the same way, and have a file for each subject.
 import server/scenarios { CommandResult, run_command, write_file }
-import ./scenes/helpers { expect_exchanges, old_backup, refusal, scrf, with_old_backup }
+import ./samples { old_backup }
+import ./scenes/helpers { expect_exchanges, refusal, scrf, with_old_backup }
 
 // Only this module's tests can name main, so every scene starts here.
 pub fn with_empty_disk(scene: fn()) { scenarios.run(main, autostart: false, scene) }

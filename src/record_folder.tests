@@ -1,15 +1,8 @@
 import file_details
 import system { FakeDisk }
-import ./store { Store }
+import ./samples { make_record_file }
 
 with Fs, Disk, FileInfo, FileControl = FakeDisk.new()
-
-fn make_record_file(folder: Path, value: Str) {
-  store.create(folder, 16, 2)
-  var opened = Store.open(folder)
-  _ = opened.put(copy value.bytes)
-  opened.checkpoint()
-}
 
 test "a record file's own files are known by any name, whatever they hold" {
   make_record_file("db", "scrf backup 1\n")

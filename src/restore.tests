@@ -1,8 +1,8 @@
-// What can happen in the middle of a restore. main.tests has its kills and power cuts.
-import crc
+// What can happen in the middle of a restore. scenes/restores.tests has its kills and power cuts.
 import system { FakeDisk }
-import ./backup_text { end_line, header_lines, record_line }
+import ./backup_text { header_lines, record_line }
 import ./report { report }
+import ./samples { make_record_file, with_right_checksum }
 import ./store { Records, Store }
 
 with Fs, Disk, FileInfo, FileControl = FakeDisk.new()
@@ -11,7 +11,7 @@ with Fs, Disk, FileInfo, FileControl = FakeDisk.new()
 fn backup_of(values: [Text], next: NextId = 100) -> Text {
   var text = header_lines(Header { page_size: 16, allowed: 2, next })
   for at, value in values { text.add(record_line(u32(at + 1), value)) }
-  text + end_line(crc.crc32(0, text))
+  with_right_checksum(text)
 }
 
 fn open_backup(values: [Text]) -> io.File {
@@ -61,10 +61,7 @@ test "a backup that's altered between its two readings restores nothing" {
 }
 
 test "a restore leaves alone a record file that has arrived in its folder" {
-  store.create("other", 16, 2)
-  var other = Store.open("other")
-  _ = other.put(copy "precious".bytes)
-  other.checkpoint()
+  make_record_file("other", "precious")
   arrived = files_in("other")
 
   file = open_backup(["one"])

@@ -1,5 +1,4 @@
 // Compares the store with a list of values, over generated histories.
-import crc
 import file_details
 import random
 import system { FakeDisk, FsError }
@@ -9,6 +8,7 @@ import ./backup_file { BackupFailure, OldFile }
 import ./catalog { Refusal }
 import ./report { report }
 import ./restore { Restore, restore }
+import ./samples { make_record_file, with_right_checksum }
 
 with Fs, Disk, FileInfo, FileControl = FakeDisk.new()
 
@@ -333,13 +333,7 @@ test "that's so wherever the damage starts" {
 }
 
 test "a checkpoint doesn't write into a folder that has taken the place of its own" {
-  for name in ["db", "other"] {
-    create("./{name}", page_size, 2)
-    var store = Store.open("./{name}")
-    _ = store.put(copy name.bytes)
-    store.checkpoint()
-  }
-
+  for name in ["db", "other"] { make_record_file("./{name}", name) }
   var store = Store.open("db")
   io.rename("db", "moved")
   io.rename("other", "db")
@@ -524,7 +518,7 @@ test "a writer waits only for the readers before it, and readers wait only for a
   expect readers_waited.all(waited => waited < if writer is none { 100ms } else { 1400ms })
 }
 
-// The backup that the ticket describes, written a byte at a time.
+// The backup that README.md describes, written a byte at a time.
 fn Model.backup(self, allowed: Int) -> Text {
   var text = "scrf backup 1\npage-size {page_size}\nsizes {allowed}\nnext {@values.size + 1}\n"
   for at, value in @values {
@@ -538,7 +532,7 @@ fn Model.backup(self, allowed: Int) -> Text {
     text.add("\n")
   }
 
-  text + "end {Int(crc.crc32(0, text)).hex(8)}\n"
+  with_right_checksum(text)
 }
 
 fn allowed_after(steps: [Step]) -> Int {

@@ -1,7 +1,8 @@
 // The backup command, to a name that's free.
 import server/scenarios { check_concurrent, read_file, run_command }
+import ../samples { old_backup }
 import ./helpers {
-  action_commands, files_in, old_backup, reads, refusal, scrf, spoil_value, with_records_to_back_up,
+  action_commands, files_in, reads, refusal, scrf, spoil_value, with_records_to_back_up,
 }
 
 test "a backup has every record, and only reads the record file" with scenarios {

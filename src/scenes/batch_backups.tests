@@ -1,8 +1,9 @@
 // Backups that a batch makes while it stays open.
 import server/scenarios { check_concurrent, read_file, run_command }
+import ../samples { old_backup }
 import ./helpers {
-  expect_exchanges, expect_safe_untouched, files_in, make_second, old_backup, records_in, scrf,
-  spoil_value, start_batch, with_full_disk, with_records_to_back_up,
+  expect_exchanges, expect_safe_untouched, files_in, make_second, records_in, scrf, spoil_value,
+  start_batch, with_full_disk, with_records_to_back_up,
 }
 
 test "a batch's backup has what earlier lines did, and nothing of later ones" with scenarios {

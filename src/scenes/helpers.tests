@@ -1,12 +1,12 @@
 // What the tests in this folder share. They run the real main on a simulated machine, where the
 // record file is "db" and its backups are in "safe".
-import crc
 import file_details
 import io
 import server/scenarios { CommandResult, read_file, read_file_bytes, run_command, write_file }
+import ../samples { old_backup, with_right_checksum }
 import ../main { with_empty_disk }
 
-// Commands
+// ---- Running commands
 
 // Runs a command, expects it to succeed, and returns what it printed.
 pub fn scrf(command: Str, input: [u8] = []) -> Text {
@@ -61,7 +61,7 @@ pub const reads: List<Text> = [
   "db get 1", "db get 2", "db get 3", "db get 4", "db get 5", "db report",
 ]
 
-// Files
+// ---- Looking at files, and tampering with them
 
 pub fn journal_bytes() -> List<u8> {
   read_file_bytes("db/journal") else panic("there's a journal")
@@ -81,10 +81,7 @@ pub fn files_in(folder: Str) -> Map<Text, List<u8>> {
 
 // Saves these lines as a backup, with its first line and a right checksum.
 pub fn write_backup(path: Str, lines: Str) {
-  write_file(
-    path,
-    "scrf backup 1\n{lines}end {Int(crc.crc32(0, "scrf backup 1\n{lines}")).hex(8)}\n",
-  )
+  write_file(path, with_right_checksum("scrf backup 1\n{lines}"))
 }
 
 // Each line of a backup that's a record's.
@@ -119,7 +116,7 @@ pub fn with_full_disk(scene: fn()) {
   scenarios.main_host().edit_disk(disk => disk.free_bytes = free_bytes)
 }
 
-// Where scenes start
+// ---- Where scenes start
 
 // The pages are tiny, so that a few values fill several.
 pub fn with_empty_file(scene: fn()) {
@@ -148,9 +145,6 @@ pub fn with_free_pages_at_the_end(scene: fn()) {
     scene()
   })
 }
-
-// It has gaps among its identifiers, an empty value and one with escapes.
-pub const old_backup = "scrf backup 1\npage-size 16\nsizes 2\nnext 8\n1 abc\n3 a%0Ab%25\n4 \n6 0123456789\nend 0823d417\n"
 
 // These are the records of `old_backup`. Some are in their cells, and some only in the journal.
 pub fn with_records_to_back_up(scene: fn()) {

@@ -1,9 +1,10 @@
 // The four names that are kept for record files, which no backup may take.
 import server/scenarios { read_file, run_command, write_file }
 import ../backup_text { escaped }
+import ../samples { old_backup }
 import ./helpers {
-  expect_exchanges, expect_safe_untouched, files_in, make_second, old_backup, refusal, scrf,
-  spoil_value, with_old_backup, with_records_to_back_up, write_backup,
+  expect_exchanges, expect_safe_untouched, files_in, make_second, refusal, scrf, spoil_value,
+  with_old_backup, with_records_to_back_up, write_backup,
 }
 
 const kept_name = "that name is kept for a record file"

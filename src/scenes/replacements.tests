@@ -1,9 +1,10 @@
 // A backup that's asked to replace an old file.
 import file_details
 import server/scenarios { check_concurrent, read_file, run_command, write_file }
+import ../samples { old_backup }
 import ./helpers {
-  expect_safe_untouched, files_in, make_second, old_backup, refusal, scrf, spoil_value,
-  with_full_disk, with_records_to_back_up,
+  expect_safe_untouched, files_in, make_second, refusal, scrf, spoil_value, with_full_disk,
+  with_records_to_back_up,
 }
 
 test "a backup replaces any old file, or none, but only when it's asked to" with scenarios {

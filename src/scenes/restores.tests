@@ -1,7 +1,8 @@
 // The restore command.
 import server/scenarios { check_concurrent, read_file, read_file_bytes, run_command, write_file }
+import ../samples { old_backup }
 import ./helpers {
-  files_in, make_second, old_backup, reads, refusal, replies_to_gets, scrf, with_old_backup,
+  files_in, make_second, reads, refusal, replies_to_gets, scrf, with_old_backup,
   with_records_to_back_up, write_backup,
 }
 
