@@ -1,4 +1,5 @@
 import system { FakeDisk }
+import ./mishaps { harmed }
 
 with Fs, Disk, FileInfo, FileControl = FakeDisk.new()
 
@@ -18,16 +19,26 @@ fn open_sample() -> Journal {
 
 fn texts(contents: Contents) -> List<Text> { contents.commits.map(commit => commit.utf8_lossy()) }
 
-test "commits read back in order" {
-  file = sample()
-  contents = parse(file)
-  expect contents.snapshot == "snap".bytes and texts(contents) == ["one", "two"]
+fn reopen(take journal: Journal) -> Journal {
+  _ = take journal
+  open_sample()
 }
 
 // The sample as a crash leaves it just before the last commit is marked.
 fn unmarked_sample() -> List<u8> {
   file = sample()
   concat([file[..mark_offset(1)], mark(parse(file).salt, 1, 56), file[snapshot_offset..]])
+}
+
+// Spoils all of the file from `start` on, in each way.
+fn harmed_from(file: [u8], start: Size) -> List<u8> {
+  harmed(file, start, file.size - start, each(:cut, :zero, :flip))
+}
+
+test "commits read back in order" {
+  file = sample()
+  contents = parse(file)
+  expect contents.snapshot == "snap".bytes and texts(contents) == ["one", "two"]
 }
 
 test "a torn commit is left out, and the next one takes its place" {
@@ -52,24 +63,14 @@ test "a changed byte is noticed, unless it could be a torn write" {
   }
 }
 
-type Harm = cut | zeros | flipped_bits
-
-fn harmed_from(file: [u8], at: Size, harm: Harm) -> List<u8> {
-  match harm {
-    :cut => copy file[..at]
-    :zeros => concat([file[..at], List.filled(file.size - at, u8(0))])
-    :flipped_bits => concat([file[..at], file[at..].map(byte => byte ^ 1)])
-  }
-}
-
 test "damage to the end of the file is noticed" {
   at = each(56..102)
   start = if at < 79 { 56 } else { 79 }
-  expect parse(harmed_from(sample(), at, each(Harm.all))) fails Damage.bad_frame(start)
+  expect parse(harmed_from(sample(), at)) fails Damage.bad_frame(start)
 }
 
 test "if a power cut took the last mark, damage is noticed once it reaches past the last commit" {
-  file = harmed_from(unmarked_sample(), each(56..79), each(Harm.all))
+  file = harmed_from(unmarked_sample(), each(56..79))
   expect parse(file) fails Damage.bad_frame(56)
 }
 
@@ -94,11 +95,6 @@ test "that's still so if a mark is damaged too, whichever runs made the commits"
   }
 
   expect parse(file[..file.size - 24]) fails Damage.bad_frame(_)
-}
-
-fn reopen(take journal: Journal) -> Journal {
-  _ = take journal
-  open_sample()
 }
 
 test "a journal that has lost both marks is refused" {

@@ -6,6 +6,7 @@ import tasks
 import ./backup
 import ./backup_file { BackupFailure, OldFile }
 import ./catalog { Refusal }
+import ./mishaps { Harm, harmed }
 import ./report { report }
 import ./restore { Restore, restore }
 import ./samples { make_record_file, with_right_checksum }
@@ -269,24 +270,6 @@ test "the report leaves out no byte of the file, and a checkpoint lowers just it
     == before.filter(row => row[1] is "chosen" | "other")
 }
 
-type Harm = flip | zero | cut | copy_from(u16)
-
-// Spoils up to `length` bytes, or for a cut all of them, starting this far back from the end.
-fn harmed(file: [u8], from_end: Size, length: Size, harm: Harm) -> List<u8> {
-  var spoiled = copy file
-  start = file.size - from_end % (file.size + 1)
-  for at in start..min(start + length, file.size) {
-    match harm {
-      :flip => spoiled[at] ^= 1
-      :zero => spoiled[at] = 0
-      :copy_from(source) => spoiled[at] = file[(Int(source) + at) % file.size]
-      :cut => return copy file[..start]
-    }
-  }
-
-  spoiled
-}
-
 fn commit_each(edit model: Model, steps: [Step]) {
   create("db", page_size, 2)
   var store = Store.open("db")
@@ -299,7 +282,8 @@ fn commit_each(edit model: Model, steps: [Step]) {
 fn expect_error_or_same(steps: [Step], name: Str, from_end: Size, length: Size, harm: Harm) {
   var model = Model {}
   commit_each(edit model, steps)
-  io.save("db/{name}", harmed(io.read("db/{name}"), from_end, length, harm))
+  file = io.read("db/{name}")
+  io.save("db/{name}", harmed(file, file.size - from_end % (file.size + 1), length, harm))
   records = Records.open("db") catch Damage(_) { return }
   expect records.catalog.next_id() == model.values.size + 1
   damaged = records.find_damaged()
