@@ -1,6 +1,7 @@
 // What can happen in the middle of a restore. scenes/restores.tests has its kills and power cuts.
 import system { FakeDisk }
 import ./backup_text { header_lines, record_line }
+import ./mishaps { Upset }
 import ./report { report }
 import ./samples { make_record_file, with_right_checksum }
 import ./store { Records, Store }
@@ -69,8 +70,7 @@ test "a restore leaves alone a record file that has arrived in its folder" {
   var pages = start_draft_pages("db", 0o666)
   snapshot = saved.encode_snapshot(load(file, make_plan(file, Restore {}), edit pages, 0))
   if each(false, true) {
-    io.rename("db", "moved")
-    io.rename("other", "db")
+    Upset.swap_folder.apply()
     expect publish_drafts("db", pages, snapshot, 0o666) fails io.Error { reason: :changed, .. }
   } else {
     for (name, contents) in arrived { io.save("db/{name}", contents) }

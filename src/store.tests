@@ -6,7 +6,7 @@ import tasks
 import ./backup
 import ./backup_file { BackupFailure, OldFile }
 import ./catalog { Refusal }
-import ./mishaps { Harm, harmed }
+import ./mishaps { Harm, Upset, any_upset, harmed }
 import ./report { report }
 import ./restore { Restore, restore }
 import ./samples { make_record_file, with_right_checksum }
@@ -319,55 +319,27 @@ test "that's so wherever the damage starts" {
 test "a checkpoint doesn't write into a folder that has taken the place of its own" {
   for name in ["db", "other"] { make_record_file("./{name}", name) }
   var store = Store.open("db")
-  io.rename("db", "moved")
-  io.rename("other", "db")
+  Upset.swap_folder.apply()
   expect store.checkpoint() fails io.Error { reason: :changed, .. }
   _ = take store
   expect Records.open("db").get(1) == "other".bytes and Records.open("moved").get(1) == "db".bytes
 }
 
-// The ways to put the files of "other" at "db", which is a link to the folder "first".
-type Swap = switch_link | move_folder | rename(Files) | overwrite(Files)
-
-table Files | names: List<Text> {
-  both      | ["journal", "pages"]
-  journal   | ["journal"]
-  pages     | ["pages"]
+fn files_at_db() -> List<List<u8>?> {
+  ["journal", "pages"].map(name => if io.exists("db/{name}") {
+    some(io.read("db/{name}"))
+  } else {
+    none
+  })
 }
 
-fn files_at_db() -> List<List<u8>> { Files.both.names.map(name => io.read("db/{name}")) }
-
 // Returns what is then at "db".
-fn swap_in_other(swap: Swap) -> List<List<u8>> {
-  match swap {
-    :switch_link => {
-      io.remove("db")
-      file_details.make_symlink("other", "db")
-    }
-    :move_folder => {
-      io.rename("first", "moved")
-      io.rename("other", "first")
-    }
-    :rename(files) => for name in files.names {
-      io.rename("db/{name}", "./old-{name}")
-      io.rename("other/{name}", "db/{name}")
-    }
-    :overwrite(files) => for name in files.names {
-      file = io.open_to_write("db/{name}")
-      file.resize(0)
-      file.write_at(0, io.read("other/{name}"))
-    }
-  }
-
+fn upset_db(upset: Upset) -> List<List<u8>?> {
+  upset.apply("first")
   files_at_db()
 }
 
-fn any_swap() -> Swap {
-  files = each(Files.all)
-  each(Swap.switch_link, :move_folder, :rename(files), :overwrite(files))
-}
-
-// The other's journal is shorter, just as long or longer.
+// "db" is a link to the folder "first". The other's journal is shorter, just as long or longer.
 fn make_db_and_other() {
   for (name, puts) in [("other", each(1..=3)), ("first", 2)] {
     io.remove("db")
@@ -385,30 +357,30 @@ fn write_to(edit store: Store, is_checkpoint: Bool) {
 }
 
 test "a store whose files are replaced acknowledges nothing more, and leaves the new ones alone" {
-  swap = any_swap()
+  upset = any_upset()
 
   // Writing over the pages alone is damage, which their checksums are there for.
-  if swap is :overwrite(:pages) { return }
+  if upset is :overwrite(:pages) { return }
   make_db_and_other()
   var store = Store.open("db")
-  swapped_in = swap_in_other(swap)
+  left = upset_db(upset)
   is_checkpoint = each(false, true)
   expect write_to(edit store, is_checkpoint) fails io.Error { reason: :changed, .. }
 
-  expect files_at_db() == swapped_in
+  expect files_at_db() == left
 }
 
 test "files that are replaced while a store is being opened lose no commit" {
-  swap = any_swap()
+  upset = any_upset()
   make_db_and_other()
 
-  // Opening has to wait for this lock, which gives the swap its moment.
+  // Opening has to wait for this lock, which gives the upset its moment.
   journal = io.open_to_write("db/journal")
   journal.lock()
-  (swapped_in, _) = tasks.all(
+  (left, _) = tasks.all(
     () => {
       _ = tasks.sleep(1s)
-      files = swap_in_other(swap)
+      files = upset_db(upset)
       journal.unlock()
       files
     },
@@ -417,7 +389,12 @@ test "files that are replaced while a store is being opened lose no commit" {
     },
   )
 
-  expect files_at_db() == swapped_in
+  if upset is :move(:journal | :both) {
+    // `io.open_appender` makes an empty journal if the name is free once its wait is over.
+    expect files_at_db() == [some([]), left[1]]
+  } else {
+    expect files_at_db() == left
+  }
 }
 
 test "a commit isn't built on one that a killed run left, and a failed sync then lost" {

@@ -90,15 +90,15 @@ pub fn records_in(path: Str) -> List<Text> {
   lines[4..lines.size - 1].map(line => Text(line))
 }
 
-// Makes "snap" a copy of "db", in which these files are hard links.
-pub fn link_into_snap(linked: [Text]) {
+// Makes "other" a copy of "db", in which these files are hard links.
+pub fn link_into_other(linked: [Text]) {
   scenarios.main_host().run_function(() => {
-    io.make_folders("snap")
+    io.make_folders("other")
     for name in io.list_names("db") {
       if linked.has(name) {
-        file_details.make_hard_link("db/{name}", "snap/{name}")
+        file_details.make_hard_link("db/{name}", "other/{name}")
       } else {
-        io.copy_file("db/{name}", "snap/{name}")
+        io.copy_file("db/{name}", "other/{name}")
       }
     }
   })
