@@ -1,7 +1,12 @@
-// What can happen in the middle of a restore. scenes/restores.tests has its kills and power cuts.
+// What a restore makes, and what can happen in the middle of one. scenes/restores.tests has its
+// kills and power cuts, and modes.tests its permissions.
 import system { FakeDisk }
+import ./backup
 import ./backup_text { header_lines, record_line }
 import ./mishaps { Upset }
+import ./model {
+  Few, Length, Model, Step, allowed_after, commit_each, expect_packed, expect_same, take_steps,
+}
 import ./report { report }
 import ./samples { make_record_file, with_right_checksum }
 import ./store { Records, Store }
@@ -22,6 +27,31 @@ fn open_backup(values: [Text]) -> io.File {
 
 fn files_in(folder: Path) -> List<(Text, List<u8>)> {
   io.list_names(folder).map(name => (name, io.read("{folder}/{name}")))
+}
+
+test "a restored file is the list, as a tuning and a migration would leave it, and can go on" (
+  before: List<Step>,
+  allowed: Few?,
+  skip: Length,
+  after: List<Step>,
+) {
+  var model = Model {}
+  commit_each(edit model, before)
+  _ = backup.save(Records.open("db"), "saved")
+  count = allowed else allowed_after(before)
+  take_steps(edit model, [:tune(count), :finish_migration])
+  packed = report(Records.open("db"))
+
+  io.remove_tree("db")
+  expect restore("db", "saved", Restore { sizes: allowed, skip }) == model.lengths().size
+  Disk.restart(before.size)
+  model.values.grow_by(skip, none)
+  expect_same(Records.open("db"), model)
+  expect_packed(Records.open("db"), model)
+  expect report(Records.open("db")) == packed
+  _ = backup.save(Records.open("db"), "again")
+  expect io.read_text("again") == model.backup(count)
+  take_steps(edit model, after + [:put(1, 1)])
 }
 
 test "the file is the same however few values are held at a time" (

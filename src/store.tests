@@ -3,16 +3,11 @@ import file_details
 import random
 import system { FakeDisk, FsError }
 import tasks
-import ./backup
-import ./backup_file { BackupFailure, OldFile }
 import ./catalog { Refusal }
 import ./mishaps { Harm, Upset, any_upset, harmed }
 import ./model {
-  Few, Length, Model, Step, allowed_after, commit_each, expect_packed, expect_reported, expect_same,
-  page_size, reported_rows, take_step, take_steps,
+  Model, Step, commit_each, expect_reported, expect_same, page_size, reported_rows, take_steps,
 }
-import ./report { report }
-import ./restore { Restore, restore }
 import ./samples { make_record_file }
 
 with Fs, Disk, FileInfo, FileControl = FakeDisk.new()
@@ -288,104 +283,4 @@ test "a writer waits only for the readers before it, and readers wait only for a
 
   expect writer_waited < 1200ms
   expect readers_waited.all(waited => waited < if writer is none { 100ms } else { 1400ms })
-}
-
-test "a backup has the list's values, after any history" (steps: List<Step>) {
-  var model = Model {}
-  commit_each(edit model, steps)
-  expect backup.save(Records.open("db"), "saved") == model.lengths().size
-  expect io.read_text("saved") == model.backup(allowed_after(steps))
-}
-
-// Its file takes several writes.
-fn make_long_file() -> Model {
-  create("db", page_size, 2)
-  var model = Model {}, store = Store.open("db")
-  for _ in 0..700 { take_step(edit store, edit model, :put(page_size, 4)) }
-  store.checkpoint()
-  model
-}
-
-test "a backup whose file fails at any step says so, and leaves nothing" {
-  old_file = each(OldFile.all)
-  model = make_long_file()
-  records = Records.open("db")
-  io.make_folders("safe")
-  var failures = 0
-  loop {
-    Fs.failing_changes = [failures]
-    _ = backup.save(records, "safe/new", old_file) catch BackupFailure.unwritable(_) {
-      expect io.list_names("safe").is_empty()
-      failures += 1
-      continue
-    }
-
-    break
-  }
-
-  expect not Fs.failing_changes.is_empty()  // The last try ended before its fault.
-  expect failures >= 6 and io.read_text("safe/new") == model.backup(2)
-}
-
-fn night_holds(text: Str) -> Bool { Fs.files.get("safe/night") == text.bytes }
-
-test "a replacement that fails leaves the old file, or at the very last step the new one" {
-  new = make_long_file().backup(2)
-  records = Records.open("db")
-  io.make_folders("safe")
-  var step = 0, left_by_failures = List<Text>()
-
-  // This ends with a try that finishes before its fault.
-  while Fs.failing_changes.is_empty() {
-    io.save("safe/night", "old")
-    Fs.failing_changes = [step]
-    step += 1
-    has_saved = always(
-      () => night_holds("old") or night_holds(new),
-      () => {
-        _ = backup.save(records, "safe/night", :replace) catch BackupFailure.unwritable(_) {
-          return false
-        }
-
-        true
-      },
-    )
-
-    // It goes on if it can't copy the old file's permissions, with narrower ones.
-    if has_saved {
-      expect night_holds(new)
-    } else {
-      left_by_failures.push(io.read_text("safe/night"))
-    }
-
-    expect io.list_names("safe") == ["night"]
-  }
-
-  expect left_by_failures.pop() == new
-  expect left_by_failures.size >= 5 and left_by_failures.all(found => found == "old")
-}
-
-test "a restored file is the list, as a tuning and a migration would leave it, and can go on" (
-  before: List<Step>,
-  allowed: Few?,
-  skip: Length,
-  after: List<Step>,
-) {
-  var model = Model {}
-  commit_each(edit model, before)
-  _ = backup.save(Records.open("db"), "saved")
-  count = allowed else allowed_after(before)
-  take_steps(edit model, [:tune(count), :finish_migration])
-  packed = report(Records.open("db"))
-
-  io.remove_tree("db")
-  expect restore("db", "saved", Restore { sizes: allowed, skip }) == model.lengths().size
-  Disk.restart(before.size)
-  model.values.grow_by(skip, none)
-  expect_same(Records.open("db"), model)
-  expect_packed(Records.open("db"), model)
-  expect report(Records.open("db")) == packed
-  _ = backup.save(Records.open("db"), "again")
-  expect io.read_text("again") == model.backup(count)
-  take_steps(edit model, after + [:put(1, 1)])
 }
