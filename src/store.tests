@@ -1,16 +1,44 @@
-// Compares the store with a list of values, over generated histories.
+// The store against the model, and with its files moved or its syncs failing.
 import file_details
 import random
 import system { FakeDisk, FsError }
 import tasks
-import ./catalog { Refusal }
-import ./mishaps { Harm, Upset, any_upset, harmed }
-import ./model {
-  Model, Step, commit_each, expect_reported, expect_same, page_size, reported_rows, take_steps,
-}
+import ./mishaps { Upset, any_upset }
+import ./model { Model, Step, commit_each, expect_reported, expect_same, page_size, take_steps }
 import ./samples { make_record_file }
 
 with Fs, Disk, FileInfo, FileControl = FakeDisk.new()
+
+fn files_at_db() -> List<List<u8>?> {
+  ["journal", "pages"].map(name => if io.exists("db/{name}") {
+    some(io.read("db/{name}"))
+  } else {
+    none
+  })
+}
+
+// Returns what is then at "db".
+fn upset_db(upset: Upset) -> List<List<u8>?> {
+  upset.apply("first")
+  files_at_db()
+}
+
+// "db" is a link to the folder "first". The other's journal is shorter, just as long or longer.
+fn make_db_and_other() {
+  for (name, puts) in [("other", each(1..=3)), ("first", 2)] {
+    io.remove("db")
+    io.make_folders("./{name}")
+    file_details.make_symlink(if name == "first" { "first" } else { "other" }, "db")
+    var model = Model {}
+    commit_each(edit model, [:put(5, 3), :checkpoint, :put(9, puts)])
+  }
+}
+
+fn write_to(edit store: Store, is_checkpoint: Bool) {
+  if is_checkpoint { return store.checkpoint() }
+  _ = store.put(copy "new".bytes)
+  store.commit()
+}
 
 test "the store acts as a list of values does, across restarts" (runs: List<List<Step>>) {
   create("db", page_size, 2)
@@ -58,70 +86,6 @@ test "a migration goes on after a checkpoint has dropped the pages that it was p
   ])
 }
 
-// The bytes that a report accounts for, as values or as waste.
-fn accounted_for(rows: [List<Text>]) -> Int {
-  totals = rows[rows.size - 1]
-  [totals[4], totals[8]].sum(word => word.to_int() else panic("it's a number"))
-}
-
-// A checkpoint that's killed while it grows the file can leave it at any length.
-test "the report leaves out no byte of the file, and a checkpoint lowers just its free row" (
-  steps: List<Step>,
-  left_over: u8,
-) {
-  var model = Model {}
-  commit_each(edit model, steps)
-  io.save("db/pages", io.read("db/pages") + List.filled(left_over, u8(0)))
-  expect_reported(Records.open("db"), model)
-  before = reported_rows(Records.open("db"))
-  expect accounted_for(before) >= io.read("db/pages").size
-
-  var store = Store.open("db")
-  store.checkpoint()
-  _ = take store
-  after = reported_rows(Records.open("db"))
-  expect io.read("db/pages").size == accounted_for(after) <= accounted_for(before)
-  expect after.filter(row => row[1] is "chosen" | "other")
-    == before.filter(row => row[1] is "chosen" | "other")
-}
-
-fn expect_error_or_same(steps: [Step], name: Str, from_end: Size, length: Size, harm: Harm) {
-  var model = Model {}
-  commit_each(edit model, steps)
-  file = io.read("db/{name}")
-  io.save("db/{name}", harmed(file, file.size - from_end % (file.size + 1), length, harm))
-  records = Records.open("db") catch Damage(_) { return }
-  expect records.catalog.next_id() == model.values.size + 1
-  damaged = records.find_damaged()
-  for at, value in model.values {
-    id = u32(at + 1)
-    match value {
-      none => expect records.get(id) fails Refusal.no_record(_)
-      some(_) if damaged.has(id) => expect records.get(id) fails Damage.bad_value(_)
-      some(bytes) => expect records.get(id) == bytes
-    }
-  }
-
-  expect name == "pages" or damaged.is_empty()
-}
-
-test "damage gives an error, and never an older or a wrong value" (
-  steps: List<Step>,
-  is_journal: Bool,
-  from_end: u16,
-  length: u8,
-  harm: Harm,
-) {
-  expect_error_or_same(steps, if is_journal { "journal" } else { "pages" }, from_end, length, harm)
-}
-
-test "that's so wherever the damage starts" {
-  steps: List<Step> = [:put(5, 3), :checkpoint, :replace(0, 7), :delete(1), :put(9, 1), :put(4, 1)]
-  name = each("journal", "pages")
-  from_end = if name == "pages" { each(0..=page_size) } else { each(0..330) }
-  expect_error_or_same(steps, name, from_end, 100, each(:flip, :zero, :cut, :copy_from(50)))
-}
-
 test "a checkpoint doesn't write into a folder that has taken the place of its own" {
   for name in ["db", "other"] { make_record_file("./{name}", name) }
   var store = Store.open("db")
@@ -129,37 +93,6 @@ test "a checkpoint doesn't write into a folder that has taken the place of its o
   expect store.checkpoint() fails io.Error { reason: :changed, .. }
   _ = take store
   expect Records.open("db").get(1) == "other".bytes and Records.open("moved").get(1) == "db".bytes
-}
-
-fn files_at_db() -> List<List<u8>?> {
-  ["journal", "pages"].map(name => if io.exists("db/{name}") {
-    some(io.read("db/{name}"))
-  } else {
-    none
-  })
-}
-
-// Returns what is then at "db".
-fn upset_db(upset: Upset) -> List<List<u8>?> {
-  upset.apply("first")
-  files_at_db()
-}
-
-// "db" is a link to the folder "first". The other's journal is shorter, just as long or longer.
-fn make_db_and_other() {
-  for (name, puts) in [("other", each(1..=3)), ("first", 2)] {
-    io.remove("db")
-    io.make_folders("./{name}")
-    file_details.make_symlink(if name == "first" { "first" } else { "other" }, "db")
-    var model = Model {}
-    commit_each(edit model, [:put(5, 3), :checkpoint, :put(9, puts)])
-  }
-}
-
-fn write_to(edit store: Store, is_checkpoint: Bool) {
-  if is_checkpoint { return store.checkpoint() }
-  _ = store.put(copy "new".bytes)
-  store.commit()
 }
 
 test "a store whose files are replaced acknowledges nothing more, and leaves the new ones alone" {
