@@ -10,14 +10,10 @@ import threading
 import time
 import zlib
 
-PROGRAM = os.environ["PROGRAM"]
+from program import PROGRAM, scrf
+
 RECORDS = 3_000_000
 rng = random.Random(1)
-
-
-def scrf(*arguments, text=b""):
-    done = subprocess.run([PROGRAM, *arguments], input=text, stdout=subprocess.PIPE, check=True)
-    return done.stdout
 
 
 # The checksum is zlib's own.

@@ -7,16 +7,14 @@ import signal
 import subprocess
 import time
 
-PROGRAM = os.environ["PROGRAM"]
+from program import PROGRAM, scrf
+
 RECORDS = 2_000_000
 rng = random.Random(1)
 
 
-def scrf(*arguments, lines=()):
-    done = subprocess.run(
-        [PROGRAM, *arguments], input=b"".join(lines), stdout=subprocess.PIPE, check=True
-    )
-    return done.stdout.splitlines()
+def batch(folder, requests):
+    return scrf(folder, "batch", text=b"".join(requests)).splitlines()
 
 
 def new_value(id, typical_length):
@@ -24,12 +22,12 @@ def new_value(id, typical_length):
 
 
 def totals(folder):
-    rows = [line.decode().split() for line in scrf(folder, "report")]
+    rows = [line.decode().split() for line in scrf(folder, "report").splitlines()]
     return {name: int(number) for name, number in zip(rows[0][2:], rows[-1][2:])}
 
 
 def records_in_old_sizes():
-    rows = [line.split() for line in scrf("db", "report")]
+    rows = [line.split() for line in scrf("db", "report").splitlines()]
     return sum(int(row[3]) for row in rows if row[1] == b"other")
 
 
@@ -51,22 +49,22 @@ def kill_migration(path, writes):
 
 
 def expect_values(values):
-    replies = scrf("db", "batch", lines=(b"get %d\n" % id for id in values))
+    replies = batch("db", (b"get %d\n" % id for id in values))
     assert replies == [b"ok " + value for value in values.values()]
 
 
 def drift_and_kill():
     scrf("db", "create")
     values = {id: new_value(id, 10) for id in range(1, RECORDS + 1)}
-    replies = scrf("db", "batch", lines=(b"put %s\n" % value for value in values.values()))
+    replies = batch("db", (b"put %s\n" % value for value in values.values()))
     assert replies == [b"ok %d" % id for id in values]
 
     drifted = {id: new_value(id, 60) for id in rng.sample(range(1, RECORDS + 1), RECORDS // 4)}
-    scrf("db", "batch", lines=(b"replace %d %s\n" % pair for pair in drifted.items()))
+    batch("db", (b"replace %d %s\n" % pair for pair in drifted.items()))
     values.update(drifted)
     before = totals("db")
 
-    sizes = [int(size) for size in scrf("db", "tune")[0].split()]
+    sizes = [int(size) for size in scrf("db", "tune").split()]
     assert len(sizes) == 16
 
     # Each kill falls in mid-move: the run has committed some moves, and has more to make.
@@ -82,7 +80,7 @@ def drift_and_kill():
     assert records_in_old_sizes() > 0
     expect_values(values)
 
-    assert scrf("db", "migrate")[0].endswith(b", done")
+    assert scrf("db", "migrate").endswith(b", done\n")
     expect_values(values)
 
     after = totals("db")
@@ -96,8 +94,8 @@ def drift_and_kill():
 def largest_histogram():
     scrf("wide", "create", "--page-size", "32768", "--sizes", "256")
     lengths = range(32, 32_769, 32)
-    scrf("wide", "batch", lines=(b"put %s\n" % (b"x" * length) for length in lengths))
-    assert scrf("wide", "tune")[0].split() == [b"%d" % size for size in range(128, 32_769, 128)]
+    batch("wide", (b"put %s\n" % (b"x" * length) for length in lengths))
+    assert scrf("wide", "tune").split() == [b"%d" % size for size in range(128, 32_769, 128)]
     scrf("wide", "migrate")
     scrf("wide", "check")
     assert totals("wide")["padding"] == 256 * (32 + 64 + 96)

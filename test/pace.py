@@ -1,12 +1,11 @@
 #!/usr/bin/env python3
 # Checks that a small request to the built program, $PROGRAM, costs no more in a large file than in
 # a small one. It counts processor time, so a slow disk or a busy machine doesn't matter.
-import os
 import resource
 import shutil
-import subprocess
 
-PROGRAM = os.environ["PROGRAM"]
+from program import scrf
+
 ROUNDS = 2000
 VALUE = "8 bytes."
 
@@ -16,22 +15,18 @@ def seconds_used():
     return usage.ru_utime + usage.ru_stime
 
 
-def scrf(*arguments, text=""):
-    before = seconds_used()
-    subprocess.run([PROGRAM, *arguments], input=text.encode(), stdout=subprocess.DEVNULL, check=True)
-    return seconds_used() - before
-
-
 def fill(folder, records):
     scrf(folder, "create", "--page-size", "16")
-    scrf(folder, "batch", text=f"put {VALUE}\n" * records)
+    scrf(folder, "batch", text=f"put {VALUE}\n".encode() * records)
     scrf(folder, "checkpoint")
 
 
 def seconds_for(folder, text):
     shutil.rmtree("copy", ignore_errors=True)
     shutil.copytree(folder, "copy")
-    return scrf("copy", "batch", text=text)
+    before = seconds_used()
+    scrf("copy", "batch", text=text.encode())
+    return seconds_used() - before
 
 
 def expect_steady(requests):
