@@ -1,10 +1,10 @@
 // A backup's file is written a piece at a time, and only gets its name once it's whole and on the
 // disk. `io.save_new` needs all the bytes at once, and `io.save_with` would follow a link.
 import io
-import system { Disk, FsError, OpenFile, Overwrite }
+import system { Disk, FileName, FsError, OpenFile, Overwrite }
 import tasks
 import ./modes { Mode }
-import ./record_folder { has_kept_name, holds_records }
+import ./record_folder { has_kept_name, is_journal_or_pages }
 
 // What becomes of a file that already has the backup's name.
 pub type OldFile = keep | replace
@@ -21,6 +21,26 @@ pub BackupFailure is Shown {
   }
 }
 
+fn unwritable(path: Path, reason: FsError) -> BackupFailure { :unwritable(io.error(path, reason)) }
+
+// A backup may take a name that's `free`, or whose file `gives_way`.
+type Verdict = free | gives_way | taken | kept
+
+// The rule for a backup's name. `source` is the record file's folder. Another run may take the name
+// after this has looked, so the disk is also told to refuse one that exists, unless it's replacing.
+fn judge_name(path: Path, old_file: OldFile, source: Path) -> Verdict fails io.Error {
+  if has_kept_name(path) { return :kept }
+  if not io.exists(path) { return :free }
+  gives_way = old_file is :replace
+    and not names_folder(path)
+    and io.stat_no_follow(path)?.kind == :file
+    and not is_journal_or_pages(path, source)
+  if gives_way { :gives_way } else { :taken }
+}
+
+// `Path.name` ignores this slash, so the folder's name would be taken for the file's.
+fn names_folder(path: Path) -> Bool { path.display().ends_with("/") }
+
 // `draft` has a hidden name in `folder`. If a kill leaves it there, the next try removes it.
 pub type BackupFile {
   path: Path,
@@ -30,17 +50,6 @@ pub type BackupFile {
   draft: io.File,
   is_replacing: Bool = false,  // `finish` found an old file
   pub readonly added: ProofOnly<List<u8>> = proof_only([]),
-}
-
-fn failure(path: Path, reason: FsError) -> BackupFailure {
-  if reason is :exists { :name_taken } else { :unwritable(io.error(path, reason)) }
-}
-
-// Whether the backup may take the name from whatever has it.
-fn gives_way(path: Path, old_file: OldFile, source: Path) -> Bool {
-  old_file is :replace
-    and io.stat_no_follow(path)?.kind == :file
-    and not holds_records(path, source)
 }
 
 // `mode` is only for a name that's free.
@@ -53,43 +62,47 @@ pub fn BackupFile.start(path: Path, old_file: OldFile, source: Path, mode: Mode)
       and identical(result.source, source)
   }
 
-  if has_kept_name(path) { fail BackupFailure.name_kept }
-  start_draft(path, old_file, source, mode) catch e { fail failure(path, e.reason) }
+  verdict = judge_name(path, old_file, source) catch e { fail unwritable(path, e.reason) }
+  match verdict {
+    :free | :gives_way => {}
+    :kept => fail BackupFailure.name_kept
+    :taken => {
+      // The run that made it may have been stopped before its name was durable.
+      io.sync_parent(path) catch _ {}
+      fail BackupFailure.name_taken
+    }
+  }
+
+  if names_folder(path) { fail unwritable(path, :is_folder) }
+  name = path.name() else fail unwritable(path, :missing)
+  folder = open_folder_of(path)
+  draft = wait_for_draft(path, folder, name, old_file, mode)
+  BackupFile { path, old_file, source, folder, draft }
 }
 
-fn start_draft(path: Path, old_file: OldFile, source: Path, mode: Mode) -> BackupFile
-    fails io.Error {
-  // Its last name would be taken for the file's.
-  names_folder = path.display().ends_with("/")
-  if io.exists(path) and (names_folder or not gives_way(path, old_file, source)) {
-    // The run that made it may have been stopped before its name was durable.
-    io.sync_parent(path) catch _ {}
-    fail io.error(path, :exists)
+fn open_folder_of(path: Path) -> OpenFile fails BackupFailure {
+  match Disk.open_to_change(:path(path)) {
+    :ok(folder) => folder
+    :failed(reason) => fail unwritable(path, reason)
   }
+}
 
-  if names_folder { fail io.error(path, :is_folder) }
-
-  name = path.name() else fail io.error(path, :missing)
-  folder = match Disk.open_to_change(:path(path)) {
-    :ok(opened) => opened
-    :failed(reason) => fail io.error(path, reason)
-  }
-
+// A name has one draft at a time. A run that has it will either take the name or give it up.
+fn wait_for_draft(
+  path: Path,
+  folder: OpenFile,
+  name: FileName,
+  old_file: OldFile,
+  mode: Mode,
+) -> io.File fails BackupFailure {
   // With :read_only, a file gives way even if it can't be written, and passes on its permissions.
   overwrite: Overwrite = if old_file is :replace { :read_only } else { :nothing }
   loop {
     match Disk.draft_in_turn(folder, name.bytes, overwrite, mode) {
-      :ok(draft) => return BackupFile {
-        path,
-        old_file,
-        source,
-        folder,
-        draft: io.File.of(draft, path.display()),
-      }
-
-      // Another run is writing this name. It will either take it or give it up.
+      :ok(draft) => return io.File.of(draft, path.display())
       :failed(:busy) if tasks.sleep(10ms) is :woke => {}
-      :failed(reason) => fail io.error(path, reason)
+      :failed(:exists) => fail BackupFailure.name_taken
+      :failed(reason) => fail unwritable(path, reason)
     }
   }
 }
@@ -101,7 +114,7 @@ pub fn BackupFile.add(edit self, bytes: [u8]) fails BackupFailure {
 
   claim if succeeds { @added == old @added + bytes }
 
-  @draft.add(bytes) catch e { fail failure(@path, e.reason) }
+  @draft.add(bytes) catch e { fail unwritable(@path, e.reason) }
   @added = proof_only(@added + bytes)
 }
 
@@ -122,27 +135,32 @@ pub fn BackupFile.finish(edit self, last_check: fn() fails io.Error = no_check)
       or last io.exists(old @path) returned false
       or (last io.stat_no_follow(old @path) returned some(found)
         and found.kind is :file
-        and last holds_records(old @path, old @source) returned false)
+        and last is_journal_or_pages(old @path, old @source) returned false)
   }
 
   claim if Disk.publish called and io.exists(old @path) returned true { @is_replacing }
 
-  @draft.sync() catch e { fail failure(@path, e.reason) }
+  @draft.sync() catch e { fail unwritable(@path, e.reason) }
   last_check()
-  @publish() catch e { fail failure(@path, e.reason) }
+  @publish()
 }
 
-fn BackupFile.publish(edit self) fails io.Error {
+fn BackupFile.publish(edit self) fails BackupFailure {
   // Something else may have taken the name since the start, and this rename wouldn't notice.
-  if @old_file is :replace and io.exists(@path) {
-    if not gives_way(@path, @old_file, @source) { fail io.error(@path, :exists) }
-    @is_replacing = true
+  if @old_file is :replace {
+    verdict = judge_name(@path, @old_file, @source) catch e { fail unwritable(@path, e.reason) }
+    match verdict {
+      :free => {}
+      :gives_way => @is_replacing = true
+      :taken | :kept => fail BackupFailure.name_taken
+    }
   }
 
   match Disk.publish(@draft.handle, even_if_canceled: false, stays_open: true) {
-    :done => io.sync_parent(@path)
-    :failed(reason) => fail io.error(@path, reason)
-    else => fail io.error(@path, :busy)
+    :done => io.sync_parent(@path) catch e { fail unwritable(@path, e.reason) }
+    :failed(:exists) => fail BackupFailure.name_taken
+    :failed(reason) => fail unwritable(@path, reason)
+    else => fail unwritable(@path, :busy)
   }
 }
 

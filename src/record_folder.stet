@@ -20,7 +20,7 @@ pub fn has_kept_name(path: Path) -> Bool {
 }
 
 // Whether `path` leads to the journal or the pages of `folder`, under whatever name.
-pub fn holds_records(path: Path, folder: Path) -> Bool {
+pub fn is_journal_or_pages(path: Path, folder: Path) -> Bool {
   io.is_same_file(path, journal_path(folder)) or io.is_same_file(path, pages_path(folder))
 }
 
