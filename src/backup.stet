@@ -4,7 +4,7 @@ import io
 import system { Disk }
 import ./backup_text { Header, end_line, header_lines, record_line }
 import ./directory { Id }
-import ./backup_file { BackupFile, OldFile, no_check }
+import ./backup_file { BackupFile, OldFile }
 import ./store { Records }
 
 // Lines are written once there are this many bytes of them.
@@ -12,18 +12,21 @@ const run_size = 1 << 16
 
 // Returns the number of records. A failure leaves no new file, unless that has already replaced the
 // old one. An `io.Error` is always about the record file, since the backup's own are
-// `BackupFailure`s. `last_check` can still call it off once the draft is on the disk.
+// `BackupFailure`s.
+//
+// `last_check` runs once the draft is on the disk, and calls the backup off if it fails.
 pub fn save(
   records: Records,
   path: Path,
-  old_file: OldFile = :keep,
-  last_check: fn() fails io.Error = no_check,
+  old_file: OldFile,
+  last_check: fn() fails io.Error,
 ) -> Int {
   claim never uses files except [
     files.read,
     BackupFile.start,
     BackupFile.add,
-    BackupFile.finish,
+    BackupFile.sync,
+    BackupFile.publish,
     BackupFile.discard,
   ]
 
@@ -36,9 +39,14 @@ pub fn save(
   }
 
   claim before BackupFile.start(_, chosen, _, _) { chosen == old_file }
-  claim before BackupFile.finish(_, _) { write_lines returned _ }
+
+  // All of its bytes are on the disk before it has its name.
+  claim before Disk.publish(_, _, _) {
+    write_lines returned _ and after write_lines(_, _) returned _ { io.File.sync returned _ }
+  }
+
   claim if succeeds {
-    BackupFile.finish returned _ and BackupFile.discard never called
+    BackupFile.publish returned _ and BackupFile.discard never called
   }
 
   claim if fails {
@@ -48,7 +56,9 @@ pub fn save(
   var file = BackupFile.start(path, old_file, records.folder, records.mode_for_copy())
   {
     count = write_lines(records, edit file)
-    file.finish(last_check)
+    file.sync()
+    last_check()
+    file.publish()
     count
   } catch e {
     file.discard()

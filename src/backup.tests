@@ -2,6 +2,7 @@
 import system { FakeDisk }
 import ./backup_file { BackupFailure }
 import ./model { Model, Step, allowed_after, commit_each, page_size, take_step }
+import ./samples { back_up }
 import ./store { Store, create }
 
 with Fs, Disk, FileInfo, FileControl = FakeDisk.new()
@@ -20,7 +21,7 @@ fn night_holds(text: Str) -> Bool { Fs.files.get("safe/night") == text.bytes }
 test "a backup has the list's values, after any history" (steps: List<Step>) {
   var model = Model {}
   commit_each(edit model, steps)
-  expect save(Records.open("db"), "saved") == model.lengths().size
+  expect back_up("saved") == model.lengths().size
   expect io.read_text("saved") == model.backup(allowed_after(steps))
 }
 
@@ -32,7 +33,7 @@ test "a backup whose file fails at any step says so, and leaves nothing" {
   var failures = 0
   loop {
     Fs.failing_changes = [failures]
-    _ = save(records, "safe/new", old_file) catch BackupFailure.unwritable(_) {
+    _ = save(records, "safe/new", old_file, () => {}) catch BackupFailure.unwritable(_) {
       expect io.list_names("safe").is_empty()
       failures += 1
       continue
@@ -59,7 +60,9 @@ test "a replacement that fails leaves the old file, or at the very last step the
     has_saved = always(
       () => night_holds("old") or night_holds(new),
       () => {
-        _ = save(records, "safe/night", :replace) catch BackupFailure.unwritable(_) { return false }
+        _ = save(records, "safe/night", :replace, () => {}) catch BackupFailure.unwritable(_) {
+          return false
+        }
 
         true
       },

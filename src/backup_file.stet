@@ -48,7 +48,7 @@ pub type BackupFile {
   source: Path,  // the record file's folder
   folder: OpenFile,
   draft: io.File,
-  is_replacing: Bool = false,  // `finish` found an old file
+  is_replacing: Bool = false,  // `publish` found an old file
   pub readonly added: ProofOnly<List<u8>> = proof_only([]),
 }
 
@@ -118,12 +118,13 @@ pub fn BackupFile.add(edit self, bytes: [u8]) fails BackupFailure {
   @added = proof_only(@added + bytes)
 }
 
-pub fn no_check() {}
+pub fn BackupFile.sync(self) fails BackupFailure {
+  @draft.sync() catch e { fail unwritable(@path, e.reason) }
+}
 
-pub fn BackupFile.finish(edit self, last_check: fn() fails io.Error = no_check)
-    fails BackupFailure | io.Error {
-  // Its bytes are on the disk before it has its name, and its name is before this returns.
-  claim before Disk.publish(_, _, _) { io.File.sync returned _ }
+// Gives the file its name. Call `sync` first.
+pub fn BackupFile.publish(edit self) fails BackupFailure {
+  // Its name is on the disk before this returns.
   claim if succeeds {
     Disk.publish returned :done
       and after Disk.publish(_, _, _) returned _ { io.sync_parent returned _ }
@@ -140,12 +141,6 @@ pub fn BackupFile.finish(edit self, last_check: fn() fails io.Error = no_check)
 
   claim if Disk.publish called and io.exists(old @path) returned true { @is_replacing }
 
-  @draft.sync() catch e { fail unwritable(@path, e.reason) }
-  last_check()
-  @publish()
-}
-
-fn BackupFile.publish(edit self) fails BackupFailure {
   // Something else may have taken the name since the start, and this rename wouldn't notice.
   if @old_file is :replace {
     verdict = judge_name(@path, @old_file, @source) catch e { fail unwritable(@path, e.reason) }
@@ -164,7 +159,7 @@ fn BackupFile.publish(edit self) fails BackupFailure {
   }
 }
 
-// Removes the file after a failure. If that came in `finish`, it may have its name already.
+// Removes the file after a failure. If that came in `publish`, it may have its name already.
 pub fn BackupFile.discard(self) {
   // If it has taken the old file's place, it's the only backup that's left.
   claim if @is_replacing { io.remove never called }

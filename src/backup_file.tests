@@ -18,9 +18,10 @@ fn Obstacle.make(self, path: Path) {
 test "only a plain file gives way, even to a replacement that's already under way" {
   var file = BackupFile.start("night", :replace, "db", 0o666)
   file.add("new")
+  file.sync()
   each(Obstacle.all).make("night")
   before = io.stat_no_follow("night")
-  expect file.finish() fails :name_taken
+  expect file.publish() fails :name_taken
   file.discard()
   expect BackupFile.start("night", :replace, "db", 0o666) fails :name_taken
   expect io.stat_no_follow("night") == before and io.read_text("target") == "precious"
@@ -31,8 +32,9 @@ test "a file that takes the name during a backup only gives way to a replacement
   old_file = each(OldFile.all)
   var file = BackupFile.start("night", old_file, "db", 0o666)
   file.add("new")
+  file.sync()
   Fs.write_file("night", "old")
-  file.finish() catch :name_taken { file.discard() }
+  file.publish() catch :name_taken { file.discard() }
   expect io.read_text("night") == if old_file is :replace { "new" } else { "old" }
 }
 
@@ -45,7 +47,8 @@ test "a replacement keeps a private or read-only file's mode, even after one tha
 
   var file = BackupFile.start("night", :replace, "db", 0o666)
   file.add("new")
-  file.finish()
+  file.sync()
+  file.publish()
   expect io.list_names(".") == ["night"] and io.read_text("night") == "new"
   expect file_details.metadata("night", false)?.mode == mode
 }

@@ -124,7 +124,10 @@ fn run(folder: Path, command: Command) -> List<u8> {
     }
     :backup(file, options) => {
       old_file: OldFile = if options.replace { :replace } else { :keep }
-      return "{backup.save(Records.open(folder), file.path(), old_file)}\n".into_bytes()
+
+      // Unlike a batch, this has no last check. It saves the records that its turn began with.
+      count = backup.save(Records.open(folder), file.path(), old_file, () => {})
+      return "{count}\n".into_bytes()
     }
     :restore(file, options) => return "{restore(folder, file.path(), options)}\n".into_bytes()
   }

@@ -1,10 +1,8 @@
 // Who can read the files of a backup and of its restore, at every step.
 import system { FakeDisk }
-import ./backup { save }
 import ./backup_file { OldFile }
 import ./restore { Restore, restore }
-import ./samples { make_record_file }
-import ./store { Records }
+import ./samples { back_up, make_record_file }
 
 with Fs, Disk, FileInfo, FileControl = FakeDisk.new()
 
@@ -44,7 +42,7 @@ test "a new backup shares what the folder, the journal, the pages and the umask 
   var expected = 0o666 & ~(folder | journal | pages | umask)
   if folder & 0o010 != 0 { expected &= 0o707 }
   if folder & 0o001 != 0 { expected &= 0o770 }
-  expect_always_within("safe", expected, () => _ = save(Records.open("db"), "safe/new", old_file))
+  expect_always_within("safe", expected, () => _ = back_up("safe/new", old_file))
   expect mode_of("safe/new") == expected
 }
 
@@ -52,7 +50,7 @@ test "a replacement keeps the old file's mode, even if the record file is privat
   make_record_file("db", "secret")
   file_details.chmod("db", 0o700)
   io.save("night", "old")
-  _ = save(Records.open("db"), "night", :replace)
+  _ = back_up("night", :replace)
   expect mode_of("night") == 0o644
 }
 
@@ -61,7 +59,7 @@ test "a restore's files share what the backup and the umask both share" (
   umask: Shared,
 ) {
   make_record_file("db", "secret")
-  _ = save(Records.open("db"), "night")
+  _ = back_up("night")
   file_details.chmod("night", 0o400 | shared)
   io.make_folders("new")
   Disk.default_umask = umask
@@ -73,7 +71,7 @@ test "a restore's files share what the backup and the umask both share" (
 test "a restore takes no permission from what an earlier run left, and keeps private pages so" {
   (backup_mode, pages_mode) = each((0o600, 0o666), (0o644, 0o600))
   make_record_file("db", "secret")
-  _ = save(Records.open("db"), "night")
+  _ = back_up("night")
   file_details.chmod("night", backup_mode)
   for name in ["pages", ".restored-pages", ".restored-journal"] {
     Fs.write_file("new/{name}", [])

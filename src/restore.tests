@@ -1,14 +1,13 @@
 // What a restore makes, and what can happen in the middle of one. scenes/restores.tests has its
 // kills and power cuts, and modes.tests its permissions.
 import system { FakeDisk }
-import ./backup
 import ./backup_text { header_lines, record_line }
 import ./mishaps { Upset }
 import ./model {
   Few, Length, Model, Step, allowed_after, commit_each, expect_packed, expect_same, take_steps,
 }
 import ./report { report }
-import ./samples { make_record_file, with_right_checksum }
+import ./samples { back_up, make_record_file, with_right_checksum }
 import ./store { Records, Store }
 
 with Fs, Disk, FileInfo, FileControl = FakeDisk.new()
@@ -37,7 +36,7 @@ test "a restored file is the list, as a tuning and a migration would leave it, a
 ) {
   var model = Model {}
   commit_each(edit model, before)
-  _ = backup.save(Records.open("db"), "saved")
+  _ = back_up("saved")
   count = allowed else allowed_after(before)
   take_steps(edit model, [:tune(count), :finish_migration])
   packed = report(Records.open("db"))
@@ -49,7 +48,7 @@ test "a restored file is the list, as a tuning and a migration would leave it, a
   expect_same(Records.open("db"), model)
   expect_packed(Records.open("db"), model)
   expect report(Records.open("db")) == packed
-  _ = backup.save(Records.open("db"), "again")
+  _ = back_up("again")
   expect io.read_text("again") == model.backup(count)
   take_steps(edit model, after + [:put(1, 1)])
 }

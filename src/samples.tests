@@ -1,6 +1,8 @@
 // Record files and backups for any test to start from.
 import crc
-import ./store { Store }
+import ./backup
+import ./backup_file { OldFile }
+import ./store { Records, Store }
 
 // It has one record, whose value is in its cell.
 pub fn make_record_file(folder: Path, value: Str) {
@@ -8,6 +10,11 @@ pub fn make_record_file(folder: Path, value: Str) {
   var opened = Store.open(folder)
   _ = opened.put(copy value.bytes)
   opened.checkpoint()
+}
+
+// Backs up "db" as the command does, and returns the number of records.
+pub fn back_up(path: Path, old_file: OldFile = :keep) -> Int {
+  backup.save(Records.open("db"), path, old_file, () => {})
 }
 
 // It has gaps among its identifiers, an empty value and one with escapes.
