@@ -10,6 +10,7 @@
 import crc
 import io
 import ./damage { Damage }
+import ./file_identity { metadata_if_same }
 import ./marks { Marks, Turn }
 
 const magic = "scrf v2\n"
@@ -189,8 +190,7 @@ pub fn resume(path: Path, take log: io.Appender, contents: Contents) -> Journal 
 
 // Whether the path still leads to this journal, and no other has been copied over it.
 pub fn Journal.is_in_place(self) -> Bool {
-  io.stat(@path) is some(found)
-    and found.is_same_file(@head.stat())
+  metadata_if_same(@path, @head) is some(found)
     and found.size == @log.size
     and @head.read_exact(snapshot_offset, salt_size) == @salt
 }

@@ -3,6 +3,7 @@
 import io
 import ./damage { Damage }
 import ./directory { Directory, Id, cells_never_overlap, end_of, start_of }
+import ./file_identity { leads_to }
 import ./modes
 
 // Neighboring cells are written together, up to about this many bytes.
@@ -23,9 +24,7 @@ pub fn PageFile.new(take file: io.File, size: Size) -> PageFile {
   PageFile { file, durable_size: size }
 }
 
-pub fn PageFile.is_at(self, path: Path) -> Bool {
-  io.stat(path) is some(found) and found.is_same_file(@file.stat())
-}
+pub fn PageFile.is_at(self, path: Path) -> Bool { leads_to(path, @file) }
 
 pub fn PageFile.mode(self) -> Int { modes.of(@file) }
 

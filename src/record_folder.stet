@@ -45,12 +45,6 @@ fn refuse_extra_links(path: Path, own_names: Int) {
   if found.kind is :file and found.links > own_names { fail HardLinked { path: path.display() } }
 }
 
-// Whether the path still leads to the folder that was locked.
-pub fn is_locked_folder(folder: Path, lock: io.Lock) -> Bool {
-  file_details.metadata(folder, follow: true) is some(found)
-    and found.is_same_file(file_details.metadata_of(lock.file))
-}
-
 // The slash keeps a missing folder from being made as a file. A path that ends in "/." can only be
 // a folder's already, and a slash would make it invalid.
 pub fn lock_folder(folder: Path, shared: Bool) -> io.Lock {

@@ -6,12 +6,11 @@ import io
 import ./catalog { Catalog, Change, Refusal, Tuning, checksum, has_made, is_snug, keeps_others }
 import ./damage { Damage }
 import ./directory { Directory, Id, end_of, start_of }
+import ./file_identity { leads_to }
 import ./journal { Journal }
 import ./modes { Mode }
 import ./page_file { PageFile, others_end_by, was_written }
-import ./record_folder {
-  is_locked_folder, journal_path, lock_folder, lock_unused, pages_path, refuse_if_linked,
-}
+import ./record_folder { journal_path, lock_folder, lock_unused, pages_path, refuse_if_linked }
 import ./saved
 import ./sizes { AllowedSizes, CellSize, PageSize, holds, is_tightest }
 import ./survey
@@ -164,7 +163,7 @@ pub fn Store.check_in_place(self) {
   if not @records.pages.is_at(pages_path(folder)) { fail io.error(pages_path(folder), :changed) }
 
   // A hard-linked copy in its place would have the same files.
-  if not is_locked_folder(folder, @records.lock) { fail io.error(folder, :changed) }
+  if not leads_to(folder, @records.lock.file) { fail io.error(folder, :changed) }
 }
 
 // The record has this value, in a cell of the size that the current tuning gives it, and no other
