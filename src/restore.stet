@@ -7,9 +7,10 @@ import ./backup_text { Header, Record }
 import ./catalog { Catalog, Refusal, Tuning, checksum, is_settled, is_snug }
 import ./damage { Damage }
 import ./directory { Directory, Id, NextId, start_of }
+import ./drafts { publish_drafts, remove_drafts, start_draft_pages }
+import ./locks { lock_unused }
 import ./modes
 import ./page_file { PageFile, others_end_by, was_written }
-import ./record_folder { lock_unused, publish_drafts, remove_drafts, start_draft_pages }
 import ./saved
 import ./sizes { AllowedSizes, PageSize }
 import ./survey

@@ -8,9 +8,10 @@ import ./damage { Damage }
 import ./directory { Directory, Id, end_of, start_of }
 import ./file_identity { leads_to }
 import ./journal { Journal }
+import ./locks { lock_in_turn, lock_unused }
 import ./modes { Mode }
 import ./page_file { PageFile, others_end_by, was_written }
-import ./record_folder { journal_path, lock_folder, lock_unused, pages_path, refuse_if_linked }
+import ./record_folder { journal_path, pages_path, refuse_if_linked }
 import ./saved
 import ./sizes { AllowedSizes, CellSize, PageSize, holds, is_tightest }
 import ./survey
@@ -57,16 +58,6 @@ pub fn create(folder: Path, page_size: PageSize, allowed: AllowedSizes) {
   _ = io.open_to_write(pages_path(folder))
   empty = Catalog.new(Directory.new(page_size, 0), Tuning { allowed, sizes: [] })
   _ = journal.start(journal_path(folder), saved.encode_snapshot(empty))
-}
-
-// Readers that overlap would keep a writer from the folder's lock forever. So each run holds a lock
-// on the file of pages while it waits for that one, and a waiting writer's keeps new readers out.
-fn lock_in_turn(folder: Path, shared: Bool) -> io.Lock {
-  path = pages_path(folder)
-  if not io.exists(path) { return lock_folder(folder, shared) }
-  gate = if shared { io.open(path) } else { io.open_to_write(path, create: false) }
-  gate.lock(shared: shared)
-  lock_folder(folder, shared)
 }
 
 pub fn Records.open(folder: Path) -> Records {
