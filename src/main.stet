@@ -10,7 +10,7 @@ import ./catalog { Refusal }
 import ./damage { Damage }
 import ./directory { Id }
 import ./backup_file { BackupFailure, OldFile }
-import ./record_folder { HardLinked }
+import ./hard_links { HardLinked }
 import ./report { report }
 import ./restore { Restore, restore }
 import ./sizes { AllowedSizes, PageSize, max_page_size }

@@ -7,11 +7,12 @@ import ./catalog { Catalog, Change, Refusal, Tuning, checksum, has_made, is_snug
 import ./damage { Damage }
 import ./directory { Directory, Id, end_of, start_of }
 import ./file_identity { leads_to }
+import ./hard_links { refuse_if_linked }
 import ./journal { Journal }
 import ./locks { lock_in_turn, lock_unused }
 import ./modes { Mode }
 import ./page_file { PageFile, others_end_by, was_written }
-import ./record_folder { journal_path, pages_path, refuse_if_linked }
+import ./record_folder { journal_path, pages_path }
 import ./saved
 import ./sizes { AllowedSizes, CellSize, PageSize, holds, is_tightest }
 import ./survey
