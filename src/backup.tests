@@ -1,9 +1,10 @@
 // What a backup holds, and what it leaves if its file fails. modes.tests has its permissions.
 import system { FakeDisk }
 import ./backup_file { BackupFailure }
+import ./create { create }
 import ./model { Model, Step, allowed_after, commit_each, page_size, take_step }
 import ./samples { back_up }
-import ./store { Store, create }
+import ./store { Store }
 
 with Fs, Disk, FileInfo, FileControl = FakeDisk.new()
 

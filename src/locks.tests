@@ -1,6 +1,7 @@
 import system { FakeDisk }
 import tasks
-import ./store { Records, Store, create }
+import ./create { create }
+import ./store { Records, Store }
 
 with Fs, Disk, FileInfo, FileControl = FakeDisk.new()
 

@@ -5,11 +5,12 @@ import cli
 import io
 import system
 import ./backup
+import ./backup_file { BackupFailure, OldFile }
 import ./batch
 import ./catalog { Refusal }
+import ./create { create }
 import ./damage { Damage }
 import ./directory { Id }
-import ./backup_file { BackupFailure, OldFile }
 import ./hard_links { HardLinked }
 import ./report { report }
 import ./restore { Restore, restore }
@@ -92,7 +93,7 @@ fn run(folder: Path, command: Command) -> List<u8> {
   }
 
   match command {
-    :create(create) => store.create(folder, create.page_size, create.sizes)
+    :create(options) => create(folder, options.page_size, options.sizes)
     :put(argument) => {
       value = read_value(argument)
       id = change(folder, (edit store) => store.put(value))

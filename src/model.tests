@@ -1,10 +1,11 @@
 // A plain list of values, which tests compare with the record file "db" over generated histories.
 import io
 import ./catalog { Refusal }
+import ./create { create }
 import ./directory { Directory }
 import ./report { report }
 import ./samples { with_right_checksum }
-import ./store { Records, Store, create }
+import ./store { Records, Store }
 
 pub const page_size = 24
 

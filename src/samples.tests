@@ -2,11 +2,12 @@
 import crc
 import ./backup
 import ./backup_file { OldFile }
+import ./create { create }
 import ./store { Records, Store }
 
 // It has one record, whose value is in its cell.
 pub fn make_record_file(folder: Path, value: Str) {
-  store.create(folder, 16, 2)
+  create(folder, 16, 2)
   var opened = Store.open(folder)
   _ = opened.put(copy value.bytes)
   opened.checkpoint()

@@ -1,39 +1,32 @@
-// A record file on disk: a folder with a journal and a file of pages.
+// A record file on disk: a folder with a journal and a file of pages. This file changes one, and
+// records.stet reads one.
 //
 // A change is applied in memory at once, and counts from when `commit` has put it in the journal.
 // Values reach their cells later, at a checkpoint.
 import io
-import ./catalog { Catalog, Change, Refusal, Tuning, checksum, has_made, is_snug, keeps_others }
+import ./catalog { Catalog, Change, Refusal, checksum, has_made, is_snug, keeps_others }
 import ./damage { Damage }
-import ./directory { Directory, Id, end_of, start_of }
+import ./directory { Id, end_of, start_of }
 import ./file_identity { leads_to }
 import ./hard_links { refuse_if_linked }
 import ./journal { Journal }
-import ./locks { lock_in_turn, lock_unused }
+import ./locks { lock_in_turn }
 import ./modes { Mode }
 import ./page_file { PageFile, others_end_by, was_written }
 import ./record_folder { journal_path, pages_path }
 import ./saved
-import ./sizes { AllowedSizes, CellSize, PageSize, holds, is_tightest }
+import ./sizes { AllowedSizes, CellSize, holds, is_tightest }
 import ./survey
 import ./sweep { Sweep, is_snug_below, should_move }
 import ./tuner
+
+part records
 
 // The journal may always grow by this many pages before a checkpoint is due.
 const checkpoint_pages = 64
 
 // A long migration commits each time that it has emptied this many pages.
 const pages_per_commit = 64
-
-// The records, open for reading. Nobody else can change them until it's dropped.
-pub type Records {
-  pub readonly folder: Path,
-  pub readonly catalog: Catalog,
-  pages: PageFile,
-  lock: io.Lock,
-}
-  // A value that isn't in the journal is in the part of the file that's on the disk.
-  claim others_end_by(@catalog.directory, @catalog.unwritten, @pages.durable_size)
 
 // The records, open for changing. Nobody else can read them until it's dropped.
 pub type Store {
@@ -44,95 +37,6 @@ pub type Store {
 }
   // The pages that the sweep has passed need no second look.
   claim is_snug_below(@records.catalog, @sweep.settled)
-
-pub data Progress { records: Int, pages: Int, is_done: Bool }
-
-pub Progress is Shown {
-  fn text(self) -> Text {
-    ending = if @is_done { "done" } else { "more to do" }
-    "moved {@records.with_noun("record", "records")} from {@pages.with_noun("page", "pages")}, {ending}"
-  }
-}
-
-pub fn create(folder: Path, page_size: PageSize, allowed: AllowedSizes) {
-  _lock = lock_unused(folder)
-  _ = io.open_to_write(pages_path(folder))
-  empty = Catalog.new(Directory.new(page_size, 0), Tuning { allowed, sizes: [] })
-  _ = journal.start(journal_path(folder), saved.encode_snapshot(empty))
-}
-
-pub fn Records.open(folder: Path) -> Records {
-  lock = lock_in_turn(folder, shared: true)
-  file = io.read(journal_path(folder))
-
-  // A run that was killed may not have synced its last commit, which we're about to show.
-  can_sync = journal.sync_unless_read_only(journal_path(folder))
-  contents = journal.parse(file)
-
-  // Or the name of a new journal. Any run that has added a commit synced that first.
-  if can_sync and contents.commits.is_empty() { io.sync_parent(journal_path(folder)) }
-  Records.recover(folder, contents, io.open(pages_path(folder)), lock)
-}
-
-fn Records.recover(
-  folder: Path,
-  contents: journal.Contents,
-  take file: io.File,
-  take lock: io.Lock,
-) -> Records {
-  var catalog = saved.decode_snapshot(contents.snapshot)
-  pages = PageFile.new(file, catalog.directory.pages.size * catalog.directory.page_size)
-
-  // The file was just found to have all of the snapshot's pages.
-  prove every id: Id { end_of(catalog.directory, id) <= pages.durable_size }
-
-  for commit in contents.commits { saved.replay_commit(edit catalog, commit) }
-
-  Records { folder, catalog, pages, lock }
-}
-
-pub fn Records.get(self, id: Id) -> List<u8> {
-  claim if @catalog.directory.get(id) is none { fails Refusal }
-  claim if @catalog.unwritten.get(id) is some(value) { succeeds and result == value }
-
-  // Any other value comes from the record's own cell, and matches its length and checksum.
-  claim before io.File.read_exact(_, at, _) { at == start_of(@catalog.directory, id) }
-  claim if succeeds {
-    @catalog.directory.get(id) is some(entry)
-      and result.size == entry.length
-      and checksum(result) == entry.checksum
-  }
-
-  entry = @catalog.entry(id)
-  if @catalog.unwritten.get(id) is some(value) { return copy value }
-  value = @pages.read(@catalog.directory.offset(entry.cell), entry.length)
-  if checksum(value) != entry.checksum { fail Damage.bad_value(id) }
-  value
-}
-
-// Reads every value, and returns the records whose values are damaged.
-pub fn Records.find_damaged(self) -> List<Id> {
-  var damaged = List<Id>()
-  for page in @catalog.directory.pages {
-    for id in page.records() {
-      _ = @get(id) catch Damage.bad_value(_) { damaged.push(id) }
-    }
-  }
-
-  damaged.sorted()
-}
-
-// How much of the file of pages is beyond the last page that has a record. It's negative if that
-// page is only in the journal so far.
-pub fn Records.spare_bytes(self) -> Int {
-  @pages.size() - @catalog.space.page_count() * @catalog.directory.page_size
-}
-
-// The mode for a copy of the records, as things stand now. It's private if the journal has gone.
-pub fn Records.mode_for_copy(self) -> Mode {
-  journal_mode = modes.at(journal_path(@folder)) else 0
-  modes.copy_from_folder(modes.of(@lock.file)) & modes.copy_of(journal_mode & @pages.mode())
-}
 
 pub fn Store.open(folder: Path) -> Store {
   lock = lock_in_turn(folder, shared: false)
@@ -219,6 +123,15 @@ pub fn Store.tune(edit self, allowed: AllowedSizes?) -> List<CellSize> {
   @sweep = Sweep.new()
   @stage(:tune(tuning))
   tuning.sizes
+}
+
+pub data Progress { records: Int, pages: Int, is_done: Bool }
+
+pub Progress is Shown {
+  fn text(self) -> Text {
+    ending = if @is_done { "done" } else { "more to do" }
+    "moved {@records.with_noun("record", "records")} from {@pages.with_noun("page", "pages")}, {ending}"
+  }
 }
 
 // Moves the records of up to this many pages, or of all that need it. It commits as it goes.

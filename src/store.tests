@@ -3,6 +3,7 @@ import file_details
 import random
 import system { FakeDisk, FsError }
 import tasks
+import ./create { create }
 import ./mishaps { Upset, any_upset }
 import ./model { Model, Step, commit_each, expect_reported, expect_same, page_size, take_steps }
 import ./samples { make_record_file }
