@@ -2,9 +2,10 @@
 import crc
 import io
 import system { Disk }
+import ./backup_file { BackupFile, OldFile }
 import ./backup_text { Header, end_line, header_lines, record_line }
 import ./directory { Id }
-import ./backup_file { BackupFile, OldFile }
+import ./modes
 import ./store { Records }
 
 // Lines are written once there are this many bytes of them.
@@ -53,7 +54,7 @@ pub fn save(
     after BackupFile.start(_, _, _, _) returned _ { BackupFile.discard called }
   }
 
-  var file = BackupFile.start(path, old_file, records.folder, records.mode_for_copy())
+  var file = BackupFile.start(path, old_file, records.folder, modes.for_backup(records.modes()))
   {
     count = write_lines(records, edit file)
     file.sync()

@@ -2,18 +2,17 @@
 // from somebody's data. Call these only with the lock that `lock_unused` takes.
 import io
 import ./journal
-import ./modes { Mode }
+import ./modes
 import ./page_file { PageFile }
 import ./record_folder { draft_journal_path, draft_pages_path, journal_path, pages_path }
 
-pub fn start_draft_pages(folder: Path, mode: Mode) -> PageFile {
-  // They're no more open than any empty pages whose place they'll take.
-  allowed = modes.copy_of(modes.at(pages_path(folder)) else mode)
-  PageFile.new(modes.create_new(draft_pages_path(folder), mode & allowed), 0)
+pub fn start_draft_pages(folder: Path, backup_mode: Int) -> PageFile {
+  mode = modes.for_restored_pages(backup_mode, modes.at(pages_path(folder)))
+  PageFile.new(modes.create_new(draft_pages_path(folder), mode), 0)
 }
 
 // Makes a record file of these pages, which have been synced. It exists from the last rename.
-pub fn publish_drafts(folder: Path, pages: PageFile, snapshot: [u8], mode: Mode) {
+pub fn publish_drafts(folder: Path, pages: PageFile, snapshot: [u8], backup_mode: Int) {
   claim before io.rename(_, _, _) {
     journal.start returned _
       and after journal.start(_, _, _) returned _ { refuse_if_used returned _ }
@@ -25,7 +24,7 @@ pub fn publish_drafts(folder: Path, pages: PageFile, snapshot: [u8], mode: Mode)
   check_draft_pages(folder, pages)
 
   // A save keeps the mode of the file that it replaces, even in its own draft.
-  _ = modes.create_new(draft_journal_path(folder), mode)
+  _ = modes.create_new(draft_journal_path(folder), modes.for_restored_journal(backup_mode))
   _ = journal.start(draft_journal_path(folder), snapshot)
 
   // The lock doesn't stop someone from moving the folder, or copying a record file into it.

@@ -78,8 +78,7 @@ pub fn Records.spare_bytes(self) -> Int {
   @pages.size() - @catalog.space.page_count() * @catalog.directory.page_size
 }
 
-// The mode for a copy of the records, as things stand now. It's private if the journal has gone.
-pub fn Records.mode_for_copy(self) -> Mode {
-  journal_mode = modes.at(journal_path(@folder)) else 0
-  modes.copy_from_folder(modes.of(@lock.file)) & modes.copy_of(journal_mode & @pages.mode())
+pub fn Records.modes(self) -> RecordModes {
+  journal_mode = modes.at(journal_path(@folder))
+  RecordModes { folder: modes.of(@lock.file), journal: journal_mode, pages: @pages.mode() }
 }

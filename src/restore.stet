@@ -89,10 +89,10 @@ fn build(folder: Path, file: io.File, plan: Plan, max_held: Size) {
     any load returned catalog { snapshot == saved.encode_snapshot(catalog) }
   }
 
-  mode = modes.copy_of(modes.of(file))
-  var pages = start_draft_pages(folder, mode)
+  backup_mode = modes.of(file)
+  var pages = start_draft_pages(folder, backup_mode)
   catalog = load(file, plan, edit pages, max_held)
-  publish_drafts(folder, pages, saved.encode_snapshot(catalog), mode)
+  publish_drafts(folder, pages, saved.encode_snapshot(catalog), backup_mode)
 }
 
 // Each value goes to the lowest page that has room for it, which leaves the pages packed.

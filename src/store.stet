@@ -11,7 +11,7 @@ import ./file_identity { leads_to }
 import ./hard_links { refuse_if_linked }
 import ./journal { Journal }
 import ./locks { lock_in_turn }
-import ./modes { Mode }
+import ./modes { RecordModes }
 import ./page_file { PageFile, others_end_by, was_written }
 import ./record_folder { journal_path, pages_path }
 import ./saved
