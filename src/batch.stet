@@ -32,6 +32,9 @@ type Request =
   | migrate(Size?)
   | backup(BackupName, OldFile)
 
+// A backup was asked of a batch that was started without `--backups`.
+data NoBackupFolder {}
+
 // How many requests were answered with an error.
 pub data Errors { refused: Int = 0, damaged: Int = 0 }
 
@@ -88,7 +91,7 @@ fn perform(edit store: Store, backups: Path?, take request: Request) -> Text {
     :tune(allowed) => return store.tune(allowed).map(size => "{size}").join(" ")
     :migrate(pages) => return "{store.migrate(pages)}"
     :backup(name, old_file) => {
-      folder = backups else fail Refusal.no_backup_folder
+      folder = backups else fail NoBackupFolder {}
 
       // A backup can take seconds, or wait for another, so it checks again at its end.
       store.check_in_place()
@@ -123,6 +126,7 @@ fn Session.handle(edit self, line: [u8]) {
   answer = perform(edit @store, @backups, request) catch e {
     match e {
       Refusal(refusal) => @refuse("{refusal}")
+      NoBackupFolder(_) => @refuse("this batch has no folder for backups")
       BackupFailure(failure) => @refuse("{failure}")
       Damage(damage) => {
         @replies.add("error {damage}\n")

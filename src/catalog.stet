@@ -34,13 +34,7 @@ pub spec fn fits_page(tuning: Tuning, page_size: Int) -> Bool {
 }
 
 // A request that can't be met, and has changed nothing.
-pub type Refusal =
-  | no_record(Id)
-  | too_long(limit: Size)
-  | out_of_ids
-  | no_backup_folder
-  | does_not_fit(Id)
-  | skips_too_far
+pub type Refusal = no_record(Id) | too_long(limit: Size) | out_of_ids
 
 pub Refusal is Shown {
   fn text(self) -> LogLine {
@@ -48,9 +42,6 @@ pub Refusal is Shown {
       :no_record(id) => "there's no record {id}"
       :too_long(limit) => "the value is longer than a page, which has {limit} bytes"
       :out_of_ids => "every identifier has been used"
-      :no_backup_folder => "this batch has no folder for backups"
-      :does_not_fit(id) => "the value of record {id} is longer than a page"
-      :skips_too_far => "there aren't that many identifiers left to skip"
     }
   }
 }

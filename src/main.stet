@@ -13,7 +13,7 @@ import ./damage { Damage }
 import ./directory { Id }
 import ./hard_links { HardLinked }
 import ./report { report }
-import ./restore { Restore, restore }
+import ./restore { Restore, RestoreRefusal, restore }
 import ./sizes { AllowedSizes, PageSize, max_page_size }
 import ./store { Records, Store }
 
@@ -141,6 +141,7 @@ fn main() -> u8 {
   io.write_stdout(run(options.folder.path(), options.command)) catch e {
     return match e {
       Refusal(refusal) => io.report(1, "scrf: {refusal}")
+      RestoreRefusal(refusal) => io.report(1, "scrf: {refusal}")
       io.Error(error) => io.report(3, "scrf: {error}")
       HardLinked(linked) => io.report(3, "scrf: {linked}")
       BackupFailure(failure) =>

@@ -4,7 +4,7 @@ import cli
 import io
 import ./backup_reader { BackupReader }
 import ./backup_text { Header, Record }
-import ./catalog { Catalog, Refusal, Tuning, checksum, is_settled, is_snug }
+import ./catalog { Catalog, Tuning, checksum, is_settled, is_snug }
 import ./damage { Damage }
 import ./directory { Directory, Id, NextId, start_of }
 import ./drafts { publish_drafts, remove_drafts, start_draft_pages }
@@ -30,6 +30,18 @@ pub data Restore {
 
 Restore is cli.Cli {
   page_size as "--page-size N", sizes as "--sizes N", skip as "--skip N"
+}
+
+// The backup is sound, but can't be restored with these options.
+pub type RestoreRefusal = does_not_fit(Id) | skips_too_far
+
+pub RestoreRefusal is Shown {
+  fn text(self) -> LogLine {
+    match self {
+      :does_not_fit(id) => "the value of record {id} is longer than a page"
+      :skips_too_far => "there aren't that many identifiers left to skip"
+    }
+  }
 }
 
 // `found` is the backup's header, and `wanted` is the new file's. `histogram` has the number of
@@ -63,7 +75,7 @@ pub fn restore(folder: Path, path: Path, options: Restore) -> Int {
 
 // It refuses nothing until it has read to the end, since damage is reported first.
 fn make_plan(file: io.File, options: Restore) -> Plan {
-  claim if succeeds or fails Refusal(_) { BackupReader.next returned none }
+  claim if succeeds or fails RestoreRefusal(_) { BackupReader.next returned none }
   claim if succeeds { result.wanted.next == result.found.next + options.skip }
 
   var reader = BackupReader.new(file)
@@ -78,8 +90,8 @@ fn make_plan(file: io.File, options: Restore) -> Plan {
     }
   }
 
-  if first_too_long is some(id) { fail Refusal.does_not_fit(id) }
-  next = NextId.of(found.next + options.skip) else fail Refusal.skips_too_far
+  if first_too_long is some(id) { fail RestoreRefusal.does_not_fit(id) }
+  next = NextId.of(found.next + options.skip) else fail RestoreRefusal.skips_too_far
   wanted = Header { page_size, allowed: options.sizes else found.allowed, next }
   Plan { found, wanted, histogram }
 }
