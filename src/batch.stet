@@ -8,7 +8,7 @@ import ./backup_text { escaped }
 import ./catalog { Refusal }
 import ./damage { Damage }
 import ./directory { Id }
-import ./sizes { AllowedSizes }
+import ./sizes { AllowedSizes, format_sizes }
 import ./store { Store }
 
 // Replies are sent once there are this many bytes of them, even if more requests are waiting.
@@ -88,7 +88,7 @@ fn perform(edit store: Store, backups: Path?, take request: Request) -> Text {
     :get(id) => return escaped(store.records.get(id))
     :replace(id, value) => store.replace(id, value)
     :delete(id) => store.delete(id)
-    :tune(allowed) => return store.tune(allowed).map(size => "{size}").join(" ")
+    :tune(allowed) => return format_sizes(store.tune(allowed))
     :migrate(pages) => return "{store.migrate(pages)}"
     :backup(name, old_file) => {
       folder = backups else fail NoBackupFolder {}

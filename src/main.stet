@@ -13,8 +13,8 @@ import ./damage { Damage }
 import ./directory { Id }
 import ./hard_links { HardLinked }
 import ./report { report }
-import ./restore { Restore, RestoreRefusal, restore }
-import ./sizes { AllowedSizes, PageSize, max_page_size }
+import ./restore { RestoreRefusal, Skip, restore }
+import ./sizes { AllowedSizes, PageSize, format_sizes, max_page_size }
 import ./store { Records, Store }
 
 // Keeps small values under permanent identifiers, in cells whose sizes are tuned to the data.
@@ -56,12 +56,22 @@ data Backup {
   replace: Bool,  // let a file that has the name give way to the new backup
 }
 
+data Restore {
+  page_size: PageSize?,  // the bytes in a page, in place of the backup's
+  sizes: AllowedSizes?,  // how many cell sizes to choose, in place of the backup's
+  skip: Skip = 0,        // how many identifiers to leave unused, after the backup's
+}
+
 Options is cli.Cli { folder as "FOLDER", command as "COMMAND" }
 Create is cli.Cli { page_size as "--page-size BYTES", sizes as "--sizes N" }
 Batch is cli.Cli { backups as "--backups DIR" }
 Tune is cli.Cli { sizes as "--sizes N" }
 Migrate is cli.Cli { pages as "--pages N" }
 Backup is cli.Cli { replace as "--replace" }
+
+Restore is cli.Cli {
+  page_size as "--page-size N", sizes as "--sizes N", skip as "--skip N"
+}
 
 data DamagedValues { damaged: List<Id> }
 
@@ -112,7 +122,7 @@ fn run(folder: Path, command: Command) -> List<u8> {
     :report => return report(Records.open(folder)).into_bytes()
     :tune(tune) => {
       sizes = change(folder, (edit store) => store.tune(tune.sizes))
-      return "{sizes.map(size => "{size}").join(" ")}\n".into_bytes()
+      return "{format_sizes(sizes)}\n".into_bytes()
     }
     :migrate(migrate) => {
       progress = change(folder, (edit store) => store.migrate(migrate.pages))
@@ -130,7 +140,10 @@ fn run(folder: Path, command: Command) -> List<u8> {
       count = backup.save(Records.open(folder), file.path(), old_file, () => {})
       return "{count}\n".into_bytes()
     }
-    :restore(file, options) => return "{restore(folder, file.path(), options)}\n".into_bytes()
+    :restore(file, options) => {
+      count = restore(folder, file.path(), options.page_size, options.sizes, options.skip)
+      return "{count}\n".into_bytes()
+    }
   }
 
   []

@@ -1,7 +1,7 @@
 // Who can read the files of a backup and of its restore, at every step.
 import system { FakeDisk }
 import ./backup_file { OldFile }
-import ./restore { Restore, restore }
+import ./restore { restore }
 import ./samples { back_up, make_record_file }
 
 with Fs, Disk, FileInfo, FileControl = FakeDisk.new()
@@ -64,7 +64,7 @@ test "a restore's files share what the backup and the umask both share" (
   io.make_folders("new")
   Disk.default_umask = umask
   expected = (0o600 | shared) & 0o666 & ~umask
-  expect_always_within("new", expected, () => _ = restore("new", "night", Restore {}))
+  expect_always_within("new", expected, () => _ = restore("new", "night"))
   expect mode_of("new/journal") == expected and mode_of("new/pages") == expected
 }
 
@@ -78,6 +78,6 @@ test "a restore takes no permission from what an earlier run left, and keeps pri
     file_details.chmod("new/{name}", pages_mode)
   }
 
-  _ = restore("new", "night", Restore {})
+  _ = restore("new", "night")
   expect mode_of("new/journal") == backup_mode and mode_of("new/pages") == 0o600
 }

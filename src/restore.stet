@@ -1,6 +1,5 @@
 // Makes a record file from a backup, which it reads twice. The first reading checks all of it and
 // counts its lengths, so that the second can put each value straight into a cell of a chosen size.
-import cli
 import io
 import ./backup_reader { BackupReader }
 import ./backup_text { Header, Record }
@@ -22,16 +21,6 @@ const overhead_per_value = 100
 
 pub type Skip = Int where 0 <= it <= 10_000_000, "must be from 0 to 10000000"
 
-pub data Restore {
-  page_size: PageSize? = none,  // the bytes in a page, in place of the backup's
-  sizes: AllowedSizes? = none,  // how many cell sizes to choose, in place of the backup's
-  skip: Skip = 0,               // how many identifiers to leave unused, after the backup's
-}
-
-Restore is cli.Cli {
-  page_size as "--page-size N", sizes as "--sizes N", skip as "--skip N"
-}
-
 // The backup is sound, but can't be restored with these options.
 pub type RestoreRefusal = does_not_fit(Id) | skips_too_far
 
@@ -49,8 +38,15 @@ pub RestoreRefusal is Shown {
 data Plan { found: Header, wanted: Header, histogram: List<Size> }
   where histogram.size == wanted.page_size + 1 and found.next <= wanted.next
 
-// Returns the number of records.
-pub fn restore(folder: Path, path: Path, options: Restore) -> Int {
+// Returns the number of records. `page_size` and `allowed` take the place of the backup's, and
+// `skip` is added to its next identifier.
+pub fn restore(
+  folder: Path,
+  path: Path,
+  page_size: PageSize? = none,
+  allowed: AllowedSizes? = none,
+  skip: Skip = 0,
+) -> Int {
   claim before lock_unused(_) { make_plan returned _ }
 
   file = io.open(path)
@@ -59,7 +55,7 @@ pub fn restore(folder: Path, path: Path, options: Restore) -> Int {
     fail file.error(if kind is :folder { :is_folder } else { :not_file })
   }
 
-  plan = make_plan(file, options)
+  plan = make_plan(file, page_size, allowed, skip)
   _lock = lock_unused(folder)
   build(folder, file, plan, max_held_bytes) catch e {
     // After `changed`, what's in the folder may be someone else's.
@@ -74,13 +70,13 @@ pub fn restore(folder: Path, path: Path, options: Restore) -> Int {
 }
 
 // It refuses nothing until it has read to the end, since damage is reported first.
-fn make_plan(file: io.File, options: Restore) -> Plan {
+fn make_plan(file: io.File, new_page_size: PageSize?, allowed: AllowedSizes?, skip: Skip) -> Plan {
   claim if succeeds or fails RestoreRefusal(_) { BackupReader.next returned none }
-  claim if succeeds { result.wanted.next == result.found.next + options.skip }
+  claim if succeeds { result.wanted.next == result.found.next + skip }
 
   var reader = BackupReader.new(file)
   found = reader.header
-  page_size = options.page_size else found.page_size
+  page_size = new_page_size else found.page_size
   var histogram = List<Size>.filled(page_size + 1, 0), first_too_long: Id? = none
   while reader.next() is some(record) {
     if record.value.size <= page_size {
@@ -91,8 +87,8 @@ fn make_plan(file: io.File, options: Restore) -> Plan {
   }
 
   if first_too_long is some(id) { fail RestoreRefusal.does_not_fit(id) }
-  next = NextId.of(found.next + options.skip) else fail RestoreRefusal.skips_too_far
-  wanted = Header { page_size, allowed: options.sizes else found.allowed, next }
+  next = NextId.of(found.next + skip) else fail RestoreRefusal.skips_too_far
+  wanted = Header { page_size, allowed: allowed else found.allowed, next }
   Plan { found, wanted, histogram }
 }
 

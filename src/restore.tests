@@ -42,7 +42,7 @@ test "a restored file is the list, as a tuning and a migration would leave it, a
   packed = report(Records.open("db"))
 
   io.remove_tree("db")
-  expect restore("db", "saved", Restore { sizes: allowed, skip }) == model.lengths().size
+  expect restore("db", "saved", allowed: allowed, skip: skip) == model.lengths().size
   Disk.restart(before.size)
   model.values.grow_by(skip, none)
   expect_same(Records.open("db"), model)
@@ -59,9 +59,9 @@ test "the file is the same however few values are held at a time" (
 ) {
   values = List.filled_by(30, at => Text("{at}".repeat(16).first_bytes(lengths[at] % 17)))
   file = open_backup(values)
-  _ = restore("whole", "backup", Restore {})
+  _ = restore("whole", "backup")
   lock = lock_unused("db")
-  build("db", file, make_plan(file, Restore {}), max_held % 1000)
+  build("db", file, make_plan(file, none, none, 0), max_held % 1000)
   _ = take lock
   Disk.restart(max_held)
   records = Records.open("db")
@@ -72,7 +72,7 @@ test "the file is the same however few values are held at a time" (
 
 test "a backup that's altered between its two readings restores nothing" {
   file = open_backup(["one", "three"])
-  plan = make_plan(file, Restore {})
+  plan = make_plan(file, none, none, 0)
   file.resize(0)
   file.add(
     each(
@@ -97,7 +97,7 @@ test "a restore leaves alone a record file that has arrived in its folder" {
   file = open_backup(["one"])
   _lock = lock_unused("db")
   var pages = start_draft_pages("db", 0o666)
-  snapshot = saved.encode_snapshot(load(file, make_plan(file, Restore {}), edit pages, 0))
+  snapshot = saved.encode_snapshot(load(file, make_plan(file, none, none, 0), edit pages, 0))
   if each(false, true) {
     Upset.swap_folder.apply()
     expect publish_drafts("db", pages, snapshot, 0o666) fails io.Error { reason: :changed, .. }
@@ -115,7 +115,7 @@ test "a restore that fails at any step leaves the whole record file, or gives ba
   for step in 0..100 {
     io.remove_tree("db")
     Fs.failing_changes = [step]
-    _ = restore("db", "backup", Restore {}) catch io.Error(_) {
+    _ = restore("db", "backup") catch io.Error(_) {
       if io.exists("db/journal") {
         expect Records.open("db").get(2) == "three".bytes
       } else if io.exists("db") {
@@ -139,7 +139,7 @@ test "pages that were put beside a stopped restore's drafts are somebody's data"
   if each(false, true) { Fs.files["db/.restored-journal"] = [] }
   io.save("db/pages", "precious")
   before = files_in("db")
-  expect restore("db", "backup", Restore {}) fails io.Error { reason: :exists, .. }
+  expect restore("db", "backup") fails io.Error { reason: :exists, .. }
   expect files_in("db") == before
 }
 
@@ -148,10 +148,10 @@ test "a restore that's killed at any step, even on a disk like NFS, leaves a fil
   _ = open_backup(["one"])
   Disk.supports_new_renames = false
   Disk.snapshot_at = each(0..40)
-  _ = restore("db", "backup", Restore {})
+  _ = restore("db", "backup")
   expect Disk.changes_tried < 40
   with Fs, Disk, FileInfo, FileControl = Disk.at_snapshot() {
-    if not io.exists("db/journal") { _ = restore("db", "backup", Restore {}) }
+    if not io.exists("db/journal") { _ = restore("db", "backup") }
     for _ in 0..2 {
       var store = Store.open("db")
       store.checkpoint()

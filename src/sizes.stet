@@ -42,6 +42,9 @@ pub fn cell_size_for(sizes: [CellSize], length: Size, page_size: PageSize) -> Ce
   min(size, page_size)
 }
 
+// A tuning's answer, from a command or a batch.
+pub fn format_sizes(sizes: [CellSize]) -> Text { sizes.map(size => "{size}").join(" ") }
+
 expect cell_size_for([8, 20, 50], 20, 100) == 20
 expect cell_size_for([8, 20, 50], 21, 100) == 50
 expect cell_size_for([8, 20, 50], 0, 100) == 8
