@@ -93,10 +93,6 @@ pub fn Catalog.apply(edit self, take change: Change) fails BadChange {
   }
 
   // Only the record that the change names is touched.
-  claim every id, found in old @directory.entries {
-    names(old change, id) or @directory.entries[id] == found
-  }
-
   claim keeps_others(old self, self, old change)
 
   // A change is made if it fits, and only then.
