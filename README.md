@@ -1,26 +1,35 @@
 # scrf, a size class record file
 
-A storage engine for millions of small values, with a command that drives it. Each page is cut into
-equal cells of one size, and a directory maps permanent identifiers to cells. When the values'
-lengths drift, `tune` computes the cell sizes that pad them least, and `migrate` empties the old
-pages into new ones, as gradually as you like.
+scrf stores millions of small values for a service, each under an identifier that never changes. It's
+for values whose typical length drifts over time, so that any fixed layout would come to waste space.
 
-## Using it
+A record file is a folder. Its values lie in pages, and each page is cut into equal cells of one size.
+When the lengths drift, `tune` computes the cell sizes that pad them least, and `migrate` moves the
+records into those sizes, as gradually as you like.
 
-Build it with `stet build -o tmp/scrf`, and put tmp/ on your PATH.
+It's proved that the chosen sizes are the best, and that no cell belongs to two records. It's only
+tested that the records survive a crash. [What's proved](#whats-proved) and the two sections after it
+give the details.
 
+## An example
+
+Build the program with `stet build -o tmp/scrf`, and put the full path of tmp/ on your PATH. Then run
+these commands in an empty folder. The first ones make a record file, `db`, and store some values.
 ```sh
-scrf db create --sizes 2        # db is a folder. --page-size is 4096 unless you choose another
-scrf db put hello               # prints the identifier, 1
-printf 'any bytes' | scrf db put
+scrf db create --sizes 2
+scrf db put hello                         # prints 1
+printf 'any bytes' | scrf db put          # prints 2
 scrf db replace 1 goodbye
-scrf db get 1                   # prints the value exactly, with no newline
+scrf db get 1                             # prints goodbye
 scrf db delete 2
-printf 'put ten%%20bytes!\nput tiny\nget 3\n' | scrf db batch
-scrf db tune                    # prints the chosen sizes, 4 10
-scrf db migrate --pages 1       # empties one page, and says whether there's more to do
-scrf db migrate                 # does the rest, and shrinks the file
-scrf db check                   # reads every value, and names any that are damaged
+scrf db put 'ten bytes!'                  # prints 3
+echo 'put tiny' | scrf db batch           # prints ok 4
+```
+These choose the two best cell sizes, move the records into them, and report the waste that's left.
+```sh
+scrf db tune                              # prints 4 10
+scrf db migrate --pages 1                 # prints moved 1 record from 1 page, more to do
+scrf db migrate                           # prints moved 3 records from 3 pages, done
 scrf db report
 ```
 ```text
@@ -29,17 +38,34 @@ size   state  pages  records  values  padding  vacant  ends  wasted
   10  chosen      1        2      17        3    4070     6    4079
  all       -      2        3      21        3    8162     6    8171
 ```
-From `values` on, the columns are bytes. `padding` follows values in their cells, `vacant` is in
-unused cells, `ends` follows each page's last cell, and `wasted` adds up those three. A size that
-isn't in the current set is `other`, and pages with no records are `free`.
+These back up the three records, replace that backup as a nightly job would, and restore it as `copy`.
+```sh
+mkdir safe
+scrf db backup safe/night                 # prints 3
+scrf db put later                         # prints 5
+scrf db backup safe/night --replace       # prints 4
+scrf copy restore safe/night              # prints 4
+scrf copy get 5                           # prints later
+scrf copy check
+```
 
-The report counts every page up to the last that has a record, or to the end of `db/pages` if that's
-further, and part of a page counts as a whole one. It doesn't count the journal. A checkpoint gives
-back the free pages at the end, which lowers the `free` row and the totals, and no other row.
+## Everyday use
+
+### Storing values
+
+`create` makes a record file, whose pages have 4,096 bytes unless you give `--page-size`. `put` stores a
+value and prints its identifier, `replace` changes it, and `delete` removes it. If you give no value,
+`put` and `replace` read standard input. `get` prints the value exactly, and adds no newline. `check`
+reads every value, and names any that are damaged.
+
+A change is first saved in `db/journal`, and its value reaches its cell in `db/pages` at a checkpoint.
+Those happen by themselves, and `checkpoint` makes one now.
 
 **Put `--` before a value** that you don't control, as in `scrf db replace 1 -- "$value"`. Otherwise one
 that starts with `-` may be taken for an option: `-h` prints the help and stores nothing, with exit
 code 0, and a value of `--` makes the command read standard input.
+
+### Serving requests in a batch
 
 **A service should keep `batch` open,** since every other command loads the whole directory first.
 It reads a request from each line: `put VALUE`, `get ID`, `replace ID VALUE`, `delete ID`,
@@ -48,11 +74,67 @@ or `error REASON`, once the change is on the disk. In values, `%XX` stands for a
 a `%` has to be written that way. A line of more than 100,000 bytes, not counting its newline, is
 refused with `error the line is too long`, and the batch's memory doesn't grow with it.
 
-A batch keeps no other command waiting until its first input arrives, or its input ends, so you can
-pipe a command on the same folder into it. From then on it has the folder to itself until it ends.
-A command that starts after the batch's first input, or hasn't had its turn by then, waits for the
-batch. So both hang if the batch is also waiting for that command, to write the rest of its input or
-to read its replies. Put a file between them instead of a pipe.
+### Tuning, migrating and the report
+
+`tune` chooses the cell sizes and prints them, and `--sizes N` says how many it may choose. New values
+get those sizes at once. `migrate` moves the older records, and shrinks the file. With `--pages N` it
+empties at most N pages, and says whether there's more to do.
+
+`report` has a row for each cell size. From `values` on, its columns are bytes. `padding` follows values
+in their cells, `vacant` is in unused cells, `ends` follows each page's last cell, and `wasted` adds up
+those three. A size that isn't in the current set is `other`, and pages with no records are `free`.
+
+The report counts every page up to the last that has a record, or to the end of `db/pages` if that's
+further, and part of a page counts as a whole one. It doesn't count the journal. A checkpoint gives
+back the free pages at the end, which lowers the `free` row and the totals, and no other row.
+
+### Backing up
+
+`scrf db backup FILE` saves every record and prints their number. It only reads the record file, like
+`report`. The file appears only when it's whole and on the disk, before the answer. A backup leaves
+no new file if something has that name (exit code 1), if the file can't be written (3) or if a value
+is damaged (4). One that's killed may leave a hidden draft, which the next to that name removes.
+
+That command waits for an open batch, so **a running service asks its batch.** Start it as
+`scrf db batch --backups DIR`, where DIR exists, and send `backup NAME`. That writes `DIR/NAME`, and
+replies `ok` and the number of records. It holds what earlier lines did, committed first, and nothing
+of later lines. NAME has only ASCII letters, digits, `-`, `_` and `.`, and doesn't start with `.`. A
+backup that fails gets `error` and the reason, and the batch goes on. A file that can't be written
+counts as a refusal there.
+
+**The batch pauses for the whole backup.** Earlier lines get their replies first, and later ones wait.
+That took 2 to 3.5 s for 3 million values of about 40 bytes, or 1.5 s for 1 GB of the largest values,
+with the pages in the system's cache. It's longer if they have to come from a slow disk. Restoring
+those took 2 to 4 s, and 6 s. Neither command holds all the values in memory, and each took about
+130 MB for the 3 million, as any command does.
+
+**A nightly job can keep one name,** by asking for tonight's backup to replace last night's. The command
+takes `--replace` for that, as in the example, and a service sends its batch `backup NAME replace`.
+The old file needn't be a sound backup, or be there at all. It stays as it was until the new one is
+whole and on the disk, so a damaged value or a full disk leaves you last night's, and you need room
+for both. A kill, or a failure at the very last step, leaves the old file or the whole new one, and
+you can run it again. A restore that's already reading the old one finishes with that.
+
+### Restoring
+
+`scrf new restore FILE` makes a record file from a backup, and prints the number of records. Each has
+its identifier and its value. A backup also notes `next`, the identifier that the next `put` would get,
+and other identifiers below that stay deleted. The file is tuned and packed, as `tune` and a whole
+`migrate` would leave it. A restore refuses the folders that `create` refuses, and a backup that's cut
+short, altered, extended or impossible (exit code 4). One that fails or is killed leaves the whole record
+file or none. If it leaves none, just run it again.
+
+`--page-size N` and `--sizes N` override the backup's, so this is also how to change the page size and
+keep the identifiers. If a value doesn't fit, the restore exits with 1 and names the lowest such record.
+
+**A restored folder is a new record file.** It knows nothing of what happened after its backup: a value
+that was replaced since is the old one again, a record that was deleted since is back, and identifiers
+are issued from the backup's `next`. So a client that holds a later identifier could be given a
+stranger's record. `--skip N` (up to 10,000,000) adds N to `next`, so that those identifiers find no
+record. Make N at least the number of `put`s since the backup. A skipped identifier takes as much
+memory as a deleted one, in every later command.
+
+### Exit codes
 
 | Exit code | Meaning |
 |-|-|
@@ -62,15 +144,58 @@ to read its replies. Put a file between them instead of a pipe.
 | 4 | The files are damaged, or the backup is |
 | 102 | Memory ran out. What that leaves is what a kill would leave |
 
-**Limits.** A value is at most a page long, and a page has 16 to 32,768 bytes. A tuning chooses up to
-256 sizes (16 by default). There are 2^32 - 1 identifiers. Each one that was ever issued keeps a
-place in memory, even after its record is deleted. So a restore needs about 16 bytes for each one
-below `next`, however few records the backup has.
+### Limits and speed
 
-**Speed.** With 3 million values of about 40 bytes, a batch stored them all in 4.5 s and read a
-million at random in 1.5 s. Migrating them all took 5 s. A single command took 0.15 s and 130 MB.
+A value is at most a page long, and a page has 16 to 32,768 bytes. A tuning chooses up to 256 sizes
+(16 by default). There are 2^32 - 1 identifiers. Each one that was ever issued keeps a place in memory,
+even after its record is deleted. So a restore needs about 16 bytes for each one below `next`, however
+few records the backup has.
 
-## Copies
+With 3 million values of about 40 bytes, a batch stored them all in 4.5 s and read a million at random
+in 1.5 s. Migrating them all took 5 s. A single command took 0.15 s and 130 MB.
+
+## Rarer cases
+
+### Piping another command into a batch
+
+A batch keeps no other command waiting until its first input arrives, or its input ends, so you can
+pipe a command on the same folder into it. From then on it has the folder to itself until it ends.
+A command that starts after the batch's first input, or hasn't had its turn by then, waits for the
+batch. So both hang if the batch is also waiting for that command, to write the rest of its input or
+to read its replies. Put a file between them instead of a pipe.
+
+### Names that a backup can't take
+
+A replacement refuses a folder or a symbolic link with `the backup's file exists` (exit code 1). It
+also refuses this record file's own journal and pages, under any other name.
+
+**Four names are kept for record files:** `journal`, `pages`, `.restored-journal` and `.restored-pages`.
+A backup never takes one, in any folder, whether or not a file has it or you ask to replace. It says
+`that name is kept for a record file` (exit code 1), ahead of `the backup's file exists`. In a batch, a
+bad NAME or a missing `--backups` comes first. A backup that already has such a name still restores.
+
+That goes by the exact name alone. `--replace` can still destroy another record file's journal or pages
+that you reach by another name: one that was renamed, the target of its symbolic link, or `PAGES` on a
+disk that ignores case. And if a backup already has a kept name, or you give it one, a `create` or a
+`restore` in its folder may delete it. So rename it.
+
+### Permissions
+
+**Private records stay private.** A backup to a free name gives the group and others no permission that
+the record file's folder, journal or pages denies them. A restore's files give them none that the backup
+denies. That goes for drafts too, and the umask still applies. A replacement keeps the old file's
+permissions, so `chmod` the old backup too when you make a record file private. Only these modes count:
+not the folders further up, the folder that a backup is in, access lists, or which user and group own
+a file. A new file belongs to whoever ran the command, and a restore's new folder follows the umask.
+
+**Another owner's private file can block a backup.** That may be a draft which that owner's killed
+backup left, or an old backup that you ask to replace. Each try exits with 3 and says why, until someone
+removes that file.
+
+### Moving or copying a record file
+
+If an open batch's folder or either of its files is moved or replaced, its next write or backup stops
+it with exit code 3, and makes or changes no backup.
 
 **Don't copy over a record file that's open.** End its batch first. A batch doesn't notice a `cp` over
 `db/pages`, and goes on to write into those pages or cut them short, which loses records.
@@ -86,7 +211,7 @@ cp -a snap parted && rm -r snap && mv parted snap
 ```
 A batch that was open when the links were made goes on, and may leave the copy damaged.
 
-## Read-only disks
+### Read-only disks
 
 `get`, `check`, `report` and `backup` sync the journal before they show what's in it. If that answers
 `EROFS` or `EINVAL`, as a read-only disk may, they go on as usual, so you can back up to another disk.
@@ -94,86 +219,16 @@ A last commit that was never acknowledged may then be shown, and yet be gone aft
 failed sync is exit code 3, including the backup's own, and any by a command that can change the file.
 NOTES.md has the one exception, which is a disk that can't sync folders.
 
-## Backups
+### A file of pages that's cut short
 
-`scrf db backup FILE` saves every record and prints their number. It only reads the record file, like
-`report`. The file appears only when it's whole and on the disk, before the answer. A backup leaves
-no new file if something has that name (exit code 1), if the file can't be written (3) or if a value
-is damaged (4). One that's killed may leave a hidden draft, which the next to that name removes.
+If `db/pages` is shorter than the journal says, every command that opens it exits with 4. Even the
+records that are intact can't be read then, and no record can be deleted.
 
-That command waits for an open batch, so **a running service asks its batch.** Start it as
-`scrf db batch --backups DIR`, where DIR exists, and send `backup NAME`. That writes `DIR/NAME`, and
-replies `ok` and the number of records. It holds what earlier lines did, committed first, and nothing
-of later lines. NAME has only ASCII letters, digits, `-`, `_` and `.`, and doesn't start with `.`. A
-backup that fails gets `error` and the reason, and the batch goes on. A file that can't be written
-counts as a refusal there. But if the batch's folder or either of its files has been moved or replaced,
-a backup stops it with exit code 3, as a write does, and makes or changes no backup.
+### Tiny values in the largest pages
 
-**A nightly job can keep one name,** by asking for tonight's backup to replace last night's:
-```sh
-scrf db backup safe/night --replace                         # if no batch is open
-echo 'backup night replace' | scrf db batch --backups safe  # the line that a service sends its batch
-```
-The old file needn't be a sound backup, or be there at all. It stays as it was until the new one is
-whole and on the disk, so a damaged value or a full disk leaves you last night's, and you need room
-for both. A kill, or a failure at the very last step, leaves the old file or the whole new one, and
-you can run it again. A restore that's already reading the old one finishes with that.
-
-A folder or a symbolic link with that name is still refused with `the backup's file exists` (exit
-code 1). So are this record file's own journal and pages, under any other name.
-
-**Four names are kept for record files:** `journal`, `pages`, `.restored-journal` and `.restored-pages`.
-A backup never takes one, in any folder, whether or not a file has it or you ask to replace. It says
-`that name is kept for a record file` (exit code 1), ahead of `the backup's file exists`. In a batch, a
-bad NAME or a missing `--backups` comes first. A backup that already has such a name still restores.
-
-That goes by the exact name alone. `--replace` can still destroy another record file's journal or pages
-that you reach by another name: one that was renamed, the target of its symbolic link, or `PAGES` on a
-disk that ignores case. And if a backup already has a kept name, or you give it one, a `create` or a
-`restore` in its folder may delete it. So rename it.
-
-**Private records stay private.** A backup to a free name gives the group and others no permission that
-the record file's folder, journal or pages denies them. A restore's files give them none that the backup
-denies. That goes for drafts too, and the umask still applies. A replacement keeps the old file's
-permissions, so `chmod` the old backup too when you make a record file private. Only these modes count:
-not the folders further up, the folder that a backup is in, access lists, or which user and group own
-a file. A new file belongs to whoever ran the command, and a restore's new folder follows the umask.
-
-**The batch pauses for the whole backup.** Earlier lines get their replies first, and later ones wait.
-That took 2 to 3.5 s for 3 million values of about 40 bytes, or 1.5 s for 1 GB of the largest values,
-with the pages in the system's cache. It's longer if they have to come from a slow disk. Restoring
-those took 2 to 4 s, and 6 s. Neither command holds all the values in memory, and each took about
-130 MB for the 3 million, as any command does.
-
-The file is text, and is the same wherever the records lie, even in mid-migration:
-```text
-scrf backup 1
-page-size 16
-sizes 2
-next 8
-1 abc
-3 a%0Ab%25
-end 5bac0e1f
-```
-`sizes` is the number that's allowed, and `next` is the identifier that the next `put` would get. Each
-record has its identifier, a space, and its value escaped as in a batch's reply. The last line has the
-CRC-32 (gzip's) of all the others.
-
-`scrf new restore FILE` makes a record file from a backup, and prints the number of records. Each has
-its identifier and its value, and other identifiers below `next` stay deleted. The file is tuned and
-packed, as `tune` and a whole `migrate` would leave it. It refuses the folders that `create` refuses,
-and a backup that's cut short, altered, extended or impossible (exit code 4). A restore that fails or
-is killed leaves the whole record file or none. If none, just run it again.
-
-`--page-size N` and `--sizes N` override the backup's, so this is also how to change the page size and
-keep the identifiers. If a value doesn't fit, the restore exits with 1 and names the lowest such record.
-
-**A restored folder is a new record file.** It knows nothing of what happened after its backup: a value
-that was replaced since is the old one again, a record that was deleted since is back, and identifiers
-are issued from the backup's `next`. So a client that holds a later identifier could be given a
-stranger's record. `--skip N` (up to 10,000,000) adds N to `next`, so that those identifiers find no
-record. Make N at least the number of `put`s since the backup. A skipped identifier takes as much
-memory as a deleted one, in every later command.
+One-byte values in pages of 32,768 bytes are slow to replace, and the file is then slow to open until
+its next checkpoint. With 3 million of them, 530,000 replacements took 7.5 s. A single `get` then took
+6.8 s, where it had taken 0.14 s.
 
 ## How it's stored
 
@@ -190,6 +245,20 @@ it ends in one of two marks at the journal's head. A commit makes one sync, and 
 after that, so a power cut can lose the mark. Until the file is next opened for a change, damage to
 that one commit then undoes it without an error. Putting back an older copy of the whole journal
 isn't noticed: it can give older values, which `check` passes.
+
+A backup is text, and is the same wherever the records lie, even in mid-migration:
+```text
+scrf backup 1
+page-size 16
+sizes 2
+next 8
+1 abc
+3 a%0Ab%25
+end 5bac0e1f
+```
+`sizes` is the number that's allowed, and `next` is the identifier that the next `put` would get. Each
+record has its identifier, a space, and its value escaped as in a batch's reply. The last line has the
+CRC-32 (gzip's) of all the others.
 
 ## What's proved
 
@@ -250,16 +319,16 @@ succeeds: that sound files can be read, migrated, backed up and restored is only
 
 ## What's checked at run time
 
-- Checksums, on the journal when it's opened and on each value that's read from a page. It's proved
-  that `get` returns nothing that fails this check, but damage that keeps the same CRC-32C passes it.
-- That the folder and its files are still those that were opened, before each commit, before a
-  checkpoint writes either file, and before and after a batch writes a backup. It's proved that a
-  checkpoint makes this check, and that a batch makes it between syncing a backup and naming it. What
+- Checksums are checked on the journal when it's opened, and on each value that's read from a page. It's
+  proved that `get` returns nothing that fails this check, but damage that keeps the same CRC-32C passes it.
+- A command checks that the folder and its files are still those that it opened, before each commit,
+  before a checkpoint writes either file, and before and after a batch writes a backup. It's proved that
+  a checkpoint makes this check, and that a batch makes it between syncing a backup and naming it. What
   it notices is only tested.
-- That a backup has the same header and the same lengths when a restore reads it again, as well as a
-  right checksum. The proof that the sizes are optimal relies on this.
-- That the cell which is picked for a value is free. A wrong pick would stop the program before that
-  change is committed.
+- When a restore reads its backup again, it checks for the same header and the same lengths, as well as
+  a right checksum. The proof that the sizes are optimal relies on this.
+- The cell that's picked for a value is checked to be free. A wrong pick would stop the program before
+  that change is committed.
 
 ## What's only tested
 
@@ -280,19 +349,25 @@ succeeds: that sound files can be read, migrated, backed up and restored is only
   at each step, on a disk that renames by linking, and what it leaves is never refused.
 - **Private records stay private through a backup and a restore.** Every file's mode is looked at before
   each step, drafts included, for generated modes and umasks.
-- Which failed syncs let reading go on. A script injects the errors into the real program, if `strace`
-  is there. No read-only disk was mounted.
-- Knowing the record file's own journal and pages under another name. It's proved that a replacement
+- Only a read-only disk's failed syncs let reading go on. A script injects the errors into the real
+  program, if `strace` is there. No read-only disk was mounted.
+- A replacement knows the record file's own journal and pages under another name. It's proved that it
   makes this check before it writes over a file.
-- That a restored file is packed, and reports what `tune` and `migrate` would have left, over generated
+- A restored file is packed, and reports what `tune` and `migrate` would have left, over generated
   histories. Its options and the record that it names for not fitting are tried on examples.
-- That commits replay to the state that made them, and that a migration ends, with as few pages of
-  each size as it can. Both are compared with a plain list of values, over generated histories.
-- The report's numbers, against a count of every byte after each step of those histories, and with
-  the file of pages left at any length.
-- That a command which has had no input yet keeps no other waiting.
-- That readers don't keep a writer waiting, and that a small request, or a step of a migration, costs
-  about the same in a large file as in a small one.
-- Reading the command line and a batch's requests, and printing the answers. That each line gets one
-  reply, in order, is tried with lines around the limit that arrive in pieces.
-- Reading a journal in the first format, and saving it in the current one.
+- Commits replay to the state that made them, and a migration ends, with as few pages of each size as it
+  can. Both are compared with a plain list of values, over generated histories.
+- The report's numbers match a count of every byte, after each step of those histories, and with the
+  file of pages left at any length.
+- A command that has had no input yet keeps no other waiting, and readers don't keep a writer waiting.
+- A small request, or a step of a migration, costs about the same in a large file as in a small one.
+- The command line and a batch's requests are read correctly, and the answers are printed correctly. That
+  each line gets one reply, in order, is tried with lines around the limit that arrive in pieces.
+- A journal in the first format is read, and is saved in the current one.
+
+## Working on it
+
+A change has to pass `stet prove --thorough`, and then `stet test --thorough --scripts`. NOTES.md has the
+rules that it has to keep. Each module in src/ has its tests beside it, and those in src/scenes/ run
+whole commands on a simulated machine. They share src/samples.tests, src/model.tests and
+src/mishaps.tests. The scripts in test/ run the built program, and one of them runs the example above.
